@@ -1,0 +1,22 @@
+# Notes
+
+## Open questions about the spec
+- **Should a dead end stop the ripple?** The spec says that each removal ripples until nothing more
+  changes, so it doesn't. An empty slot offers no letter to its crossings, so every slot that's
+  connected to it empties too, and all of them are dead ends. Since that hides where the trouble
+  began, the slot that ran out first is reported as well.
+- **What's left at a dead end, in a grid whose parts don't touch?** The other parts keep their
+  candidates. A word that was a dead slot's only choice on its way to empty may or may not have been
+  taken from them, and of two separate slots with the same only choice, either may be the one that
+  loses it. This is the only case in which the order of the removals affects the candidates.
+
+## Rules that must always hold
+1. A word that belongs to some valid complete fill is never removed.
+2. No candidate is left that conflicts with an entered letter, that has a letter which a crossing
+   slot can't match, or that's another slot's only remaining choice.
+3. No word is missing without one of those reasons, so erasing a letter brings back the words that
+   only it had ruled out.
+4. A slot is reported as a dead end exactly when it has no candidates.
+5. Undo restores precisely the previous letters and candidates, however many steps back it goes,
+   even from a dead end.
+6. An edit that's refused changes nothing.
