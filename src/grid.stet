@@ -1,0 +1,125 @@
+// A grid's shape: its squares, its numbered slots, and where those cross.
+import ./letters { Letter, characters }
+
+// Squares are numbered from 0 in reading order, and slots by their position in `Grid.slots`.
+pub type SquareId = Size
+pub type SlotId = Size
+
+pub table Direction | initial: Str {
+  across            | "A"
+  down              | "D"
+}
+
+// A run of two or more open squares, and the number that its clue would have.
+pub data Slot { number: Size, direction: Direction, squares: List<SquareId> }
+
+// Returns a name such as "17A".
+pub fn Slot.name(self) -> Text { "{@number}{@direction.initial}" }
+
+// A position in a slot, counted from 0.
+pub data Place { slot: SlotId, position: Size }
+
+pub type Square = block | blank | given(Letter)
+
+pub type Grid {
+  pub readonly width: Size,
+  pub readonly height: Size,
+  pub readonly squares: List<Square>,
+  // The across slots and then the down slots, each by number.
+  pub readonly slots: List<Slot>,
+  // For each square, where it is in the slots that pass through it.
+  pub readonly places: List<List<Place>>,
+}
+
+pub type GridError = empty | uneven(line: Int) | bad_square(line: Int, char: Char)
+
+pub GridError is Shown {
+  fn text(self) -> Text {
+    match self {
+      :empty => "the grid has no squares"
+      :uneven(line) => "line {line}: this row isn't as long as the first"
+      :bad_square(line, char) => "line {line}: '{char}' isn't '#', '.' or a letter"
+    }
+  }
+}
+
+// Reads a row from each line that isn't blank: # is a block, . is an empty square, and a letter is
+// one that's already entered.
+pub fn Grid.parse(text: Str) -> Grid {
+  var squares = List<Square>(), width: Size = 0, height: Size = 0
+  for index, line in text.lines() {
+    row = characters(line.trim())
+    if row.is_empty() { continue }
+    if height > 0 and row.size != width { fail GridError.uneven(index + 1) }
+    for char in row {
+      squares.push(square_of(char) else fail GridError.bad_square(index + 1, char))
+    }
+
+    width = row.size
+    height += 1
+  }
+
+  if height == 0 { fail GridError.empty }
+  slots = find_slots(squares, width)
+  Grid { width, height, places: find_places(slots, squares.size), squares, slots }
+}
+
+// Returns the square at this row and column, both counted from 0, or none if it's off the grid.
+pub fn Grid.square_at(self, row: Int, column: Int) -> SquareId? {
+  if 0 <= row < @height and 0 <= column < @width { row * @width + column } else { none }
+}
+
+// Finds a slot by a name such as "17A" or "17a".
+pub fn Grid.find_slot(self, name: Str) -> SlotId? {
+  wanted = name.upper_ascii()
+  @slots.find_where(slot => slot.name() == wanted)
+}
+
+fn square_of(char: Char) -> Square? {
+  match char {
+    '#' => :block
+    '.' => :blank
+    else => :given(try Letter.of(char))
+  }
+}
+
+fn find_slots(squares: [Square], width: Size) -> List<Slot> {
+  var across = List<Slot>(), down = List<Slot>(), number: Size = 0
+  for start in 0..squares.size {
+    row_start = start - start % width
+    rightward = run_from(squares, start, 1, row_start, row_start + width)
+    downward = run_from(squares, start, width, 0, squares.size)
+    if rightward.size > 1 or downward.size > 1 { number += 1 }
+    if rightward.size > 1 {
+      across.push(Slot { number, direction: :across, squares: rightward })
+    }
+
+    if downward.size > 1 {
+      down.push(Slot { number, direction: :down, squares: downward })
+    }
+  }
+
+  across + down
+}
+
+// Returns the run of open squares, `step` apart and within `low..high`, that begins at `start`.
+// It's empty if `start` is a block, or is in the middle of a run.
+fn run_from(squares: [Square], start: SquareId, step: Size, low: Int, high: Int) -> List<SquareId> {
+  var run = List<SquareId>(), square = start
+  if start - step >= low and squares[start - step] is not :block { return run }
+  while square < high and squares[square] is not :block {
+    run.push(square)
+    square += step
+  }
+
+  run
+}
+
+fn find_places(slots: [Slot], square_count: Size) -> List<List<Place>> {
+  var places = List.filled(square_count, List<Place>())
+  for slot in 0..slots.size {
+    for position, square in slots[slot].squares { places[square].push(Place { slot, position }) }
+  }
+
+  places
+}

@@ -1,0 +1,63 @@
+fn outline(grid: Grid) -> List<Text> { grid.slots.map(slot => "{slot.name()} {slot.squares}") }
+
+test "slots are numbered as in a newspaper" {
+  expect outline(Grid.parse("#..\n...\n..#\n"))
+    == ["1A [1, 2]", "3A [3, 4, 5]", "4A [6, 7]", "1D [1, 4, 7]", "2D [2, 5]", "3D [3, 6]"]
+}
+
+test "a single square isn't a slot" {
+  expect outline(Grid.parse(".#\n#.")) == []
+  expect outline(Grid.parse(".\n.\n#\n.")) == ["1D [0, 1]"]
+}
+
+test "a square knows the slots that pass through it" {
+  grid = Grid.parse("..\n#.")
+  expect grid.places[1] == [Place { slot: 0, position: 1 }, Place { slot: 1, position: 0 }]
+  expect grid.places[2] == []
+}
+
+test "letters are read in either case, and blank lines and margins are skipped" {
+  grid = Grid.parse("\n  a.\r\n  #É \r\n\n")
+  expect grid.width == 2 and grid.height == 2
+  expect grid.squares == Grid.parse("A.\n#e\u{301}").squares
+  expect grid.squares[0] is :given(letter) and letter.char == 'A'
+}
+
+test "squares and slots are found only if they exist" {
+  grid = Grid.parse("...\n..#")
+  expect grid.square_at(1, 2) == 5
+  expect grid.square_at(each(-1, 2, Int.max_value()), 0) is none
+  expect grid.square_at(0, each(-1, 3, Int.min_value())) is none
+  expect grid.find_slot("2d") == 3
+  expect grid.find_slot("2A") is none
+}
+
+expect Grid.parse(" \n") fails :empty
+expect Grid.parse("..\n\n...") fails :uneven(3)
+expect Grid.parse("..\n.?") fails :bad_square(2, '?')
+
+// Cuts each line of squares at its blocks.
+fn runs(lines: [List<Int>], is_block: [Bool]) -> List<List<Int>> {
+  var found = List<List<Int>>()
+  for line in lines {
+    found.push([])
+    for square in line {
+      if is_block[square] { found.push([]) } else { found[found.size - 1].push(square) }
+    }
+  }
+
+  found.filter(run => run.size >= 2).sorted()
+}
+
+test "every small grid has a slot for each run, and no others" {
+  (width, height) = each((1, 6), (6, 1), (3, 4), (4, 3))
+  rows = List.filled_by(height, row => List.filled_by(width, column => row * width + column))
+  columns = List.filled_by(width, column => rows.map(row => row[column]))
+  for pattern in 0..(1 << (width * height)) {
+    is_block = List.filled_by(width * height, square => (pattern >> square) & 1 == 1)
+    lines = rows.map(row => row.map(square => if is_block[square] { "#" } else { "." }).join(""))
+    grid = Grid.parse(lines.join("\n"))
+    expect grid.slots.map(slot => slot.squares.map(square => Int(square)))
+      == runs(rows, is_block) + runs(columns, is_block)
+  }
+}

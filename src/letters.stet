@@ -1,0 +1,28 @@
+// The letters that squares and words are made of.
+import unicode
+
+// A letter of any alphabet, or a digit. It's always in upper case, so that an entered "a" can't
+// fail to match a listed "A".
+pub type Letter { pub readonly char: Char }
+
+pub Letter is Equal, Ordered
+
+pub type Word = List<Letter>
+
+// Returns none if the character is neither a letter nor a digit.
+pub fn Letter.of(char: Char) -> Letter? {
+  if not unicode.is_letter(char) and not unicode.is_digit(char) { return none }
+  Letter { char: unicode.upper_char(char) }
+}
+
+// Returns the text's characters, with each accent joined to its letter. Editors differ in whether
+// they save "é" as one character or two, and it has to fill one square either way.
+pub fn characters(text: Str) -> List<Char> {
+  if text.is_ascii() { text.char_list() } else { unicode.nfc(text).char_list() }
+}
+
+expect Letter.of('a') == Letter.of('A')
+expect Letter.of('é')?.char == 'É'
+expect Letter.of('7')?.char == '7'
+expect Letter.of('#') is none
+expect characters("e\u{301}a") == ['é', 'a']
