@@ -15,6 +15,12 @@ pub fn Letter.of(char: Char) -> Letter? {
   Letter { char: unicode.upper_char(char) }
 }
 
+pub fn spell(word: [Letter]) -> Text {
+  var text = ""
+  for letter in word { text.push_char(letter.char) }
+  text
+}
+
 // Returns the text's characters, with each accent joined to its letter. Editors differ in whether
 // they save "é" as one character or two, and it has to fill one square either way.
 pub fn characters(text: Str) -> List<Char> {
