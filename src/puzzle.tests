@@ -1,0 +1,60 @@
+import ./letters { spell }
+
+fn letter_of(char: Char) -> Letter { Letter.of(char) else panic("it's a letter") }
+
+fn small_puzzle(rows: Str = "..\n..") -> Puzzle {
+  Puzzle.new(Grid.parse(rows), WordList.parse("at\nam\nto\nme\nno\non\nan"))
+}
+
+fn Puzzle.spelled(self) -> List<List<Text>> {
+  List.filled_by(@grid().slots.size, slot => @candidates(slot).map(word => spell(word)))
+}
+
+test "erasing a letter brings back its words, and keeps the later letters" {
+  var puzzle = small_puzzle()
+  puzzle.enter(0, 1, letter_of('t'))
+  puzzle.enter(0, 0, letter_of('a'))
+  expect puzzle.spelled() == [["AT"], ["NO"], ["AN"], ["TO"]]
+  puzzle.erase(0, 1)
+  expect puzzle.letters() == [some(letter_of('a')), none, none, none]
+  expect puzzle.spelled()[0] == ["AM", "AN", "AT"]
+  expect puzzle.candidate_count(0) == 3
+}
+
+test "a letter can be written over, even at a dead end" {
+  var puzzle = small_puzzle()
+  puzzle.enter(0, 1, letter_of('q'))
+  expect puzzle.first_dead_end() == 0 and puzzle.is_dead_end(each(0..4))
+  puzzle.enter(0, 1, letter_of('t'))
+  expect puzzle.first_dead_end() is none
+  expect puzzle.spelled() == [["AT"], ["NO"], ["AN"], ["TO"]]
+}
+
+test "undo goes back through dead ends and erasures to the start" {
+  var puzzle = small_puzzle(), seen = List<List<List<Text>>>()
+  for (row, column, char) in [(0, 0, 'a'), (1, 1, 'q'), (0, 1, 't'), (1, 1, ' '), (0, 1, 't')] {
+    seen.push(puzzle.spelled())
+    if char == ' ' { puzzle.erase(row, column) } else { puzzle.enter(row, column, letter_of(char)) }
+  }
+
+  for expected in reverse seen { expect puzzle.undo() and puzzle.spelled() == expected }
+  expect not puzzle.undo()
+  expect puzzle.spelled() == small_puzzle().spelled()
+}
+
+test "a given letter can be erased but not undone" {
+  var puzzle = small_puzzle(".T\n..")
+  expect not puzzle.undo()
+  expect puzzle.spelled()[0] == ["AT"]
+  puzzle.erase(0, 1)
+  expect puzzle.spelled() == small_puzzle().spelled()
+}
+
+test "a refused edit isn't a step" {
+  var puzzle = small_puzzle("..\n.#")
+  expect puzzle.enter(1, 1, letter_of('a')) fails :block
+  expect puzzle.erase(1, 1) fails :block
+  expect puzzle.enter(0, 2, letter_of('a')) fails :off_grid
+  expect puzzle.erase(-1, 0) fails :off_grid
+  expect not puzzle.undo()
+}
