@@ -33,6 +33,11 @@ pub fn Puzzle.candidates(self, slot: SlotId) -> List<Word> {
   @now.candidates.sets[slot].list().map(id => @board.shelves[slot].words[id])
 }
 
+// Returns just the first few of them, which is far quicker than copying tens of thousands.
+pub fn Puzzle.first_candidates(self, slot: SlotId, count: Size) -> List<Word> {
+  @now.candidates.sets[slot].list().first_items(count).map(id => @board.shelves[slot].words[id])
+}
+
 pub fn Puzzle.candidate_count(self, slot: SlotId) -> Size { @now.candidates.sets[slot].count() }
 
 pub fn Puzzle.is_dead_end(self, slot: SlotId) -> Bool {

@@ -1,0 +1,117 @@
+// The commands that drive a puzzle, and their replies.
+import unicode
+import ./letters { Letter, characters, spell }
+import ./puzzle { Puzzle }
+
+pub type Command =
+  | enter(row: Int, column: Int, letter: Letter)
+  | erase(row: Int, column: Int)
+  | undo
+  | show_all
+  | show_slot(Text)
+  | help
+  | quit
+
+pub data Mistake { message: Text }
+
+const help = """
+  enter ROW COLUMN LETTER  put a letter in a square, counting from 1 at the top left
+  erase ROW COLUMN         empty a square
+  undo                     take back the last enter or erase
+  show                     show the grid, and each slot's first few candidates
+  show SLOT                list all the candidates of a slot, such as 1A or 2D
+  help                     show this list
+  quit                     stop
+
+  """
+
+const preview_size = 6
+
+// Returns none for a blank line.
+pub fn parse(line: [u8]) -> Command? {
+  text = line.utf8() else fail Mistake { message: "that line isn't UTF-8" }
+  match text.words().list() {
+    [] => none
+    ["enter", row, column, letter] => :enter(index_of(row), index_of(column), letter_of(letter))
+    ["erase", row, column] => :erase(index_of(row), index_of(column))
+    ["undo"] => :undo
+    ["show"] => :show_all
+    ["show", name] => :show_slot(name)
+    ["help"] => :help
+    ["quit"] => :quit
+    else => fail Mistake { message: "'{text.trim()}' isn't a command; try help" }
+  }
+}
+
+// People count from 1, and the library counts from 0.
+fn index_of(text: Str) -> Int {
+  if text.to_int() is some(number) and number >= 1 { return number - 1 }
+  fail Mistake { message: "'{text}' isn't a row or a column, which count from 1" }
+}
+
+fn letter_of(text: Str) -> Letter {
+  if characters(text) is [char] and Letter.of(char) is some(letter) { return letter }
+  fail Mistake { message: "'{text}' isn't a single letter" }
+}
+
+// Carries out the command, and returns the lines to print.
+pub fn respond(edit puzzle: Puzzle, command: Command) -> Text {
+  match command {
+    :enter(row, column, letter) => {
+      puzzle.enter(row, column, letter) catch refusal { fail Mistake { message: refusal.message } }
+    }
+    :erase(row, column) => {
+      puzzle.erase(row, column) catch refusal { fail Mistake { message: refusal.message } }
+    }
+    :undo => if not puzzle.undo() { fail Mistake { message: "there's nothing to undo" } }
+    :show_all => return picture(puzzle) + overview(puzzle) + status(puzzle)
+    :show_slot(name) => return listing(puzzle, name)
+    :help => return help
+    :quit => return ""
+  }
+
+  status(puzzle)
+}
+
+pub fn status(puzzle: Puzzle) -> Text {
+  slots = puzzle.grid().slots
+  counts = List.filled_by(slots.size, slot => puzzle.candidate_count(slot))
+  if puzzle.first_dead_end() is some(first) {
+    empty = counts.count(count => count == 0).with_noun("slot", "slots")
+    return "dead end at {slots[first].name()}: no candidates in {empty}\n"
+  }
+
+  "{counts.sum().with_noun("candidate", "candidates")} in {slots.size.with_noun("slot", "slots")}\n"
+}
+
+fn picture(puzzle: Puzzle) -> Text {
+  grid = puzzle.grid()
+  var text = ""
+  for square, entered in puzzle.letters() {
+    text.push_char(if grid.squares[square] is :block { '#' } else { entered?.char else '.' })
+    if (square + 1) % grid.width == 0 { text.push('\n') }
+  }
+
+  text
+}
+
+fn overview(puzzle: Puzzle) -> Text {
+  var rows = List<List<Text>>()
+  for id, slot in puzzle.grid().slots {
+    var pattern = ""
+    for square in slot.squares { pattern.push_char(puzzle.letters()[square]?.char else '.') }
+    count = puzzle.candidate_count(id)
+    var preview = puzzle.first_candidates(id, preview_size).map(word => spell(word))
+    if count > preview_size { preview.push("...") }
+    if count == 0 { preview.push("(dead end)") }
+    rows.push([slot.name(), pattern, count.with_commas(), preview.join(" ")])
+  }
+
+  unicode.format_table(rows, [:right, :left, :right, :left])
+}
+
+fn listing(puzzle: Puzzle, name: Str) -> Text {
+  slot = puzzle.grid().find_slot(name) else fail Mistake { message: "there's no slot '{name}'" }
+  if puzzle.is_dead_end(slot) { return "(dead end)\n" }
+  puzzle.candidates(slot).map(word => "{spell(word)}\n").join("")
+}
