@@ -1,0 +1,85 @@
+#!/usr/bin/env python3
+"""Fills a Sunday-size grid from 500,000 words with the built program, then undoes every step.
+
+The word list is random, apart from the answers of one hidden fill, which has to survive.
+"""
+import os
+import random
+import subprocess
+import time
+
+TOP = """\
+.......#......#......
+.......#......#......
+.......#......#......
+...#.......#.....#...
+....#.....#.....#....
+.....#...#.....#.....
+###...#......#.......
+........#........####
+.......#....#........
+...#.......#......###""".split()
+SHAPE = TOP + [".....#.........#....."] + [row[::-1] for row in reversed(TOP)]
+LETTERS = "EEEEEEEEEEAAAAAAASSSSSSTTTTTTOOOOOIIIIIRRRRRNNNNNLLLLDDDCCCUUMMPPHHGGBBYFWKVXZJQ"
+
+rng = random.Random(1)
+answers = []
+while not answers or len(set(answers)) < len(answers):
+    fill = ["".join(c if c == "#" else rng.choice(LETTERS) for c in row) for row in SHAPE]
+    lines = fill + ["".join(column) for column in zip(*fill)]
+    answers = [run for line in lines for run in line.split("#") if len(run) > 1]
+
+words = set(answers)
+while len(words) < 500_000:
+    words.add("".join(rng.choices(LETTERS, k=round(rng.triangular(3, 15, 7)))))
+
+with open("grid", "w") as file:
+    file.write("\n".join(SHAPE))
+with open("words", "w") as file:
+    file.write("\n".join(rng.sample(sorted(words), len(words))))
+
+started = time.monotonic()
+program = subprocess.Popen(
+    [os.environ["PROGRAM"], "grid", "words"],
+    stdin=subprocess.PIPE, stdout=subprocess.PIPE, text=True)
+
+
+def ask(command, line_count=1):
+    print(command, file=program.stdin, flush=True)
+    return [program.stdout.readline() for _ in range(line_count)]
+
+
+def show():
+    return ask("show", len(SHAPE) + len(answers) + 1)
+
+
+statuses = [[program.stdout.readline()]]
+print(f"loaded in {time.monotonic() - started:.2f} s: {statuses[0][0]}", end="")
+opening = show()
+
+
+def edit(name, commands):
+    started = time.monotonic()
+    statuses.extend(ask(command) for command in commands)
+    print(f"{name}: {(time.monotonic() - started) / len(commands) * 1000:.2f} ms each")
+
+
+squares = [(r + 1, c + 1, x) for r, row in enumerate(fill) for c, x in enumerate(row) if x != "#"]
+rng.shuffle(squares)
+edit("enter", [f"enter {row} {column} {letter}" for row, column, letter in squares])
+assert not any("dead end" in status for [status] in statuses)
+assert sorted(line.split()[3] for line in show()[len(SHAPE):-1]) == sorted(answers)
+
+# No word has a digit, so this is a dead end.
+statuses.append(ask("enter 1 1 7"))
+assert statuses[-1][0].startswith("dead end at 1A")
+
+edit("erase", [f"erase {row} {column}" for row, column, _ in squares])
+assert show() == opening
+
+for expected in reversed(statuses[:-1]):
+    assert ask("undo") == expected
+assert show() == opening
+
+program.stdin.close()
+assert program.wait() == 0
