@@ -36,6 +36,21 @@ pub fn Candidates.after_entering(
   ripple.settle(board)
 }
 
+// Returns what's left once a letter has been erased or written over, which gave `letters`. That
+// letter may have ruled out words anywhere, so this starts again from the whole word list.
+pub fn Candidates.after_erasing(self, board: Board, letters: [Letter?]) -> Candidates {
+  var fresh = Candidates.new(board, letters)
+
+  // Undo keeps every version, so share the sets that came out the same.
+  for slot, set in @sets {
+    if set.has_all(fresh.sets[slot].value) and fresh.sets[slot].has_all(set.value) {
+      fresh.sets[slot] = set
+    }
+  }
+
+  fresh
+}
+
 // Candidates that haven't settled yet. A slot is pending if it may still rule out others' words.
 type Ripple { sets: List<Frozen<BitSet>>, first_dead_end: SlotId?, pending: BitSet }
 

@@ -78,8 +78,7 @@ fn Puzzle.write(edit self, square: SquareId, content: Letter?) {
   } else if @now.letters[square] is none and content is some(letter) {
     @now.candidates.after_entering(@board, square, letter)
   } else {
-    // The letter that's gone may have ruled out words anywhere, so start again.
-    Candidates.new(@board, letters)
+    @now.candidates.after_erasing(@board, letters)
   }
 
   @earlier.push(replace(edit @now, State { letters, candidates }))
