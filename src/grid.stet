@@ -30,6 +30,27 @@ pub type Grid {
   // For each square, where it is in the slots that pass through it.
   pub readonly places: List<List<Place>>,
 }
+  claim @places.size == @squares.size
+  claim are_real(@places, @slots)
+  claim every slot in 0..@slots.size { is_placed(@places, @slots, slot, @slots[slot].squares.size) }
+
+// Each place that's listed for a square really is at that square.
+pub spec fn are_real(places: [List<Place>], slots: [Slot]) -> Bool {
+  every square in 0..places.size {
+    every place in places[square] {
+      place.slot < slots.size and slots[place.slot].squares.get(place.position) == square
+    }
+  }
+}
+
+// The slot's first `count` positions are listed at their squares, so no crossing is overlooked.
+pub spec fn is_placed(places: [List<Place>], slots: [Slot], slot: Int, count: Int) -> Bool {
+  0 <= slot < slots.size and count <= slots[slot].squares.size and every position in 0..count {
+    square = slots[slot].squares[position]
+    square < places.size
+      and any place in places[square] { place.slot == slot and place.position == position }
+  }
+}
 
 pub type GridError = empty | uneven(line: Int) | bad_square(line: Int, char: Char)
 
@@ -116,9 +137,21 @@ fn run_from(squares: [Square], start: SquareId, step: Size, low: Int, high: Int)
 }
 
 fn find_places(slots: [Slot], square_count: Size) -> List<List<Place>> {
+  claim result.size == square_count and are_real(result, slots)
+  claim every slot in 0..slots.size { is_placed(result, slots, slot, slots[slot].squares.size) }
+
   var places = List.filled(square_count, List<Place>())
   for slot in 0..slots.size {
-    for position, square in slots[slot].squares { places[square].push(Place { slot, position }) }
+    invariant places.size == square_count and are_real(places, slots)
+    invariant every done in 0..slot { is_placed(places, slots, done, slots[done].squares.size) }
+
+    for position, square in slots[slot].squares {
+      invariant places.size == square_count and are_real(places, slots)
+      invariant every done in 0..slot { is_placed(places, slots, done, slots[done].squares.size) }
+      invariant is_placed(places, slots, slot, position)
+
+      places[square].push(Place { slot, position })
+    }
   }
 
   places

@@ -10,19 +10,52 @@ pub type Shelf {
   // For each position, and each letter that occurs there, the words that have it there.
   pub readonly columns: List<Map<Letter, BitSet>>,
 }
+  claim @columns.size == @length
+  claim every word in @words { word.size == @length }
+  claim @words.all_distinct(word => word)
+  claim every position in 0..@length { is_index(@columns[position], @words, position) }
 
-fn Shelf.new(length: Size, take words: List<Word>) -> Shelf {
+// Each word is in the set for its letter at this position, and in no other.
+pub spec fn is_index(column: Map<Letter, BitSet>, words: [Word], position: Int) -> Bool {
+  (every id in 0..words.size {
+    0 <= position < words[id].size and column.get(words[id][position]) is some(set) and set.has(id)
+  })
+    and every letter, set in column {
+      every id: Int {
+        if set.has(id) { 0 <= id < words.size and words[id].get(position) == letter }
+      }
+    }
+}
+
+fn Shelf.new(length: Size, listed: [Word]) -> Shelf {
+  proved require every word in listed { word.size == length }
+  claim result.length == length
+  claim every word: Word { result.words.has(word) == listed.has(word) }
+
   // A word that's listed twice gets one id, or it could be the answer in two slots.
-  words.sort()
-  words.dedup()
+  words = Set.of(listed).keys().sorted()
+  proof permutation_distinct(Set.of(listed).keys(), words, word => word)
   var columns = List<Map<Letter, BitSet>>()
-  for position in 0..length { columns.push(index_column(words, position)) }
+  for position in 0..length {
+    invariant columns.size == position
+    invariant every done in 0..position { is_index(columns[done], words, done) }
+
+    columns.push(index_column(words, position))
+  }
+
   Shelf { length, words, columns }
 }
 
 fn index_column(words: [Word], position: Size) -> Map<Letter, BitSet> {
+  claim is_index(result, words, position)
+
   var column = Map<Letter, BitSet>()
-  for id, word in words { column.get_or_insert(word[position], BitSet.new()).add(id) }
+  for id, word in words {
+    invariant is_index(column, words[..id], position)
+
+    column.get_or_insert(word[position], BitSet.new()).add(id)
+  }
+
   column
 }
 
@@ -31,16 +64,48 @@ pub fn Shelf.all(self) -> BitSet { BitSet.new().complement(@words.size) }
 
 // Any number of puzzles can share one of these, without copying its words.
 pub type WordList { shelves: Map<Size, Frozen<Shelf>> }
+  claim every length, shelf in @shelves { shelf.length == length }
+
+pub spec fn WordList.has(self, word: Word) -> Bool {
+  @shelves.get(word.size) is some(shelf) and shelf.words.has(word)
+}
 
 pub fn WordList.of(words: [Word]) -> WordList {
+  claim every word: Word { result.has(word) == words.has(word) }
+
   var by_length = Map<Size, List<Word>>(), shelves = Map<Size, Frozen<Shelf>>()
-  for word in words { by_length.get_or_insert(word.size, []).push(word) }
-  for length, group in by_length { shelves[length] = Frozen.of(Shelf.new(length, group)) }
+  for at, word in words {
+    invariant every length, group in by_length {
+      every member in group { member.size == length }
+    }
+
+    invariant every other: Word {
+      words[..at].has(other) == (by_length.get(other.size) is some(group) and group.has(other))
+    }
+
+    by_length.get_or_insert(word.size, []).push(word)
+  }
+
+  for length, group in by_length {
+    invariant every size, shelf in shelves { shelf.length == size }
+    invariant every other: Word {
+      (shelves.get(other.size) is some(shelf) and shelf.words.has(other))
+        == (words.has(other) and not _rest.has(other.size))
+    }
+
+    shelves[length] = Frozen.of(Shelf.new(length, group))
+  }
+
   WordList { shelves }
 }
 
 // Returns the words of this length, of which there may be none.
 pub fn WordList.shelf(self, length: Size) -> Frozen<Shelf> {
+  claim result.length == length
+  claim every word: Word {
+    result.words.has(word) == (word.size == length and @has(word))
+  }
+
   @shelves.get(length) else Frozen.of(Shelf.new(length, []))
 }
 
