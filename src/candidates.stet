@@ -3,20 +3,37 @@ import bitset { BitSet }
 import ./board { Board }
 import ./grid { Place, SlotId, SquareId }
 import ./letters { Letter }
+import ./rules {
+  Sets, are_words, clashes, conflicts, fit_letters, has, has_rippled, is_empty, is_settled,
+  is_taken, is_unmatched, is_unmatched_at, is_within, offers, rules_out, word_of,
+}
 
 pub type Candidates {
   // For each slot, the ids of its words on its shelf. A copy shares each set until that changes.
-  pub readonly sets: List<Frozen<BitSet>>,
+  pub readonly sets: Sets,
   // The slot that ran out of words first. The slots that it crosses then run out too.
   pub readonly first_dead_end: SlotId?,
+}
+  claim is_dead_end_right(@sets, @first_dead_end)
+
+pub spec fn is_dead_end_right(sets: Sets, dead_end: SlotId?) -> Bool {
+  match dead_end {
+    some(slot) => slot < sets.size and is_empty(sets, slot)
+    none => every slot in 0..sets.size { not is_empty(sets, slot) }
+  }
 }
 
 // Starts from the whole word list. `letters` has what's entered in each square.
 pub fn Candidates.new(board: Board, letters: [Letter?]) -> Candidates {
+  claim is_settled(board, letters, result.sets)
+
   sets = board.shelves.map(shelf => Frozen.of(shelf.all()))
   first_dead_end = sets.find_where(set => set.first_from(0) is none)
   var ripple = Ripple { pending: BitSet.new().complement(sets.size), sets, first_dead_end }
   for square, entered in letters {
+    invariant are_words(board, ripple.sets) and fit_letters(board, letters[..square], ripple.sets)
+    invariant every slot in 0..board.shelves.size { ripple.pending.has(slot) }
+
     if entered is some(letter) { ripple.remove_conflicts(board, square, letter) }
   }
 
@@ -30,7 +47,11 @@ pub fn Candidates.after_entering(
   board: Board,
   square: SquareId,
   letter: Letter,
+  before: ProofOnly<List<Letter?>>,
 ) -> Candidates {
+  proved require square < before.size and is_settled(board, before, @sets)
+  claim is_settled(board, before.with_item_at(square, letter), result.sets)
+
   var ripple = Ripple { sets: @sets, first_dead_end: @first_dead_end, pending: BitSet.new() }
   ripple.remove_conflicts(board, square, letter)
   ripple.settle(board)
@@ -39,10 +60,14 @@ pub fn Candidates.after_entering(
 // Returns what's left once a letter has been erased or written over, which gave `letters`. That
 // letter may have ruled out words anywhere, so this starts again from the whole word list.
 pub fn Candidates.after_erasing(self, board: Board, letters: [Letter?]) -> Candidates {
+  claim is_settled(board, letters, result.sets)
+
   var fresh = Candidates.new(board, letters)
 
   // Undo keeps every version, so share the sets that came out the same.
   for slot, set in @sets {
+    invariant is_settled(board, letters, fresh.sets)
+
     if set.has_all(fresh.sets[slot].value) and fresh.sets[slot].has_all(set.value) {
       fresh.sets[slot] = set
     }
@@ -52,59 +77,266 @@ pub fn Candidates.after_erasing(self, board: Board, letters: [Letter?]) -> Candi
 }
 
 // Candidates that haven't settled yet. A slot is pending if it may still rule out others' words.
-type Ripple { sets: List<Frozen<BitSet>>, first_dead_end: SlotId?, pending: BitSet }
+type Ripple { sets: Sets, first_dead_end: SlotId?, pending: BitSet }
+  claim is_dead_end_right(@sets, @first_dead_end)
+
+// Since `earlier`, words have only been removed, and each slot that lost any is pending.
+spec fn Ripple.follows(self, earlier: Ripple) -> Bool {
+  @sets.size == earlier.sets.size
+    and is_within(@sets, earlier.sets)
+    and every slot in 0..@sets.size {
+      @pending.has(slot)
+        or (not earlier.pending.has(slot) and identical(@sets[slot], earlier.sets[slot]))
+    }
+}
+
+spec fn Ripple.is_tracked(self, board: Board) -> Bool {
+  are_words(board, @sets)
+    and every slot in 0..@sets.size { @pending.has(slot) or has_rippled(board, @sets, slot) }
+}
 
 fn Ripple.settle(take self, board: Board) -> Candidates {
+  proved require @is_tracked(board)
+  claim are_words(board, result.sets) and is_within(result.sets, old @sets)
+  claim every source in 0..result.sets.size { has_rippled(board, result.sets, source) }
+
   // Sweeping round the grid lets a slot collect several removals before it passes them on.
   var next: Size = 0
   while (@pending.first_from(next) else @pending.first_from(0)) is some(slot) {
-    @pending.remove(slot)
-    source = @sets[slot]
-    @remove_unmatched(board, slot, source.value)
-    @remove_repeats(board, slot, source.value)
+    invariant @is_tracked(board) and is_within(@sets, old @sets)
+
+    @pass_on(board, slot)
     next = slot + 1
   }
 
   Candidates { sets: @sets, first_dead_end: @first_dead_end }
 }
 
+// Removes all that this slot rules out in the others.
+fn Ripple.pass_on(edit self, board: Board, slot: SlotId) {
+  proved require @is_tracked(board)
+  claim @is_tracked(board) and slot < @sets.size
+  claim every target: Int {
+    every id: Int {
+      has(@sets, target, id)
+        == (has(old @sets, target, id)
+          and not rules_out(board, slot, (old @sets)[slot].value, target, id))
+    }
+  }
+
+  @pending.remove(slot)
+  source = @sets[slot]
+  @remove_unmatched(board, slot, source.value)
+  @remove_repeats(board, slot, source.value)
+}
+
 // Removes the words that would put another letter in this square.
 fn Ripple.remove_conflicts(edit self, board: Board, square: SquareId, entered: Letter) {
-  for place in board.grid.places[square] {
-    for letter, words in board.shelves[place.slot].columns[place.position] {
-      if letter != entered { @remove(place.slot, words) }
+  proved require are_words(board, @sets)
+  claim @follows(old self)
+  claim every target: Int {
+    every id: Int {
+      has(@sets, target, id)
+        == (has(old @sets, target, id)
+          and not clashes(board, target, word_of(board, target, id), square, entered))
     }
+  }
+
+  places = board.grid.places[square]
+  for done, place in places {
+    invariant @follows(old self)
+    invariant every target: Int {
+      every id: Int {
+        has(@sets, target, id)
+          == (has(old @sets, target, id) and every k in 0..done {
+            places[k].slot != target
+              or word_of(board, target, id).get(places[k].position) == entered
+          })
+      }
+    }
+
+    @keep_letter(board, place, entered)
+  }
+}
+
+fn Ripple.keep_letter(edit self, board: Board, place: Place, entered: Letter) {
+  proved require are_words(board, @sets)
+  claim @follows(old self)
+  claim every target: Int {
+    every id: Int {
+      has(@sets, target, id)
+        == (has(old @sets, target, id)
+          and (target != place.slot or word_of(board, target, id).get(place.position) == entered))
+    }
+  }
+
+  column = board.shelves[place.slot].columns[place.position]
+  for letter, words in column {
+    invariant @follows(old self)
+    invariant every target: Int {
+      every id: Int {
+        has(@sets, target, id)
+          == (has(old @sets, target, id)
+            and (target != place.slot
+              or (word_of(board, target, id).get(place.position) is some(own)
+                and (own == entered or _rest.has(own)))))
+      }
+    }
+
+    if letter != entered { @remove(place.slot, words) }
   }
 }
 
 // Removes the words that cross `slot` with a letter that none of its words, `source`, has there.
 fn Ripple.remove_unmatched(edit self, board: Board, slot: SlotId, source: BitSet) {
-  for position, square in board.grid.slots[slot].squares {
-    column = board.shelves[slot].columns[position]
-    for place in board.grid.places[square] {
-      if place.slot != slot { @match_crossing(board, place, column, source) }
+  proved require are_words(board, @sets)
+    and slot < @sets.size
+    and identical(@sets[slot].value, source)
+  claim @follows(old self) and identical(@sets[slot].value, source)
+  claim every target: Int {
+    every id: Int {
+      has(@sets, target, id)
+        == (has(old @sets, target, id)
+          and (target == slot
+            or not is_unmatched(board, slot, source, target, word_of(board, target, id))))
     }
+  }
+
+  for position in 0..board.grid.slots[slot].squares.size {
+    invariant @follows(old self) and identical(@sets[slot].value, source)
+    invariant every target: Int {
+      every id: Int {
+        has(@sets, target, id)
+          == (has(old @sets, target, id)
+            and (target == slot or every at in 0..position {
+              not is_unmatched_at(board, slot, source, at, target, word_of(board, target, id))
+            }))
+      }
+    }
+
+    @match_square(board, Place { slot, position }, source)
   }
 }
 
-fn Ripple.match_crossing(
-  edit self,
-  board: Board,
-  place: Place,
-  column: Map<Letter, BitSet>,
-  source: BitSet,
-) {
-  for letter, words in board.shelves[place.slot].columns[place.position] {
-    is_matched = column.get(letter) is some(matches) and source.has_any(matches)
-    if not is_matched { @remove(place.slot, words) }
+// Does that for the one square that's at `from`.
+fn Ripple.match_square(edit self, board: Board, from: Place, source: BitSet) {
+  proved require are_words(board, @sets)
+    and from.slot < @sets.size
+    and identical(@sets[from.slot].value, source)
+  claim @follows(old self) and identical(@sets[from.slot].value, source)
+  claim every target: Int {
+    every id: Int {
+      has(@sets, target, id)
+        == (has(old @sets, target, id)
+          and (target == from.slot
+            or not is_unmatched_at(
+              board,
+              from.slot,
+              source,
+              from.position,
+              target,
+              word_of(board, target, id),
+            )))
+    }
   }
+
+  places = board.grid.places[board.grid.slots[from.slot].squares[from.position]]
+  for done, place in places {
+    invariant @follows(old self) and identical(@sets[from.slot].value, source)
+    invariant every target: Int {
+      every id: Int {
+        has(@sets, target, id)
+          == (has(old @sets, target, id)
+            and (target == from.slot or every k in 0..done {
+              places[k].slot != target
+                or offers(
+                  board,
+                  from.slot,
+                  source,
+                  from.position,
+                  word_of(board, target, id).get(places[k].position),
+                )
+            }))
+      }
+    }
+
+    if place.slot != from.slot { @match_crossing(board, from, source, place) }
+  }
+}
+
+fn Ripple.match_crossing(edit self, board: Board, from: Place, source: BitSet, place: Place) {
+  proved require are_words(board, @sets)
+    and from.slot < @sets.size
+    and identical(@sets[from.slot].value, source)
+  proved require place.slot != from.slot
+  claim @follows(old self) and identical(@sets[from.slot].value, source)
+  claim every target: Int {
+    every id: Int {
+      has(@sets, target, id)
+        == (has(old @sets, target, id)
+          and (target != place.slot
+            or offers(
+              board,
+              from.slot,
+              source,
+              from.position,
+              word_of(board, target, id).get(place.position),
+            )))
+    }
+  }
+
+  column = board.shelves[place.slot].columns[place.position]
+  for letter, words in column {
+    invariant @follows(old self) and identical(@sets[from.slot].value, source)
+    invariant every target: Int {
+      every id: Int {
+        has(@sets, target, id)
+          == (has(old @sets, target, id)
+            and (target != place.slot
+              or (word_of(board, target, id).get(place.position) is some(own)
+                and (_rest.has(own) or offers(board, from.slot, source, from.position, own)))))
+      }
+    }
+
+    if not is_offered(board, from, source, letter) { @remove(place.slot, words) }
+  }
+}
+
+fn is_offered(board: Board, from: Place, source: BitSet, letter: Letter) -> Bool {
+  claim result == offers(board, from.slot, source, from.position, letter)
+
+  board.shelves[from.slot].columns[from.position].get(letter) is some(words)
+    and source.has_any(words)
 }
 
 // If `slot` has only one word in `source`, removes that word from the other slots.
 fn Ripple.remove_repeats(edit self, board: Board, slot: SlotId, source: BitSet) {
+  proved require are_words(board, @sets)
+    and slot < @sets.size
+    and identical(@sets[slot].value, source)
+  claim @follows(old self) and identical(@sets[slot].value, source)
+  claim every target: Int {
+    every id: Int {
+      has(@sets, target, id)
+        == (has(old @sets, target, id)
+          and (target == slot or not is_taken(board, slot, source, word_of(board, target, id))))
+    }
+  }
+
   only = source.first_from(0) else return
   if source.first_from(only + 1) is not none { return }
   for other, shelf in board.shelves {
+    invariant @follows(old self) and identical(@sets[slot].value, source)
+    invariant every target: Int {
+      every id: Int {
+        has(@sets, target, id)
+          == (has(old @sets, target, id)
+            and (target == slot
+              or target >= other
+              or word_of(board, target, id) != word_of(board, slot, only)))
+      }
+    }
+
     if other != slot and shelf.length == board.shelves[slot].length and @sets[other].has(only) {
       @remove(other, source)
     }
@@ -113,6 +345,18 @@ fn Ripple.remove_repeats(edit self, board: Board, slot: SlotId, source: BitSet) 
 
 // Every removal goes through here, so none can fail to ripple.
 fn Ripple.remove(edit self, slot: SlotId, words: BitSet) {
+  claim @follows(old self)
+  claim every other in 0..@sets.size {
+    other == slot or identical(@sets[other], (old @sets)[other])
+  }
+
+  claim every target: Int {
+    every id: Int {
+      has(@sets, target, id)
+        == (has(old @sets, target, id) and not (target == slot and words.has(id)))
+    }
+  }
+
   if not @sets[slot].has_any(words) { return }
   @sets[slot].edit_value(set => set.remove_all(words))
   @pending.add(slot)

@@ -52,7 +52,8 @@ test "removals ripple back through slots that were already looked at" {
 test "an entered letter ripples through crossings and repeats" {
   board = board_of("../..", "at am to me no on an")
   before = Candidates.new(board, given_letters(board))
-  after = before.after_entering(board, 1, Letter.of('t') else panic("t is a letter"))
+  t = Letter.of('t') else panic("t is a letter")
+  after = before.after_entering(board, 1, t, proof_only(given_letters(board)))
   expect describe(board, before)
     == "1A=AM,AN,AT,NO,ON,TO 3A=ME,NO,ON,TO 1D=AM,AN,AT,NO,ON,TO 2D=ME,NO,ON,TO"
   expect describe(board, after) == "1A=AT 3A=NO 1D=AN 2D=TO"

@@ -3,12 +3,19 @@ import ./board { Board }
 import ./candidates { Candidates }
 import ./grid { Grid, SlotId, SquareId }
 import ./letters { Letter, Word }
+import ./rules
 import ./words { WordList }
 
 // All that an edit changes, and so all that undo has to put back.
 type State { letters: List<Letter?>, candidates: Candidates }
 
 pub type Puzzle { board: Board, now: State, earlier: List<State> }
+  claim @now.is_right(@board)
+  claim every state in @earlier { state.is_right(@board) }
+
+spec fn State.is_right(self, board: Board) -> Bool {
+  rules.is_settled(board, @letters, @candidates.sets)
+}
 
 pub table Refusal | message: Str {
   off_grid        | "that square is off the grid"
@@ -76,7 +83,7 @@ fn Puzzle.write(edit self, square: SquareId, content: Letter?) {
   candidates = if @now.letters[square] == content {
     @now.candidates
   } else if @now.letters[square] is none and content is some(letter) {
-    @now.candidates.after_entering(@board, square, letter)
+    @now.candidates.after_entering(@board, square, letter, proof_only(@now.letters))
   } else {
     @now.candidates.after_erasing(@board, letters)
   }

@@ -1,0 +1,139 @@
+// The spec's rules, as terms for claims. None of this is compiled, and it uses neither the word
+// index nor the table of crossings.
+import bitset { BitSet }
+import ./board { Board }
+import ./letters { Letter, Word }
+
+// For each slot, a set of ids of words on its shelf.
+pub type Sets = List<Frozen<BitSet>>
+
+pub spec fn has(sets: Sets, slot: Int, id: Int) -> Bool {
+  0 <= slot < sets.size and sets[slot].has(id)
+}
+
+pub spec fn is_empty(sets: Sets, slot: Int) -> Bool {
+  every id: Int { not has(sets, slot, id) }
+}
+
+pub spec fn is_within(part: Sets, whole: Sets) -> Bool {
+  every slot: Int {
+    every id: Int {
+      if has(part, slot, id) { has(whole, slot, id) }
+    }
+  }
+}
+
+pub spec fn is_word(board: Board, slot: Int, id: Int) -> Bool {
+  0 <= slot < board.shelves.size and 0 <= id < board.shelves[slot].words.size
+}
+
+pub spec fn word_of(board: Board, slot: Int, id: Int) -> [Letter] {
+  if is_word(board, slot, id) { board.shelves[slot].words[id] } else { [] }
+}
+
+pub spec fn squares_of(board: Board, slot: Int) -> [Size] {
+  if 0 <= slot < board.grid.slots.size { board.grid.slots[slot].squares } else { [] }
+}
+
+// In this slot, the word would put some other letter in the square.
+pub spec fn clashes(board: Board, slot: Int, word: [Letter], square: Int, letter: Letter) -> Bool {
+  any position in 0..squares_of(board, slot).size {
+    squares_of(board, slot)[position] == square and word.get(position) != letter
+  }
+}
+
+// The first rule: the word conflicts with an entered letter.
+pub spec fn conflicts(board: Board, letters: [Letter?], slot: Int, word: [Letter]) -> Bool {
+  any square in 0..letters.size {
+    letters[square] is some(letter) and clashes(board, slot, word, square, letter)
+  }
+}
+
+// One of the words that `source` has left has this letter at this position.
+pub spec fn offers(
+  board: Board,
+  source: Int,
+  left: BitSet,
+  position: Int,
+  letter: Letter?,
+) -> Bool {
+  any id: Int {
+    left.has(id) and word_of(board, source, id).get(position) == letter
+  }
+}
+
+// The word passes through the square at this position of `source`, with a letter it doesn't offer.
+pub spec fn is_unmatched_at(
+  board: Board,
+  source: Int,
+  left: BitSet,
+  at: Int,
+  slot: Int,
+  word: [Letter],
+) -> Bool {
+  any position in 0..squares_of(board, slot).size {
+    squares_of(board, source).get(at) == squares_of(board, slot)[position]
+      and not offers(board, source, left, at, word.get(position))
+  }
+}
+
+// The second rule: `source` crosses the word, and has no candidate that shares its letter there.
+pub spec fn is_unmatched(
+  board: Board,
+  source: Int,
+  left: BitSet,
+  slot: Int,
+  word: [Letter],
+) -> Bool {
+  any at in 0..squares_of(board, source).size {
+    is_unmatched_at(board, source, left, at, slot, word)
+  }
+}
+
+// The third rule: the word is the only choice that `source` has left.
+pub spec fn is_taken(board: Board, source: Int, left: BitSet, word: [Letter]) -> Bool {
+  (any id: Int { left.has(id) }) and every id: Int {
+    if left.has(id) { word_of(board, source, id) == word }
+  }
+}
+
+pub spec fn rules_out(board: Board, source: Int, left: BitSet, slot: Int, id: Int) -> Bool {
+  word = word_of(board, slot, id)
+  source != slot
+    and (is_unmatched(board, source, left, slot, word) or is_taken(board, source, left, word))
+}
+
+// There's a set for each slot, and each id in it is of a word on that slot's shelf.
+pub spec fn are_words(board: Board, sets: Sets) -> Bool {
+  sets.size == board.shelves.size and every slot: Int {
+    every id: Int {
+      if has(sets, slot, id) { is_word(board, slot, id) }
+    }
+  }
+}
+
+// The first rule removes nothing more.
+pub spec fn fit_letters(board: Board, letters: [Letter?], sets: Sets) -> Bool {
+  every slot: Int {
+    every id: Int {
+      if has(sets, slot, id) {
+        not conflicts(board, letters, slot, word_of(board, slot, id))
+      }
+    }
+  }
+}
+
+// The second and third rules remove nothing more on account of `source`.
+pub spec fn has_rippled(board: Board, sets: Sets, source: Int) -> Bool {
+  0 <= source < sets.size and every slot: Int {
+    every id: Int {
+      if has(sets, slot, id) { not rules_out(board, source, sets[source].value, slot, id) }
+    }
+  }
+}
+
+pub spec fn is_settled(board: Board, letters: [Letter?], sets: Sets) -> Bool {
+  are_words(board, sets)
+    and fit_letters(board, letters, sets)
+    and every source in 0..sets.size { has_rippled(board, sets, source) }
+}
