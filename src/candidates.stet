@@ -2,10 +2,11 @@
 import bitset { BitSet }
 import ./board { Board }
 import ./grid { Place, SlotId, SquareId }
-import ./letters { Letter }
+import ./letters { Letter, Word }
 import ./rules {
-  Sets, are_words, clashes, conflicts, fit_letters, has, has_rippled, is_empty, is_settled,
-  is_taken, is_unmatched, is_unmatched_at, is_within, offers, rules_out, word_of,
+  Sets, are_words, clashes, conflicts, fit_letters, has, has_rippled, is_empty, are_right,
+  has_answers, is_fill, is_viable, is_word, keeps_fills, keeps_viable, is_taken, is_unmatched,
+  is_unmatched_at, is_within, offers, rules_out, word_of,
 }
 
 pub type Candidates {
@@ -25,7 +26,7 @@ pub spec fn is_dead_end_right(sets: Sets, dead_end: SlotId?) -> Bool {
 
 // Starts from the whole word list. `letters` has what's entered in each square.
 pub fn Candidates.new(board: Board, letters: [Letter?]) -> Candidates {
-  claim is_settled(board, letters, result.sets)
+  claim are_right(board, letters, result.sets)
 
   sets = board.shelves.map(shelf => Frozen.of(shelf.all()))
   first_dead_end = sets.find_where(set => set.first_from(0) is none)
@@ -33,6 +34,7 @@ pub fn Candidates.new(board: Board, letters: [Letter?]) -> Candidates {
   for square, entered in letters {
     invariant are_words(board, ripple.sets) and fit_letters(board, letters[..square], ripple.sets)
     invariant every slot in 0..board.shelves.size { ripple.pending.has(slot) }
+    invariant keeps_fills(board, letters, ripple.sets) and keeps_viable(board, letters, ripple.sets)
 
     if entered is some(letter) { ripple.remove_conflicts(board, square, letter) }
   }
@@ -49,24 +51,28 @@ pub fn Candidates.after_entering(
   letter: Letter,
   before: ProofOnly<List<Letter?>>,
 ) -> Candidates {
-  proved require square < before.size and is_settled(board, before, @sets)
-  claim is_settled(board, before.with_item_at(square, letter), result.sets)
+  proved require square < before.size and before[square] is none and are_right(board, before, @sets)
+  claim are_right(board, before.with_item_at(square, letter), result.sets)
 
   var ripple = Ripple { sets: @sets, first_dead_end: @first_dead_end, pending: BitSet.new() }
+  spec letters = before.with_item_at(square, letter)
+  proof entering_only_narrows(board, before, square, letter, @sets)
   ripple.remove_conflicts(board, square, letter)
+  prove keeps_fills(board, letters, ripple.sets)
+  prove keeps_viable(board, letters, ripple.sets)
   ripple.settle(board)
 }
 
 // Returns what's left once a letter has been erased or written over, which gave `letters`. That
 // letter may have ruled out words anywhere, so this starts again from the whole word list.
 pub fn Candidates.after_erasing(self, board: Board, letters: [Letter?]) -> Candidates {
-  claim is_settled(board, letters, result.sets)
+  claim are_right(board, letters, result.sets)
 
   var fresh = Candidates.new(board, letters)
 
   // Undo keeps every version, so share the sets that came out the same.
   for slot, set in @sets {
-    invariant is_settled(board, letters, fresh.sets)
+    invariant are_right(board, letters, fresh.sets)
 
     if set.has_all(fresh.sets[slot].value) and fresh.sets[slot].has_all(set.value) {
       fresh.sets[slot] = set
@@ -99,17 +105,91 @@ fn Ripple.settle(take self, board: Board) -> Candidates {
   proved require @is_tracked(board)
   claim are_words(board, result.sets) and is_within(result.sets, old @sets)
   claim every source in 0..result.sets.size { has_rippled(board, result.sets, source) }
+  claim loses_nothing(board, old @sets, result.sets)
 
   // Sweeping round the grid lets a slot collect several removals before it passes them on.
   var next: Size = 0
   while (@pending.first_from(next) else @pending.first_from(0)) is some(slot) {
     invariant @is_tracked(board) and is_within(@sets, old @sets)
+    invariant loses_nothing(board, old @sets, @sets)
 
+    spec before = @sets
     @pass_on(board, slot)
+    proof ruling_out_loses_nothing(board, before, slot, @sets)
     next = slot + 1
   }
 
   Candidates { sets: @sets, first_dead_end: @first_dead_end }
+}
+
+// Each fill, and each viable choice of words, that was among `before` is still among `after`.
+spec fn loses_nothing(board: Board, before: Sets, after: Sets) -> Bool {
+  (every answers: List<Word> {
+    if is_fill(board, answers) and has_answers(board, before, answers) {
+      has_answers(board, after, answers)
+    }
+  })
+    and every other: Sets {
+      if is_viable(board, other) and is_within(other, before) { is_within(other, after) }
+    }
+}
+
+proof fn ruling_out_loses_nothing(board: Board, before: Sets, source: SlotId, after: Sets) {
+  require are_words(board, before) and source < before.size
+  require every slot: Int {
+    every id: Int {
+      if has(before, slot, id) and not has(after, slot, id) {
+        rules_out(board, source, before[source].value, slot, id)
+      }
+    }
+  }
+
+  claim loses_nothing(board, before, after)
+
+  prove every other: Sets {
+    if is_viable(board, other) and is_within(other, before) { is_within(other, after) }
+  } by {
+    prove every slot: Int {
+      every id: Int {
+        if has(other, slot, id) { has(after, slot, id) }
+      }
+    } by {
+      viable_words_stay(board, other, before, source, slot, id)
+    }
+  }
+}
+
+// Fewer words offer fewer letters, so a slot rules out no more with all its words than with some.
+proof fn viable_words_stay(
+  board: Board,
+  viable: Sets,
+  sets: Sets,
+  source: SlotId,
+  slot: Int,
+  id: Int,
+) {
+  require is_viable(board, viable) and is_within(viable, sets)
+  require source < viable.size and source < sets.size and has(viable, slot, id)
+  claim not rules_out(board, source, sets[source].value, slot, id)
+
+  prove not is_empty(viable, source) and has_rippled(board, viable, source)
+  prove not rules_out(board, source, viable[source].value, slot, id)
+  prove every word: Int {
+    if viable[source].has(word) { has(viable, source, word) and sets[source].has(word) }
+  }
+}
+
+proof fn entering_only_narrows(
+  board: Board,
+  before: List<Letter?>,
+  square: SquareId,
+  letter: Letter,
+  sets: Sets,
+) {
+  require square < before.size and before[square] is none
+  require keeps_fills(board, before, sets) and keeps_viable(board, before, sets)
+  claim keeps_fills(board, before.with_item_at(square, letter), sets)
+  claim keeps_viable(board, before.with_item_at(square, letter), sets)
 }
 
 // Removes all that this slot rules out in the others.

@@ -14,7 +14,7 @@ pub type Puzzle { board: Board, now: State, earlier: List<State> }
   claim every state in @earlier { state.is_right(@board) }
 
 spec fn State.is_right(self, board: Board) -> Bool {
-  rules.is_settled(board, @letters, @candidates.sets)
+  rules.are_right(board, @letters, @candidates.sets)
 }
 
 pub table Refusal | message: Str {

@@ -137,3 +137,71 @@ pub spec fn is_settled(board: Board, letters: [Letter?], sets: Sets) -> Bool {
     and fit_letters(board, letters, sets)
     and every source in 0..sets.size { has_rippled(board, sets, source) }
 }
+
+// Every slot has a word, and the second and third rules remove none of them.
+pub spec fn is_viable(board: Board, sets: Sets) -> Bool {
+  are_words(board, sets)
+    and every slot in 0..sets.size { not is_empty(sets, slot) and has_rippled(board, sets, slot) }
+}
+
+// What a complete fill is, in terms that don't depend on the three rules. Each slot has a listed
+// word, no word is used twice, and wherever two slots share a square, their words agree on it.
+pub spec fn is_fill(board: Board, answers: [Word]) -> Bool {
+  answers.size == board.shelves.size
+    and (every slot in 0..answers.size { board.shelves[slot].words.has(answers[slot]) })
+    and every a in 0..answers.size {
+      every b in 0..answers.size {
+        a == b or (answers[a] != answers[b] and agree(board, a, answers[a], b, answers[b]))
+      }
+    }
+}
+
+pub spec fn agree(board: Board, a: Int, a_word: [Letter], b: Int, b_word: [Letter]) -> Bool {
+  every i in 0..squares_of(board, a).size {
+    every j in 0..squares_of(board, b).size {
+      if squares_of(board, a)[i] == squares_of(board, b)[j] { a_word.get(i) == b_word.get(j) }
+    }
+  }
+}
+
+// A complete fill that has every entered letter in its square.
+pub spec fn is_valid_fill(board: Board, letters: [Letter?], answers: [Word]) -> Bool {
+  is_fill(board, answers) and every slot in 0..answers.size {
+    every position, square in squares_of(board, slot) {
+      if square < letters.size and letters[square] is some(letter) {
+        answers[slot].get(position) == letter
+      }
+    }
+  }
+}
+
+pub spec fn has_answers(board: Board, sets: Sets, answers: [Word]) -> Bool {
+  every slot in 0..answers.size {
+    every id: Int {
+      if is_word(board, slot, id) and word_of(board, slot, id) == answers[slot] {
+        has(sets, slot, id)
+      }
+    }
+  }
+}
+
+// No word of any valid complete fill is missing.
+pub spec fn keeps_fills(board: Board, letters: [Letter?], sets: Sets) -> Bool {
+  every answers: List<Word> {
+    if is_valid_fill(board, letters, answers) { has_answers(board, sets, answers) }
+  }
+}
+
+// No word is missing that the three rules could have left, short of a dead end.
+pub spec fn keeps_viable(board: Board, letters: [Letter?], sets: Sets) -> Bool {
+  every other: Sets {
+    if is_viable(board, other) and fit_letters(board, letters, other) { is_within(other, sets) }
+  }
+}
+
+// These are the candidates that the spec asks for.
+pub spec fn are_right(board: Board, letters: [Letter?], sets: Sets) -> Bool {
+  is_settled(board, letters, sets)
+    and keeps_fills(board, letters, sets)
+    and keeps_viable(board, letters, sets)
+}
