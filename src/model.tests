@@ -116,6 +116,7 @@ fn compare(puzzle: Puzzle, model: Model) {
   slots = model.slots()
   for slot, words in actual {
     expect puzzle.candidate_count(slot) == words.size
+    expect puzzle.first_candidates(slot, 2).map(word => spell(word)) == words.first_items(2)
     expect puzzle.is_dead_end(slot) == words.is_empty()
     expect not words.any(word => model.drops(slots, actual, slot, word))
   }

@@ -17,6 +17,26 @@ spec fn State.is_right(self, board: Board) -> Bool {
   rules.are_right(board, @letters, @candidates.sets)
 }
 
+// `answers` has a different listed word for each slot, which fits its crossings and the letters.
+pub spec fn Puzzle.is_valid_fill(self, answers: [Word]) -> Bool {
+  rules.is_valid_fill(@board, @now.letters, answers)
+}
+
+// This is `before` with one square written, and with all that `before` showed saved for undo.
+spec fn Puzzle.is_step_from(self, before: Puzzle, square: Int, content: Letter?) -> Bool {
+  identical(@board, before.board)
+    and identical(@earlier, before.earlier + [before.now])
+    and 0 <= square < before.now.letters.size
+    and @now.letters == before.now.letters.with_item_at(square, content)
+}
+
+spec fn is_open(grid: Grid, row: Int, column: Int) -> Bool {
+  0 <= row < grid.height
+    and 0 <= column < grid.width
+    and grid.squares.get(row * grid.width + column) is some(square)
+    and square is not :block
+}
+
 pub table Refusal | message: Str {
   off_grid        | "that square is off the grid"
   block           | "that square is a block"
@@ -24,6 +44,13 @@ pub table Refusal | message: Str {
 
 // The grid's given letters are entered already. They can be erased, but not undone.
 pub fn Puzzle.new(take grid: Grid, words: WordList) -> Puzzle {
+  claim identical(result.board.grid, old grid) and result.earlier.is_empty()
+  claim every shelf in result.board.shelves {
+    every word: Word {
+      shelf.words.has(word) == (word.size == shelf.length and words.has(word))
+    }
+  }
+
   letters = grid.squares.map(square => if square is :given(letter) { some(letter) } else { none })
   board = Board.new(grid, words)
   candidates = Candidates.new(board, letters)
@@ -37,35 +64,89 @@ pub fn Puzzle.letters(self) -> [Letter?] { @now.letters }
 
 // Returns the words that can still go in the slot, in order.
 pub fn Puzzle.candidates(self, slot: SlotId) -> List<Word> {
+  require slot < @grid().slots.size
+  claim result.is_empty() == @is_dead_end(slot)
+  claim every answers: List<Word> {
+    if @is_valid_fill(answers) { result.has(answers[slot]) }
+  }
+
+  claim every word: Word {
+    result.has(word) == any id: Int {
+      rules.has(@now.candidates.sets, slot, id) and rules.word_of(@board, slot, id) == word
+    }
+  }
+
   @now.candidates.sets[slot].list().map(id => @board.shelves[slot].words[id])
 }
 
 // Returns just the first few of them, which is far quicker than copying tens of thousands.
 pub fn Puzzle.first_candidates(self, slot: SlotId, count: Size) -> List<Word> {
+  require slot < @grid().slots.size
+
   @now.candidates.sets[slot].list().first_items(count).map(id => @board.shelves[slot].words[id])
 }
 
-pub fn Puzzle.candidate_count(self, slot: SlotId) -> Size { @now.candidates.sets[slot].count() }
+pub fn Puzzle.candidate_count(self, slot: SlotId) -> Size {
+  require slot < @grid().slots.size
+
+  @now.candidates.sets[slot].count()
+}
 
 pub fn Puzzle.is_dead_end(self, slot: SlotId) -> Bool {
+  require slot < @grid().slots.size
+  claim result == rules.is_empty(@now.candidates.sets, slot)
+
   @now.candidates.sets[slot].first_from(0) is none
 }
 
 // Returns the slot that ran out of words first, or none if every slot has some. A dead end empties
 // every slot that's connected to it, so this is the one to show to the user.
-pub fn Puzzle.first_dead_end(self) -> SlotId? { @now.candidates.first_dead_end }
+pub fn Puzzle.first_dead_end(self) -> SlotId? {
+  claim if result is some(slot) { @is_dead_end(slot) }
+  claim if result is none {
+    every slot in 0..@board.grid.slots.size { not @is_dead_end(slot) }
+  }
+
+  // Nobody is told to give up on a grid that can still be filled.
+  claim if result is not none {
+    every answers: List<Word> { not @is_valid_fill(answers) }
+  }
+
+  @now.candidates.first_dead_end
+}
 
 // Puts a letter in a square, in place of any that's there. Rows and columns count from 0.
 pub fn Puzzle.enter(edit self, row: Int, column: Int, letter: Letter) {
+  claim succeeds == is_open(@board.grid, row, column)
+  claim if succeeds {
+    @is_step_from(old self, row * @board.grid.width + column, letter)
+  }
+
+  claim if fails { identical(self, old self) }
+
   @write(open_square(@board.grid, row, column), letter)
 }
 
 pub fn Puzzle.erase(edit self, row: Int, column: Int) {
+  claim succeeds == is_open(@board.grid, row, column)
+  claim if succeeds {
+    @is_step_from(old self, row * @board.grid.width + column, none)
+  }
+
+  claim if fails { identical(self, old self) }
+
   @write(open_square(@board.grid, row, column), none)
 }
 
 // Takes back the latest `enter` or `erase` that wasn't refused. Returns false if there's none.
 pub fn Puzzle.undo(edit self) -> Bool {
+  claim result == not (old @earlier).is_empty()
+  claim if result {
+    identical(@board, old @board) and identical(@earlier + [@now], old @earlier)
+  } else {
+    identical(self, old self)
+  }
+
   @now = @earlier.pop() else return false
   true
 }
@@ -78,6 +159,8 @@ fn open_square(grid: Grid, row: Int, column: Int) -> SquareId {
 
 // An edit that changes nothing is still a step, so that a caller can pair each edit with an undo.
 fn Puzzle.write(edit self, square: SquareId, content: Letter?) {
+  claim @is_step_from(old self, square, content)
+
   var letters = @now.letters
   letters[square] = content
   candidates = if @now.letters[square] == content {
