@@ -90,10 +90,70 @@ type Ripple { sets: Sets, first_dead_end: SlotId?, pending: BitSet }
 spec fn Ripple.follows(self, earlier: Ripple) -> Bool {
   @sets.size == earlier.sets.size
     and is_within(@sets, earlier.sets)
+    and (every slot in 0..@sets.size {
+      if @pending.has(slot) {
+        earlier.pending.has(slot) or has_lost_a_word(earlier.sets, @sets, slot)
+      }
+    })
     and every slot in 0..@sets.size {
       @pending.has(slot)
         or (not earlier.pending.has(slot) and identical(@sets[slot], earlier.sets[slot]))
     }
+}
+
+spec fn has_lost_a_word(earlier: Sets, later: Sets, slot: Int) -> Bool {
+  any id: Int { has(earlier, slot, id) and not has(later, slot, id) }
+}
+
+spec fn words_left(sets: Sets, slot: Int, below: Int) -> Int {
+  claim result >= 0
+
+  if below <= 0 {
+    0
+  } else {
+    words_left(sets, slot, below - 1) + if has(sets, slot, below - 1) { 1 } else { 0 }
+  }
+}
+
+// The ripple ends because this falls at each step: a slot only becomes pending by losing a word.
+spec fn Ripple.work_left(self, board: Board, slots: Int) -> Int {
+  claim result >= 0
+
+  if not (0 < slots <= board.shelves.size) { return 0 }
+  slot = slots - 1
+  words = words_left(@sets, slot, board.shelves[slot].words.size)
+  @work_left(board, slot) + words + if @pending.has(slot) { 1 } else { 0 }
+}
+
+proof fn fewer_words(earlier: Sets, later: Sets, slot: Int, below: Int) {
+  require is_within(later, earlier)
+  claim words_left(later, slot, below) <= words_left(earlier, slot, below)
+  claim if any id in 0..below { has(earlier, slot, id) and not has(later, slot, id) } {
+    words_left(later, slot, below) < words_left(earlier, slot, below)
+  }
+
+  if below > 0 { fewer_words(earlier, later, slot, below - 1) }
+}
+
+proof fn less_work(board: Board, earlier: Ripple, later: Ripple, done: SlotId, slots: Int) {
+  require are_words(board, earlier.sets) and slots <= board.shelves.size
+  require later.is_after(earlier, done) and earlier.pending.has(done)
+  claim later.work_left(board, slots) + (if done < slots { 1 } else { 0 })
+    <= earlier.work_left(board, slots)
+
+  if slots > 0 {
+    less_work(board, earlier, later, done, slots - 1)
+    fewer_words(earlier.sets, later.sets, slots - 1, board.shelves[slots - 1].words.size)
+  }
+}
+
+// Since `earlier`, `done` has stopped being pending, and only slots that lost a word have started.
+spec fn Ripple.is_after(self, earlier: Ripple, done: SlotId) -> Bool {
+  is_within(@sets, earlier.sets) and every slot in 0..earlier.sets.size {
+    if @pending.has(slot) {
+      (earlier.pending.has(slot) and slot != done) or has_lost_a_word(earlier.sets, @sets, slot)
+    }
+  }
 }
 
 spec fn Ripple.is_tracked(self, board: Board) -> Bool {
@@ -106,16 +166,19 @@ fn Ripple.settle(take self, board: Board) -> Candidates {
   claim are_words(board, result.sets) and is_within(result.sets, old @sets)
   claim every source in 0..result.sets.size { has_rippled(board, result.sets, source) }
   claim loses_nothing(board, old @sets, result.sets)
+  claim terminates
 
   // Sweeping round the grid lets a slot collect several removals before it passes them on.
   var next: Size = 0
   while (@pending.first_from(next) else @pending.first_from(0)) is some(slot) {
     invariant @is_tracked(board) and is_within(@sets, old @sets)
     invariant loses_nothing(board, old @sets, @sets)
+    decreases @work_left(board, board.shelves.size)
 
-    spec before = @sets
+    spec before = self
     @pass_on(board, slot)
-    proof ruling_out_loses_nothing(board, before, slot, @sets)
+    proof ruling_out_loses_nothing(board, before.sets, slot, @sets)
+    proof less_work(board, before, self, slot, board.shelves.size)
     next = slot + 1
   }
 
@@ -195,7 +258,7 @@ proof fn entering_only_narrows(
 // Removes all that this slot rules out in the others.
 fn Ripple.pass_on(edit self, board: Board, slot: SlotId) {
   proved require @is_tracked(board)
-  claim @is_tracked(board) and slot < @sets.size
+  claim @is_tracked(board) and slot < @sets.size and @is_after(old self, slot)
   claim every target: Int {
     every id: Int {
       has(@sets, target, id)
