@@ -1,4 +1,6 @@
 // Works out which words are left in each slot, by removing words until no rule removes any more.
+part proofs/candidates
+
 import bitset { BitSet }
 import ./board { Board }
 import ./grid { Place, SlotId, SquareId }
@@ -86,81 +88,6 @@ pub fn Candidates.after_erasing(self, board: Board, letters: [Letter?]) -> Candi
 type Ripple { sets: Sets, first_dead_end: SlotId?, pending: BitSet }
   claim is_dead_end_right(@sets, @first_dead_end)
 
-// Since `earlier`, words have only been removed, and each slot that lost any is pending.
-spec fn Ripple.follows(self, earlier: Ripple) -> Bool {
-  @sets.size == earlier.sets.size
-    and is_within(@sets, earlier.sets)
-    and (every slot in 0..@sets.size {
-      if @pending.has(slot) {
-        earlier.pending.has(slot) or has_lost_a_word(earlier.sets, @sets, slot)
-      }
-    })
-    and every slot in 0..@sets.size {
-      @pending.has(slot)
-        or (not earlier.pending.has(slot) and identical(@sets[slot], earlier.sets[slot]))
-    }
-}
-
-spec fn has_lost_a_word(earlier: Sets, later: Sets, slot: Int) -> Bool {
-  any id: Int { has(earlier, slot, id) and not has(later, slot, id) }
-}
-
-spec fn words_left(sets: Sets, slot: Int, below: Int) -> Int {
-  claim result >= 0
-
-  if below <= 0 {
-    0
-  } else {
-    words_left(sets, slot, below - 1) + if has(sets, slot, below - 1) { 1 } else { 0 }
-  }
-}
-
-// The ripple ends because this falls at each step: a slot only becomes pending by losing a word.
-spec fn Ripple.work_left(self, board: Board, slots: Int) -> Int {
-  claim result >= 0
-
-  if not (0 < slots <= board.shelves.size) { return 0 }
-  slot = slots - 1
-  words = words_left(@sets, slot, board.shelves[slot].words.size)
-  @work_left(board, slot) + words + if @pending.has(slot) { 1 } else { 0 }
-}
-
-proof fn fewer_words(earlier: Sets, later: Sets, slot: Int, below: Int) {
-  require is_within(later, earlier)
-  claim words_left(later, slot, below) <= words_left(earlier, slot, below)
-  claim if any id in 0..below { has(earlier, slot, id) and not has(later, slot, id) } {
-    words_left(later, slot, below) < words_left(earlier, slot, below)
-  }
-
-  if below > 0 { fewer_words(earlier, later, slot, below - 1) }
-}
-
-proof fn less_work(board: Board, earlier: Ripple, later: Ripple, done: SlotId, slots: Int) {
-  require are_words(board, earlier.sets) and slots <= board.shelves.size
-  require later.is_after(earlier, done) and earlier.pending.has(done)
-  claim later.work_left(board, slots) + (if done < slots { 1 } else { 0 })
-    <= earlier.work_left(board, slots)
-
-  if slots > 0 {
-    less_work(board, earlier, later, done, slots - 1)
-    fewer_words(earlier.sets, later.sets, slots - 1, board.shelves[slots - 1].words.size)
-  }
-}
-
-// Since `earlier`, `done` has stopped being pending, and only slots that lost a word have started.
-spec fn Ripple.is_after(self, earlier: Ripple, done: SlotId) -> Bool {
-  is_within(@sets, earlier.sets) and every slot in 0..earlier.sets.size {
-    if @pending.has(slot) {
-      (earlier.pending.has(slot) and slot != done) or has_lost_a_word(earlier.sets, @sets, slot)
-    }
-  }
-}
-
-spec fn Ripple.is_tracked(self, board: Board) -> Bool {
-  are_words(board, @sets)
-    and every slot in 0..@sets.size { @pending.has(slot) or has_rippled(board, @sets, slot) }
-}
-
 fn Ripple.settle(take self, board: Board) -> Candidates {
   proved require @is_tracked(board)
   claim are_words(board, result.sets) and is_within(result.sets, old @sets)
@@ -183,76 +110,6 @@ fn Ripple.settle(take self, board: Board) -> Candidates {
   }
 
   Candidates { sets: @sets, first_dead_end: @first_dead_end }
-}
-
-// Each fill, and each viable choice of words, that was among `before` is still among `after`.
-spec fn loses_nothing(board: Board, before: Sets, after: Sets) -> Bool {
-  (every answers: List<Word> {
-    if is_fill(board, answers) and has_answers(board, before, answers) {
-      has_answers(board, after, answers)
-    }
-  })
-    and every other: Sets {
-      if is_viable(board, other) and is_within(other, before) { is_within(other, after) }
-    }
-}
-
-proof fn ruling_out_loses_nothing(board: Board, before: Sets, source: SlotId, after: Sets) {
-  require are_words(board, before) and source < before.size
-  require every slot: Int {
-    every id: Int {
-      if has(before, slot, id) and not has(after, slot, id) {
-        rules_out(board, source, before[source].value, slot, id)
-      }
-    }
-  }
-
-  claim loses_nothing(board, before, after)
-
-  prove every other: Sets {
-    if is_viable(board, other) and is_within(other, before) { is_within(other, after) }
-  } by {
-    prove every slot: Int {
-      every id: Int {
-        if has(other, slot, id) { has(after, slot, id) }
-      }
-    } by {
-      viable_words_stay(board, other, before, source, slot, id)
-    }
-  }
-}
-
-// Fewer words offer fewer letters, so a slot rules out no more with all its words than with some.
-proof fn viable_words_stay(
-  board: Board,
-  viable: Sets,
-  sets: Sets,
-  source: SlotId,
-  slot: Int,
-  id: Int,
-) {
-  require is_viable(board, viable) and is_within(viable, sets)
-  require source < viable.size and source < sets.size and has(viable, slot, id)
-  claim not rules_out(board, source, sets[source].value, slot, id)
-
-  prove not is_empty(viable, source) and has_rippled(board, viable, source)
-  prove not rules_out(board, source, viable[source].value, slot, id)
-  prove every word: Int {
-    if viable[source].has(word) { has(viable, source, word) and sets[source].has(word) }
-  }
-}
-
-proof fn entering_only_narrows(
-  board: Board,
-  before: List<Letter?>,
-  square: SquareId,
-  letter: Letter,
-  sets: Sets,
-) {
-  require square < before.size and before[square] is none
-  require keeps_fills(board, before, sets) and keeps_viable(board, before, sets)
-  claim keeps_fills(board, before.with_item_at(square, letter), sets)
-  claim keeps_viable(board, before.with_item_at(square, letter), sets)
 }
 
 // Removes all that this slot rules out in the others.
