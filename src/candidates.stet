@@ -58,7 +58,6 @@ pub fn Candidates.after_entering(
 
   var ripple = Ripple { sets: @sets, first_dead_end: @first_dead_end, pending: BitSet.new() }
   spec letters = before.with_item_at(square, letter)
-  proof entering_only_narrows(board, before, square, letter, @sets)
   ripple.remove_conflicts(board, square, letter)
   prove keeps_fills(board, letters, ripple.sets)
   prove keeps_viable(board, letters, ripple.sets)
@@ -99,6 +98,8 @@ fn Ripple.settle(take self, board: Board) -> Candidates {
   var next: Size = 0
   while (@pending.first_from(next) else @pending.first_from(0)) is some(slot) {
     invariant @is_tracked(board) and is_within(@sets, old @sets)
+
+    // A slot never rules out a word of a fill that's still among the candidates.
     invariant loses_nothing(board, old @sets, @sets)
     decreases @work_left(board, board.shelves.size)
 
@@ -144,7 +145,6 @@ fn Ripple.remove_conflicts(edit self, board: Board, square: SquareId, entered: L
 
   places = board.grid.places[square]
   for done, place in places {
-    invariant @follows(old self)
     invariant every target: Int {
       every id: Int {
         has(@sets, target, id)
@@ -203,7 +203,6 @@ fn Ripple.remove_unmatched(edit self, board: Board, slot: SlotId, source: BitSet
   }
 
   for position in 0..board.grid.slots[slot].squares.size {
-    invariant @follows(old self) and identical(@sets[slot].value, source)
     invariant every target: Int {
       every id: Int {
         has(@sets, target, id)
@@ -326,7 +325,6 @@ fn Ripple.remove_repeats(edit self, board: Board, slot: SlotId, source: BitSet) 
   only = source.first_from(0) else return
   if source.first_from(only + 1) is not none { return }
   for other, shelf in board.shelves {
-    invariant @follows(old self) and identical(@sets[slot].value, source)
     invariant every target: Int {
       every id: Int {
         has(@sets, target, id)

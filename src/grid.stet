@@ -142,16 +142,7 @@ fn find_places(slots: [Slot], square_count: Size) -> List<List<Place>> {
 
   var places = List.filled(square_count, List<Place>())
   for slot in 0..slots.size {
-    invariant places.size == square_count and are_real(places, slots)
-    invariant every done in 0..slot { is_placed(places, slots, done, slots[done].squares.size) }
-
-    for position, square in slots[slot].squares {
-      invariant places.size == square_count and are_real(places, slots)
-      invariant every done in 0..slot { is_placed(places, slots, done, slots[done].squares.size) }
-      invariant is_placed(places, slots, slot, position)
-
-      places[square].push(Place { slot, position })
-    }
+    for position, square in slots[slot].squares { places[square].push(Place { slot, position }) }
   }
 
   places

@@ -126,22 +126,8 @@ proof fn viable_words_stay(
   require source < viable.size and source < sets.size and has(viable, slot, id)
   claim not rules_out(board, source, sets[source].value, slot, id)
 
-  prove not is_empty(viable, source) and has_rippled(board, viable, source)
   prove not rules_out(board, source, viable[source].value, slot, id)
   prove every word: Int {
     if viable[source].has(word) { has(viable, source, word) and sets[source].has(word) }
   }
-}
-
-proof fn entering_only_narrows(
-  board: Board,
-  before: List<Letter?>,
-  square: SquareId,
-  letter: Letter,
-  sets: Sets,
-) {
-  require square < before.size and before[square] is none
-  require keeps_fills(board, before, sets) and keeps_viable(board, before, sets)
-  claim keeps_fills(board, before.with_item_at(square, letter), sets)
-  claim keeps_viable(board, before.with_item_at(square, letter), sets)
 }
