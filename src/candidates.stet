@@ -134,26 +134,17 @@ fn Ripple.pass_on(edit self, board: Board, slot: SlotId) {
 // Removes the words that would put another letter in this square.
 fn Ripple.remove_conflicts(edit self, board: Board, square: SquareId, entered: Letter) {
   proved require are_words(board, @sets)
-  claim @follows(old self)
-  claim every target: Int {
-    every id: Int {
-      has(@sets, target, id)
-        == (has(old @sets, target, id)
-          and not clashes(board, target, word_of(board, target, id), square, entered))
-    }
-  }
+  claim @keeps(old self, board, (target, word) => {
+    not clashes(board, target, word, square, entered)
+  })
 
   places = board.grid.places[square]
   for done, place in places {
-    invariant every target: Int {
-      every id: Int {
-        has(@sets, target, id)
-          == (has(old @sets, target, id) and every k in 0..done {
-            places[k].slot != target
-              or word_of(board, target, id).get(places[k].position) == entered
-          })
+    invariant @keeps(old self, board, (target, word) => {
+      every k in 0..done {
+        places[k].slot != target or word.get(places[k].position) == entered
       }
-    }
+    })
 
     @keep_letter(board, place, entered)
   }
@@ -161,27 +152,16 @@ fn Ripple.remove_conflicts(edit self, board: Board, square: SquareId, entered: L
 
 fn Ripple.keep_letter(edit self, board: Board, place: Place, entered: Letter) {
   proved require are_words(board, @sets)
-  claim @follows(old self)
-  claim every target: Int {
-    every id: Int {
-      has(@sets, target, id)
-        == (has(old @sets, target, id)
-          and (target != place.slot or word_of(board, target, id).get(place.position) == entered))
-    }
-  }
+  claim @keeps(old self, board, (target, word) => {
+    target != place.slot or word.get(place.position) == entered
+  })
 
   column = board.shelves[place.slot].columns[place.position]
   for letter, words in column {
-    invariant @follows(old self)
-    invariant every target: Int {
-      every id: Int {
-        has(@sets, target, id)
-          == (has(old @sets, target, id)
-            and (target != place.slot
-              or (word_of(board, target, id).get(place.position) is some(own)
-                and (own == entered or _rest.has(own)))))
-      }
-    }
+    invariant @keeps(old self, board, (target, word) => {
+      target != place.slot
+        or (word.get(place.position) is some(own) and (own == entered or _rest.has(own)))
+    })
 
     if letter != entered { @remove(place.slot, words) }
   }
@@ -189,29 +169,17 @@ fn Ripple.keep_letter(edit self, board: Board, place: Place, entered: Letter) {
 
 // Removes the words that cross `slot` with a letter that none of its words, `source`, has there.
 fn Ripple.remove_unmatched(edit self, board: Board, slot: SlotId, source: BitSet) {
-  proved require are_words(board, @sets)
-    and slot < @sets.size
-    and identical(@sets[slot].value, source)
-  claim @follows(old self) and identical(@sets[slot].value, source)
-  claim every target: Int {
-    every id: Int {
-      has(@sets, target, id)
-        == (has(old @sets, target, id)
-          and (target == slot
-            or not is_unmatched(board, slot, source, target, word_of(board, target, id))))
-    }
-  }
+  proved require @can_pass_on(board, slot, source)
+  claim @can_pass_on(board, slot, source)
+  claim @keeps(old self, board, (target, word) => {
+    target == slot or not is_unmatched(board, slot, source, target, word)
+  })
 
   for position in 0..board.grid.slots[slot].squares.size {
-    invariant every target: Int {
-      every id: Int {
-        has(@sets, target, id)
-          == (has(old @sets, target, id)
-            and (target == slot or every at in 0..position {
-              not is_unmatched_at(board, slot, source, at, target, word_of(board, target, id))
-            }))
-      }
-    }
+    invariant @keeps(old self, board, (target, word) => {
+      target == slot
+        or every at in 0..position { not is_unmatched_at(board, slot, source, at, target, word) }
+    })
 
     @match_square(board, Place { slot, position }, source)
   }
@@ -219,83 +187,44 @@ fn Ripple.remove_unmatched(edit self, board: Board, slot: SlotId, source: BitSet
 
 // Does that for the one square that's at `from`.
 fn Ripple.match_square(edit self, board: Board, from: Place, source: BitSet) {
-  proved require are_words(board, @sets)
-    and from.slot < @sets.size
-    and identical(@sets[from.slot].value, source)
-  claim @follows(old self) and identical(@sets[from.slot].value, source)
-  claim every target: Int {
-    every id: Int {
-      has(@sets, target, id)
-        == (has(old @sets, target, id)
-          and (target == from.slot
-            or not is_unmatched_at(
-              board,
-              from.slot,
-              source,
-              from.position,
-              target,
-              word_of(board, target, id),
-            )))
-    }
-  }
+  proved require @can_pass_on(board, from.slot, source)
+  claim @can_pass_on(board, from.slot, source)
+  claim @keeps(old self, board, (target, word) => {
+    target == from.slot
+      or not is_unmatched_at(board, from.slot, source, from.position, target, word)
+  })
 
   places = board.grid.places[board.grid.slots[from.slot].squares[from.position]]
   for done, place in places {
-    invariant @follows(old self) and identical(@sets[from.slot].value, source)
-    invariant every target: Int {
-      every id: Int {
-        has(@sets, target, id)
-          == (has(old @sets, target, id)
-            and (target == from.slot or every k in 0..done {
-              places[k].slot != target
-                or offers(
-                  board,
-                  from.slot,
-                  source,
-                  from.position,
-                  word_of(board, target, id).get(places[k].position),
-                )
-            }))
+    invariant @can_pass_on(board, from.slot, source)
+    invariant @keeps(old self, board, (target, word) => {
+      target == from.slot or every k in 0..done {
+        places[k].slot != target
+          or offers(board, from.slot, source, from.position, word.get(places[k].position))
       }
-    }
+    })
 
     if place.slot != from.slot { @match_crossing(board, from, source, place) }
   }
 }
 
 fn Ripple.match_crossing(edit self, board: Board, from: Place, source: BitSet, place: Place) {
-  proved require are_words(board, @sets)
-    and from.slot < @sets.size
-    and identical(@sets[from.slot].value, source)
+  proved require @can_pass_on(board, from.slot, source)
   proved require place.slot != from.slot
-  claim @follows(old self) and identical(@sets[from.slot].value, source)
-  claim every target: Int {
-    every id: Int {
-      has(@sets, target, id)
-        == (has(old @sets, target, id)
-          and (target != place.slot
-            or offers(
-              board,
-              from.slot,
-              source,
-              from.position,
-              word_of(board, target, id).get(place.position),
-            )))
-    }
-  }
+  claim @can_pass_on(board, from.slot, source)
+  claim @keeps(old self, board, (target, word) => {
+    target != place.slot
+      or offers(board, from.slot, source, from.position, word.get(place.position))
+  })
 
   column = board.shelves[place.slot].columns[place.position]
   for letter, words in column {
-    invariant @follows(old self) and identical(@sets[from.slot].value, source)
-    invariant every target: Int {
-      every id: Int {
-        has(@sets, target, id)
-          == (has(old @sets, target, id)
-            and (target != place.slot
-              or (word_of(board, target, id).get(place.position) is some(own)
-                and (_rest.has(own) or offers(board, from.slot, source, from.position, own)))))
-      }
-    }
+    invariant @can_pass_on(board, from.slot, source)
+    invariant @keeps(old self, board, (target, word) => {
+      target != place.slot
+        or (word.get(place.position) is some(own)
+          and (_rest.has(own) or offers(board, from.slot, source, from.position, own)))
+    })
 
     if not is_offered(board, from, source, letter) { @remove(place.slot, words) }
   }
@@ -310,30 +239,18 @@ fn is_offered(board: Board, from: Place, source: BitSet, letter: Letter) -> Bool
 
 // If `slot` has only one word in `source`, removes that word from the other slots.
 fn Ripple.remove_repeats(edit self, board: Board, slot: SlotId, source: BitSet) {
-  proved require are_words(board, @sets)
-    and slot < @sets.size
-    and identical(@sets[slot].value, source)
-  claim @follows(old self) and identical(@sets[slot].value, source)
-  claim every target: Int {
-    every id: Int {
-      has(@sets, target, id)
-        == (has(old @sets, target, id)
-          and (target == slot or not is_taken(board, slot, source, word_of(board, target, id))))
-    }
-  }
+  proved require @can_pass_on(board, slot, source)
+  claim @can_pass_on(board, slot, source)
+  claim @keeps(old self, board, (target, word) => {
+    target == slot or not is_taken(board, slot, source, word)
+  })
 
   only = source.first_from(0) else return
   if source.first_from(only + 1) is not none { return }
   for other, shelf in board.shelves {
-    invariant every target: Int {
-      every id: Int {
-        has(@sets, target, id)
-          == (has(old @sets, target, id)
-            and (target == slot
-              or target >= other
-              or word_of(board, target, id) != word_of(board, slot, only)))
-      }
-    }
+    invariant @keeps(old self, board, (target, word) => {
+      target == slot or target >= other or word != word_of(board, slot, only)
+    })
 
     if other != slot and shelf.length == board.shelves[slot].length and @sets[other].has(only) {
       @remove(other, source)

@@ -16,6 +16,27 @@ spec fn Ripple.follows(self, earlier: Ripple) -> Bool {
     }
 }
 
+// This follows `earlier`, and has just those of its words that pass the test, which is given each
+// word and its slot.
+spec fn Ripple.keeps(
+  self,
+  earlier: Ripple,
+  board: Board,
+  passes: fn(Int, [Letter]) -> Bool,
+) -> Bool {
+  @follows(earlier) and every slot: Int {
+    every id: Int {
+      has(@sets, slot, id)
+        == (has(earlier.sets, slot, id) and passes(slot, word_of(board, slot, id)))
+    }
+  }
+}
+
+// `source` is what the slot has now.
+spec fn Ripple.can_pass_on(self, board: Board, slot: SlotId, source: BitSet) -> Bool {
+  are_words(board, @sets) and slot < @sets.size and identical(@sets[slot].value, source)
+}
+
 spec fn has_lost_a_word(earlier: Sets, later: Sets, slot: Int) -> Bool {
   any id: Int { has(earlier, slot, id) and not has(later, slot, id) }
 }
@@ -71,6 +92,7 @@ spec fn Ripple.is_after(self, earlier: Ripple, done: SlotId) -> Bool {
   }
 }
 
+// Every slot that could still rule out a word is pending.
 spec fn Ripple.is_tracked(self, board: Board) -> Bool {
   are_words(board, @sets)
     and every slot in 0..@sets.size { @pending.has(slot) or has_rippled(board, @sets, slot) }
