@@ -20,3 +20,16 @@
 5. Undo restores precisely the previous letters and candidates, however many steps back it goes,
    even from a dead end.
 6. An edit that's refused changes nothing.
+
+## Other rules
+- A slot is a run of two or more open squares. A square in no slot can hold a letter, to no effect.
+- A letter is one letter of any alphabet, or a digit. Case is ignored, but accents aren't. A mark
+  that doesn't join its letter into one character is refused.
+- Spaces and `- ' ’ . , ! ?` are left out of a listed phrase. Any other sign makes the whole list
+  be refused, with its line number, since dropping it could invent a word.
+- Entries that come to the same letters are one word. Blank lines are skipped in both files.
+- Letters that are given in the grid can be erased or written over, but not undone.
+- Every accepted `enter` or `erase` is one step for undo, even if it changed nothing. There's no
+  limit on the history, and no redo.
+- Letters can still be entered and erased at a dead end. Erasing or writing over a letter works the
+  candidates out afresh, so the dead end that's called the first may then change.
