@@ -64,8 +64,8 @@ On a 21×21 grid with 500,000 words, loading takes about 0.3 s and 130 MB, enter
 pointer for each slot, and the candidate sets that changed.
 
 ## What's proved
-These hold for every grid, word list and series of edits, in the calls that return. src/rules.stet
-defines the terms.
+These hold for every grid, word list and series of edits, unless a call panics or runs out of
+memory. src/rules.stet defines the terms.
 - A word that belongs to some valid complete fill is always a candidate, so a dead end is never
   reported for a grid that can still be filled.
 - No candidate is left that one of the three rules would remove, and the ripple always ends.
