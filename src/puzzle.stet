@@ -51,6 +51,14 @@ pub fn Puzzle.new(take grid: Grid, words: WordList) -> Puzzle {
     }
   }
 
+  claim result.letters().size == result.grid().squares.size
+  claim every at, square in result.grid().squares {
+    match square {
+      :given(letter) => result.letters()[at] == letter
+      :block | :blank => result.letters()[at] is none
+    }
+  }
+
   letters = grid.squares.map(square => if square is :given(letter) { some(letter) } else { none })
   board = Board.new(grid, words)
   candidates = Candidates.new(board, letters)
@@ -60,7 +68,11 @@ pub fn Puzzle.new(take grid: Grid, words: WordList) -> Puzzle {
 pub fn Puzzle.grid(self) -> read Grid { @board.grid }
 
 // Returns what's entered in each square, in reading order.
-pub fn Puzzle.letters(self) -> [Letter?] { @now.letters }
+pub fn Puzzle.letters(self) -> [Letter?] {
+  claim result == @now.letters
+
+  @now.letters
+}
 
 // Returns the words that can still go in the slot, in order.
 pub fn Puzzle.candidates(self, slot: SlotId) -> List<Word> {
