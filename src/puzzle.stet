@@ -78,6 +78,8 @@ pub fn Puzzle.letters(self) -> [Letter?] {
 pub fn Puzzle.candidates(self, slot: SlotId) -> List<Word> {
   require slot < @grid().slots.size
   claim result.is_empty() == @is_dead_end(slot)
+  claim result.all_distinct(word => word)
+  claim result.size == @now.candidates.sets[slot].list().size
   claim every answers: List<Word> {
     if @is_valid_fill(answers) { result.has(answers[slot]) }
   }
@@ -94,12 +96,16 @@ pub fn Puzzle.candidates(self, slot: SlotId) -> List<Word> {
 // Returns just the first few of them, which is far quicker than copying tens of thousands.
 pub fn Puzzle.first_candidates(self, slot: SlotId, count: Size) -> List<Word> {
   require slot < @grid().slots.size
+  claim result == @candidates(slot).first_items(count)
 
   @now.candidates.sets[slot].list().first_items(count).map(id => @board.shelves[slot].words[id])
 }
 
 pub fn Puzzle.candidate_count(self, slot: SlotId) -> Size {
   require slot < @grid().slots.size
+
+  // Proofs don't know what BitSet.count gives, and listing millions of ids to count them is slow.
+  tested claim result == @now.candidates.sets[slot].list().size
 
   @now.candidates.sets[slot].count()
 }

@@ -58,3 +58,19 @@ test "a refused edit isn't a step" {
   expect puzzle.erase(-1, 0) fails :off_grid
   expect not puzzle.undo()
 }
+
+test "counts and previews match the candidates, on both sides of each machine word's edge" {
+  size = each(0, 1, 63, 64, 65, 128, 129, 1000)
+  listed = List.filled_by(size, n => n.zero_pad(3))
+  var puzzle =
+    Puzzle.new(Grid.parse("..."), WordList.parse((listed.reversed() + listed).join("\n")))
+  suffix = each("", "3", "4")
+  for char in suffix.chars { puzzle.enter(0, 2, letter_of(char)) }
+
+  expected = listed.filter(word => word.ends_with(suffix))
+  expect puzzle.spelled() == [expected]
+  expect puzzle.candidate_count(0) == expected.size
+  for count in [0, 1, 6, 64, 65, expected.size, expected.size + 1] {
+    expect puzzle.first_candidates(0, count).map(word => spell(word)) == expected.first_items(count)
+  }
+}
