@@ -12,7 +12,9 @@ pub type Word = List<Letter>
 // Returns none if the character is neither a letter nor a digit.
 pub fn Letter.of(char: Char) -> Letter? {
   if not unicode.is_letter(char) and not unicode.is_digit(char) { return none }
-  Letter { char: unicode.upper_char(char) }
+
+  // A few letters have two forms that upper_char leaves apart, such as ß and ẞ.
+  Letter { char: unicode.upper_char(unicode.fold_char(char)) }
 }
 
 pub fn spell(word: [Letter]) -> Text {
@@ -29,6 +31,18 @@ pub fn characters(text: Str) -> List<Char> {
 
 expect Letter.of('a') == Letter.of('A')
 expect Letter.of('é')?.char == 'É'
+expect Letter.of('ẞ') == Letter.of('ß')
+expect Letter.of('İ') != Letter.of('I')
 expect Letter.of('7')?.char == '7'
 expect Letter.of('#') is none
 expect characters("e\u{301}a") == ['é', 'a']
+
+test "every case of a letter is the same letter" {
+  for code in 0..0x20000 {
+    char = Char.of(u32(code)) else continue
+    letter = Letter.of(char) else continue
+    expect Letter.of(letter.char) == letter
+    expect Letter.of(unicode.upper_char(char)) == letter
+    expect Letter.of(unicode.fold_char(char)) == letter
+  }
+}
