@@ -27,6 +27,8 @@
   that doesn't join its letter into one character is refused.
 - Spaces and `- ' ’ . , ! ?` are left out of a listed phrase. Any other sign makes the whole list
   be refused, with its line number, since dropping it could invent a word.
+- A line ends in LF or CR LF. A word list with another kind of line break inside a line, such as a
+  lone CR, is refused, even if the break is in a score, where it would hide the words after it.
 - Entries that come to the same letters are one word. Blank lines are skipped in both files.
 - Letters that are given in the grid can be erased or written over, but not undone.
 - Every accepted `enter` or `erase` is one step for undo, even if it changed nothing. There's no

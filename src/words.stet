@@ -112,7 +112,10 @@ pub fn WordList.shelf(self, length: Size) -> Frozen<Shelf> {
 pub data BadWord { line: Int, char: Char }
 
 pub BadWord is Shown {
-  fn text(self) -> Text { "line {@line}: '{@char}' can't be part of a word" }
+  fn text(self) -> Text {
+    if is_line_break(@char) { return "line {@line}: lines have to end in LF or CR LF" }
+    "line {@line}: '{@char}' can't be part of a word"
+  }
 }
 
 // Reads a word or a phrase from each line, as it would be written in a grid: in upper case, and
@@ -121,20 +124,36 @@ pub BadWord is Shown {
 pub fn WordList.parse(text: Str) -> WordList {
   var words = List<Word>()
   for index, line in text.lines() {
-    var word = Word()
-    for char in characters(line.cut(';').0.trim()) {
-      if Letter.of(char) is some(letter) {
-        word.push(letter)
-      } else if not is_left_out(char) {
-        // Dropping this could invent a word, as in making ATT of AT&T.
-        fail BadWord { line: index + 1, char }
-      }
-    }
-
+    word = read_word(line, index + 1)
     if not word.is_empty() { words.push(word) }
   }
 
   WordList.of(words)
 }
 
+// Returns no letters for a blank line.
+fn read_word(line: Str, line_number: Int) -> Word {
+  (entry, score) = line.cut(';')
+  var word = Word()
+  for char in characters(entry.trim()) {
+    if Letter.of(char) is some(letter) {
+      word.push(letter)
+    } else if not is_left_out(char) {
+      // Dropping this could invent a word, as in making ATT of AT&T.
+      fail BadWord { line: line_number, char }
+    }
+  }
+
+  // If a list's lines end in some other way than LF, all of its later words would pass for a score.
+  for char in (score else "").trim_end().chars {
+    if is_line_break(char) { fail BadWord { line: line_number, char } }
+  }
+
+  word
+}
+
 fn is_left_out(char: Char) -> Bool { char is ' ' | '-' | '\'' | '’' | '.' | ',' | '!' | '?' }
+
+fn is_line_break(char: Char) -> Bool {
+  char is '\r' | '\u{b}' | '\u{c}' | '\u{85}' | '\u{2028}' | '\u{2029}'
+}

@@ -19,6 +19,16 @@ test "phrases and scored lists are read as they'd be written in a grid" {
 expect WordList.parse("cat\n\nAT&T") fails BadWord { line: 3, char: '&' }
 expect WordList.parse("cat\t50") fails BadWord { line: 1, char: '\t' }
 
+test "a score can't hide the words after a strange line break" {
+  char = each('\r', '\u{b}', '\u{c}', '\u{85}', '\u{2028}', '\u{2029}')
+  score = each("", ";", ";50")
+  expect WordList.parse("at\ncat{score}{char}dog;50") fails problem
+    and problem == BadWord { line: 2, char }
+  expect BadWord { line: 2, char }.text() == "line 2: lines have to end in LF or CR LF"
+}
+
+expect listed("cat;50\r\r\ndog;50\r", 3) == ["CAT", "DOG"]
+
 test "the index has the words with each letter at each position" {
   shelf = WordList.parse("ab\nba\nbb").shelf(2)
   b = Letter.of('b') else panic("b is a letter")
