@@ -122,8 +122,19 @@ pub BadWord is Shown {
 // with no spaces or joining punctuation. Many lists give a score after a semicolon, which is
 // ignored.
 pub fn WordList.parse(text: Str) -> WordList {
+  // Every line's word is in the list, and no other word is.
+  claim if succeeds {
+    every word: Word { result.has(word) == is_listed(text.lines(), word) }
+  }
+
+  claim succeeds == every line in text.lines() { is_readable(line) }
+
   var words = List<Word>()
-  for index, line in text.lines() {
+  lines = text.lines()
+  for index, line in lines {
+    invariant every other: Word { words.has(other) == is_listed(lines[..index], other) }
+    invariant every earlier in lines[..index] { is_readable(earlier) }
+
     word = read_word(line, index + 1)
     if not word.is_empty() { words.push(word) }
   }
@@ -131,11 +142,35 @@ pub fn WordList.parse(text: Str) -> WordList {
   WordList.of(words)
 }
 
+// The characters of a line's word or phrase, without its margins or its score.
+spec fn entry_of(line: Str) -> [Char] {
+  if characters(line.cut(';').0.trim()) returns chars { return chars }
+  []
+}
+
+spec fn letters_of(entry: [Char]) -> [Letter] { entry.filter_map(char => Letter.of(char)) }
+
+spec fn is_listed(lines: [Str], word: [Letter]) -> Bool {
+  word.size > 0 and any line in lines { letters_of(entry_of(line)) == word }
+}
+
+spec fn is_readable(line: Str) -> Bool {
+  (every char in entry_of(line) { Letter.of(char) is not none or is_left_out(char) })
+    and not (line.cut(';').1 is some(score)
+      and any char in score.trim_end().char_list() { is_line_break(char) })
+}
+
 // Returns no letters for a blank line.
 fn read_word(line: Str, line_number: Int) -> Word {
+  claim succeeds == is_readable(line)
+  claim if succeeds { result == letters_of(entry_of(line)) }
+
   (entry, score) = line.cut(';')
   var word = Word()
-  for char in characters(entry.trim()) {
+  chars = characters(entry.trim())
+  for at, char in chars {
+    invariant word == letters_of(chars[..at])
+
     if Letter.of(char) is some(letter) {
       word.push(letter)
     } else if not is_left_out(char) {

@@ -36,3 +36,76 @@ test "the index has the words with each letter at each position" {
   expect shelf.columns[0][b].list() == [1, 2]
   expect shelf.columns[1][b].list() == [0, 2]
 }
+
+// What may be typed in an entry, and what a grid would have for it.
+table Piece   | typed: Str | squares: Str {
+  lower       | "a"        | "A"
+  upper       | "A"        | "A"
+  last        | "z"        | "Z"
+  digit       | "0"        | "0"
+  accented    | "é"        | "É"
+  two_part    | "E\u{301}" | "É"
+  final_sigma | "ς"        | "Σ"
+  sharp_s     | "ẞ"        | "ß"
+  caseless    | "字"       | "字"
+  four_bytes  | "𐐨"        | "𐐀"
+  space       | " "        | ""
+  hyphen      | "-"        | ""
+  apostrophes | "'’"       | ""
+  stops       | ".,!?"     | ""
+}
+
+table Ending | typed: Str {
+  plain      | "\n"
+  windows    | "\r\n"
+  margin     | " \t\n\t"
+  gap        | "\n\n"
+  score      | ";50\n"
+  note       | "\t; 5;R&B é\r\n"
+}
+
+data Entry { pieces: List<Piece>, ending: Ending }
+
+fn Entry.phrase(self) -> Text { @pieces.map(piece => piece.typed).join("") }
+
+fn Entry.answer(self) -> Text { @pieces.map(piece => piece.squares).join("") }
+
+fn file_of(entries: [Entry]) -> Text {
+  entries.map(entry => entry.phrase() + entry.ending.typed).join("")
+}
+
+test "a list has the word of each line, and no others" (entries: List<Entry>, last: Entry) {
+  var found = List<Text>()
+  for _, shelf in WordList.parse(file_of(entries) + last.phrase()).shelves {
+    found.append(shelf.words.map(word => spell(word)))
+  }
+
+  answers = (entries + [last]).map(entry => entry.answer()).filter(answer => not answer.is_empty())
+  expect found.sorted() == Set.of(answers).keys().sorted()
+}
+
+test "a sign is refused with its line's number" (
+  before: List<Entry>,
+  entry: Entry,
+  after: List<Entry>,
+) {
+  start = file_of(before) + entry.phrase()
+  expect WordList.parse("{start}&{file_of(after)}") fails problem
+    and problem == BadWord { line: start.count("\n") + 1, char: '&' }
+}
+
+test "each ASCII character is kept, left out or refused" {
+  byte = u8(each(0..128))
+  text = "xx{Char(byte)}yy"
+  if byte.is_letter() or byte.is_digit() {
+    expect listed(text, 5) == [text.upper_ascii()]
+  } else if " -'.,!?".bytes.has(byte) {
+    expect listed(text, 4) == ["XXYY"]
+  } else if byte == ';' {
+    expect listed(text, 2) == ["XX"]
+  } else if byte == '\n' {
+    expect listed(text, 2) == ["XX", "YY"]
+  } else {
+    expect WordList.parse(text) fails problem and problem == BadWord { line: 1, char: Char(byte) }
+  }
+}
