@@ -1,4 +1,6 @@
 // A grid's shape: its squares, its numbered slots, and where those cross.
+part slot_rules
+
 import ./letters { Letter, characters }
 
 // Squares are numbered from 0 in reading order, and slots by their position in `Grid.slots`.
@@ -30,6 +32,8 @@ pub type Grid {
   // For each square, where it is in the slots that pass through it.
   pub readonly places: List<List<Place>>,
 }
+  claim @squares.size == @width * @height
+  claim are_slots_right(@squares, @width, @slots)
   claim @places.size == @squares.size
   claim are_real(@places, @slots)
   claim every slot in 0..@slots.size { is_placed(@places, @slots, slot, @slots[slot].squares.size) }
@@ -69,6 +73,8 @@ pub GridError is Shown {
 pub fn Grid.parse(text: Str) -> Grid {
   var squares = List<Square>(), width: Size = 0, height: Size = 0
   for index, line in text.lines() {
+    invariant squares.size == width * height
+
     row = characters(line.trim())
     if row.is_empty() { continue }
     if height > 0 and row.size != width { fail GridError.uneven(index + 1) }
@@ -105,11 +111,23 @@ fn square_of(char: Char) -> Square? {
 }
 
 fn find_slots(squares: [Square], width: Size) -> List<Slot> {
+  claim are_slots_right(squares, width, result)
+
   var across = List<Slot>(), down = List<Slot>(), number: Size = 0
   for start in 0..squares.size {
-    row_start = start - start % width
-    rightward = run_from(squares, start, 1, row_start, row_start + width)
-    downward = run_from(squares, start, width, 0, squares.size)
+    invariant number == numbers_in(squares, width, start)
+    invariant are_in_order(across) and has_runs(squares, width, :across, across, start)
+    invariant are_in_order(down) and has_runs(squares, width, :down, down, start)
+    invariant every slot in across {
+      slot.direction is :across and slot.number <= number and slot.is_right(squares, width)
+    }
+
+    invariant every slot in down {
+      slot.direction is :down and slot.number <= number and slot.is_right(squares, width)
+    }
+
+    rightward = run_from(squares, width, :across, start)
+    downward = run_from(squares, width, :down, start)
     if rightward.size > 1 or downward.size > 1 { number += 1 }
     if rightward.size > 1 {
       across.push(Slot { number, direction: :across, squares: rightward })
@@ -123,12 +141,44 @@ fn find_slots(squares: [Square], width: Size) -> List<Slot> {
   across + down
 }
 
-// Returns the run of open squares, `step` apart and within `low..high`, that begins at `start`.
-// It's empty if `start` is a block, or is in the middle of a run.
-fn run_from(squares: [Square], start: SquareId, step: Size, low: Int, high: Int) -> List<SquareId> {
+// Returns the run of open squares that begins at `start`. It's empty if `start` is a block, or is
+// in the middle of a run.
+fn run_from(
+  squares: [Square],
+  width: Size,
+  direction: Direction,
+  start: SquareId,
+) -> List<SquareId> {
+  require width > 0
+  claim (result.size > 1) == starts_run(squares, width, direction, start)
+  claim if result.size > 1 {
+    result[0] == start and is_run(squares, width, direction, result)
+  }
+
+  row_start = start - start % width
+  (step, low, high) = match direction {
+    :across => (1, row_start, row_start + width)
+    :down => (width, 0, squares.size)
+  }
+
   var run = List<SquareId>(), square = start
   if start - step >= low and squares[start - step] is not :block { return run }
   while square < high and squares[square] is not :block {
+    invariant square >= start
+    invariant if direction is :across and square < high { square % width == square - row_start }
+    invariant if run.is_empty() {
+      square == start
+    } else {
+      run[0] == start
+        and run[run.size - 1] == square - step
+        and is_open(squares, square - step)
+        and (direction is :down or (square - 1) % width == square - 1 - row_start)
+    }
+
+    invariant every k in 1..run.size {
+      joins_next(squares, width, direction, run[k - 1]) and run[k] == run[k - 1] + step
+    }
+
     run.push(square)
     square += step
   }

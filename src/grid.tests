@@ -49,7 +49,7 @@ fn runs(lines: [List<Int>], is_block: [Bool]) -> List<List<Int>> {
   found.filter(run => run.size >= 2).sorted()
 }
 
-test "every small grid has a slot for each run, and no others" {
+test "every small grid has a numbered slot for each run, and no others" {
   (width, height) = each((1, 6), (6, 1), (3, 4), (4, 3))
   rows = List.filled_by(height, row => List.filled_by(width, column => row * width + column))
   columns = List.filled_by(width, column => rows.map(row => row[column]))
@@ -57,7 +57,19 @@ test "every small grid has a slot for each run, and no others" {
     is_block = List.filled_by(width * height, square => (pattern >> square) & 1 == 1)
     lines = rows.map(row => row.map(square => if is_block[square] { "#" } else { "." }).join(""))
     grid = Grid.parse(lines.join("\n"))
-    expect grid.slots.map(slot => slot.squares.map(square => Int(square)))
-      == runs(rows, is_block) + runs(columns, is_block)
+    (across, down) = (runs(rows, is_block), runs(columns, is_block))
+    expect grid.slots.map(slot => slot.squares.map(square => Int(square))) == across + down
+
+    starts = Set.of((across + down).map(run => run[0]))
+    names = across.map(run => "{starts.count(start => start <= run[0])}A")
+      + down.map(run => "{starts.count(start => start <= run[0])}D")
+    expect grid.slots.map(slot => slot.name()) == names
+    for slot, name in names { expect grid.find_slot(name) == slot }
   }
+}
+
+test "a slot with a long number isn't mistaken for one with a short one" {
+  grid = Grid.parse("..#".repeat(120))
+  for slot in 0..120 { expect grid.find_slot("{slot + 1}a") == slot }
+  expect grid.find_slot(each("121A", "0A", "1", "A", "1D", "")) is none
 }
