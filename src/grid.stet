@@ -71,14 +71,24 @@ pub GridError is Shown {
 // Reads a row from each line that isn't blank: # is a block, . is an empty square, and a letter is
 // one that's already entered.
 pub fn Grid.parse(text: Str) -> Grid {
+  // Each row's characters are its squares, and no row is lost.
+  claim if succeeds {
+    are_rows(text.lines(), result.width, result.height, result.squares)
+  }
+
   var squares = List<Square>(), width: Size = 0, height: Size = 0
-  for index, line in text.lines() {
-    invariant squares.size == width * height
+  lines = text.lines()
+  for index, line in lines {
+    invariant squares.size == width * height and are_rows(lines[..index], width, height, squares)
 
     row = characters(line.trim())
     if row.is_empty() { continue }
     if height > 0 and row.size != width { fail GridError.uneven(index + 1) }
-    for char in row {
+    spec above = squares
+    for at, char in row {
+      invariant squares.map(square => some(square))
+        == above.map(square => some(square)) + row[..at].map(square_of)
+
       squares.push(square_of(char) else fail GridError.bad_square(index + 1, char))
     }
 
@@ -89,6 +99,18 @@ pub fn Grid.parse(text: Str) -> Grid {
   if height == 0 { fail GridError.empty }
   slots = find_slots(squares, width)
   Grid { width, height, places: find_places(slots, squares.size), squares, slots }
+}
+
+// The characters of a line, without its margins.
+spec fn row_of(line: Str) -> [Char] {
+  if characters(line.trim()) returns chars { return chars }
+  []
+}
+
+spec fn are_rows(lines: [Str], width: Int, height: Int, squares: [Square]) -> Bool {
+  height == lines.count(line => row_of(line).size > 0)
+    and (every line in lines { row_of(line).size == 0 or row_of(line).size == width })
+    and squares.map(square => some(square)) == lines.flat_map(line => row_of(line).map(square_of))
 }
 
 // Returns the square at this row and column, both counted from 0, or none if it's off the grid.

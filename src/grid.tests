@@ -73,3 +73,31 @@ test "a slot with a long number isn't mistaken for one with a short one" {
   for slot in 0..120 { expect grid.find_slot("{slot + 1}a") == slot }
   expect grid.find_slot(each("121A", "0A", "1", "A", "1D", "")) is none
 }
+
+// What may be typed in a square, and what it stands for.
+table Cell | typed: Str | meant: Char {
+  block    | "#"        | '#'
+  blank    | "."        | '.'
+  lower    | "a"        | 'A'
+  upper    | "Z"        | 'Z'
+  digit    | "7"        | '7'
+  two_part | "e\u{301}" | 'É'
+}
+
+fn char_of(square: Square) -> Char {
+  match square {
+    :block => '#'
+    :blank => '.'
+    :given(letter) => letter.char
+  }
+}
+
+test "a grid has the squares that were typed" (first: Cell, rest: List<Cell>) {
+  cells = [first] + rest
+  width = min(each(1, 2, 5), cells.size)
+  kept = cells.first_items(cells.size - cells.size % width)
+  rows = kept.chunks(width).map(row => row.map(cell => cell.typed).join(""))
+  grid = Grid.parse(rows.join(each("\n", " \r\n\r\n\t")))
+  expect grid.width == width and grid.height == rows.size
+  expect grid.squares.map(char_of) == kept.map(cell => cell.meant)
+}
