@@ -1,5 +1,5 @@
 // The terms and lemmas that prove the ripple right. None of this is compiled.
-part of candidates
+part of ripple
 
 // Since `earlier`, words have only been removed, and each slot that lost any is pending.
 spec fn Ripple.follows(self, earlier: Ripple) -> Bool {

@@ -1,0 +1,225 @@
+// Removes words from the slots, until no rule removes any more.
+part proofs/ripple
+
+import bitset { BitSet }
+import ./board { Board }
+import ./grid { Place, SlotId, SquareId }
+import ./letters { Letter, Word }
+import ./rules {
+  Sets, are_words, clashes, has, has_answers, has_rippled, is_empty, is_fill, is_taken,
+  is_unmatched, is_unmatched_at, is_viable, is_within, offers, rules_out, word_of,
+}
+
+// Candidates that haven't settled yet. A slot is pending if it may still rule out others' words.
+pub type Ripple {
+  pub readonly sets: Sets,
+  pub readonly first_dead_end: SlotId?,
+  pub readonly pending: BitSet,
+}
+  claim is_dead_end_right(@sets, @first_dead_end)
+
+pub spec fn is_dead_end_right(sets: Sets, dead_end: SlotId?) -> Bool {
+  match dead_end {
+    some(slot) => slot < sets.size and is_empty(sets, slot)
+    none => every slot in 0..sets.size { not is_empty(sets, slot) }
+  }
+}
+
+pub fn Ripple.new(take sets: Sets, take pending: BitSet) -> Ripple {
+  Ripple { first_dead_end: sets.find_where(set => set.first_from(0) is none), sets, pending }
+}
+
+pub fn Ripple.resume(take sets: Sets, first_dead_end: SlotId?) -> Ripple {
+  proved require is_dead_end_right(sets, first_dead_end)
+
+  Ripple { sets, first_dead_end, pending: BitSet.new() }
+}
+
+pub fn Ripple.settle(edit self, board: Board) {
+  proved require @is_tracked(board)
+  claim are_words(board, @sets) and is_within(@sets, old @sets)
+  claim every source in 0..@sets.size { has_rippled(board, @sets, source) }
+  claim loses_nothing(board, old @sets, @sets)
+  claim terminates
+
+  // Sweeping round the grid lets a slot collect several removals before it passes them on.
+  var next: Size = 0
+  while (@pending.first_from(next) else @pending.first_from(0)) is some(slot) {
+    invariant @is_tracked(board) and is_within(@sets, old @sets)
+
+    // A slot never rules out a word of a fill that's still among the candidates.
+    invariant loses_nothing(board, old @sets, @sets)
+    decreases @work_left(board, board.shelves.size)
+
+    spec before = self
+    @pass_on(board, slot)
+    proof ruling_out_loses_nothing(board, before.sets, slot, @sets)
+    proof less_work(board, before, self, slot, board.shelves.size)
+    next = slot + 1
+  }
+}
+
+// Removes all that this slot rules out in the others.
+fn Ripple.pass_on(edit self, board: Board, slot: SlotId) {
+  proved require @is_tracked(board)
+  claim @is_tracked(board) and slot < @sets.size and @is_after(old self, slot)
+  claim every target: Int {
+    every id: Int {
+      has(@sets, target, id)
+        == (has(old @sets, target, id)
+          and not rules_out(board, slot, (old @sets)[slot].value, target, id))
+    }
+  }
+
+  @pending.remove(slot)
+  source = @sets[slot]
+  @remove_unmatched(board, slot, source.value)
+  @remove_repeats(board, slot, source.value)
+}
+
+// Removes the words that would put another letter in this square.
+pub fn Ripple.remove_conflicts(edit self, board: Board, square: SquareId, entered: Letter) {
+  proved require are_words(board, @sets)
+  claim @keeps(old self, board, (target, word) => {
+    not clashes(board, target, word, square, entered)
+  })
+
+  places = board.grid.places[square]
+  for done, place in places {
+    invariant @keeps(old self, board, (target, word) => {
+      every k in 0..done {
+        places[k].slot != target or word.get(places[k].position) == entered
+      }
+    })
+
+    @keep_letter(board, place, entered)
+  }
+}
+
+fn Ripple.keep_letter(edit self, board: Board, place: Place, entered: Letter) {
+  proved require are_words(board, @sets)
+  claim @keeps(old self, board, (target, word) => {
+    target != place.slot or word.get(place.position) == entered
+  })
+
+  column = board.shelves[place.slot].columns[place.position]
+  for letter, words in column {
+    invariant @keeps(old self, board, (target, word) => {
+      target != place.slot
+        or (word.get(place.position) is some(own) and (own == entered or _rest.has(own)))
+    })
+
+    if letter != entered { @remove(place.slot, words) }
+  }
+}
+
+// Removes the words that cross `slot` with a letter that none of its words, `source`, has there.
+fn Ripple.remove_unmatched(edit self, board: Board, slot: SlotId, source: BitSet) {
+  proved require @can_pass_on(board, slot, source)
+  claim @can_pass_on(board, slot, source)
+  claim @keeps(old self, board, (target, word) => {
+    target == slot or not is_unmatched(board, slot, source, target, word)
+  })
+
+  for position in 0..board.grid.slots[slot].squares.size {
+    invariant @keeps(old self, board, (target, word) => {
+      target == slot
+        or every at in 0..position { not is_unmatched_at(board, slot, source, at, target, word) }
+    })
+
+    @match_square(board, Place { slot, position }, source)
+  }
+}
+
+// Does that for the one square that's at `from`.
+fn Ripple.match_square(edit self, board: Board, from: Place, source: BitSet) {
+  proved require @can_pass_on(board, from.slot, source)
+  claim @can_pass_on(board, from.slot, source)
+  claim @keeps(old self, board, (target, word) => {
+    target == from.slot
+      or not is_unmatched_at(board, from.slot, source, from.position, target, word)
+  })
+
+  places = board.grid.places[board.grid.slots[from.slot].squares[from.position]]
+  for done, place in places {
+    invariant @can_pass_on(board, from.slot, source)
+    invariant @keeps(old self, board, (target, word) => {
+      target == from.slot or every k in 0..done {
+        places[k].slot != target
+          or offers(board, from.slot, source, from.position, word.get(places[k].position))
+      }
+    })
+
+    if place.slot != from.slot { @match_crossing(board, from, source, place) }
+  }
+}
+
+fn Ripple.match_crossing(edit self, board: Board, from: Place, source: BitSet, place: Place) {
+  proved require @can_pass_on(board, from.slot, source)
+  proved require place.slot != from.slot
+  claim @can_pass_on(board, from.slot, source)
+  claim @keeps(old self, board, (target, word) => {
+    target != place.slot
+      or offers(board, from.slot, source, from.position, word.get(place.position))
+  })
+
+  column = board.shelves[place.slot].columns[place.position]
+  for letter, words in column {
+    invariant @can_pass_on(board, from.slot, source)
+    invariant @keeps(old self, board, (target, word) => {
+      target != place.slot
+        or (word.get(place.position) is some(own)
+          and (_rest.has(own) or offers(board, from.slot, source, from.position, own)))
+    })
+
+    if not is_offered(board, from, source, letter) { @remove(place.slot, words) }
+  }
+}
+
+fn is_offered(board: Board, from: Place, source: BitSet, letter: Letter) -> Bool {
+  claim result == offers(board, from.slot, source, from.position, letter)
+
+  board.shelves[from.slot].columns[from.position].get(letter) is some(words)
+    and source.has_any(words)
+}
+
+// If `slot` has only one word in `source`, removes that word from the other slots.
+fn Ripple.remove_repeats(edit self, board: Board, slot: SlotId, source: BitSet) {
+  proved require @can_pass_on(board, slot, source)
+  claim @can_pass_on(board, slot, source)
+  claim @keeps(old self, board, (target, word) => {
+    target == slot or not is_taken(board, slot, source, word)
+  })
+
+  only = source.first_from(0) else return
+  if source.first_from(only + 1) is not none { return }
+  for other, shelf in board.shelves {
+    invariant @keeps(old self, board, (target, word) => {
+      target == slot or target >= other or word != word_of(board, slot, only)
+    })
+
+    if other != slot and shelf.length == board.shelves[slot].length and @sets[other].has(only) {
+      @remove(other, source)
+    }
+  }
+}
+
+// Every removal goes through here, so none can fail to ripple.
+fn Ripple.remove(edit self, slot: SlotId, words: BitSet) {
+  claim @follows(old self)
+  claim every other in 0..@sets.size {
+    other == slot or identical(@sets[other], (old @sets)[other])
+  }
+
+  claim every target: Int {
+    every id: Int {
+      has(@sets, target, id)
+        == (has(old @sets, target, id) and not (target == slot and words.has(id)))
+    }
+  }
+
+  if not @sets[slot].has_any(words) { return }
+  @sets[slot].edit_value(set => set.remove_all(words))
+  @pending.add(slot)
+  if @first_dead_end is none and @sets[slot].first_from(0) is none { @first_dead_end = slot }
+}
