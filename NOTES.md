@@ -5,17 +5,19 @@
   changes, so it doesn't. An empty slot offers no letter to its crossings, so every slot that's
   connected to it empties too, and all of them are dead ends. Since that hides where the trouble
   began, the slot that ran out first is reported as well.
-- **What's left at a dead end, in a grid whose parts don't touch?** The other parts keep their
-  candidates. A word that was a dead slot's only choice on its way to empty may or may not have been
-  taken from them, and of two separate slots with the same only choice, either may be the one that
-  loses it. This is the only case in which the order of the removals affects the candidates.
+- **What's left at a dead end, in a grid whose parts don't touch?** The spec doesn't say whether a
+  word stays banned once the slot whose only choice it was has run out. Here it comes back, so a
+  dead part takes nothing from the others. If two parts can each keep words, but not both at once,
+  the rules don't say which is the dead end. The choice depends on the letters alone, and not on the
+  order that they came in, so it may not be the part that was edited last.
 
 ## Rules that must always hold
 1. A word that belongs to some valid complete fill is never removed.
 2. No candidate is left that conflicts with an entered letter, that has a letter which a crossing
    slot can't match, or that's another slot's only remaining choice.
 3. No word is missing without one of those reasons, so erasing a letter brings back the words that
-   only it had ruled out.
+   only it had ruled out. That holds at a dead end too, and a part of the grid is emptied only if it
+   can't keep words along with the parts that do.
 4. A slot is reported as a dead end exactly when it has no candidates.
 5. Undo restores precisely the previous letters and candidates, however many steps back it goes,
    even from a dead end.

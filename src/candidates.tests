@@ -53,7 +53,7 @@ test "an entered letter ripples through crossings and repeats" {
   board = board_of("../..", "at am to me no on an")
   before = Candidates.new(board, given_letters(board))
   t = Letter.of('t') else panic("t is a letter")
-  after = before.after_entering(board, 1, t, proof_only(given_letters(board)))
+  after = before.after_entering(board, 1, t, given_letters(board))
   expect describe(board, before)
     == "1A=AM,AN,AT,NO,ON,TO 3A=ME,NO,ON,TO 1D=AM,AN,AT,NO,ON,TO 2D=ME,NO,ON,TO"
   expect describe(board, after) == "1A=AT 3A=NO 1D=AN 2D=TO"
@@ -70,6 +70,29 @@ test "a slot with no words of its length is a dead end from the start" {
 
 test "two slots can't share their only word, even if it's listed twice" {
   expect settled("..#..", "at AT") == "1A=AT 2A= dead:2A"
+}
+
+test "a slot that runs out gives back the word that was its only choice" {
+  // 1A is down to CAT before 2D, which has no word that starts with T, empties it.
+  expect settled("C..#.../##.####", "cat dog emu at") == "1A= 3A=CAT,DOG,EMU 2D= dead:2D"
+}
+
+test "a slot that gets its word back isn't a dead end, though it ran out first" {
+  // 1A takes CAT from 3A, and only then does 4A turn out not to fit 2D.
+  expect settled("C..##C../##..####", "cat to") == "1A= 3A=CAT 4A= 2D= dead:2D"
+}
+
+test "a part that collapsed for want of a dead slot's word comes back" {
+  expect settled("C..##C../##..#.##", "cat to co") == "1A= 3A=CAT 4A= 2D= 3D=CO dead:2D"
+}
+
+test "of two parts that need the same words, the one that ran out first loses them" {
+  expect settled("A.#A./#.##.", "at to") == "1A=AT 3A= 2D=TO 4D= dead:3A"
+  expect settled("..#AT/#.##O", "at to") == "1A= 3A=AT 2D= 4D=TO dead:1A"
+}
+
+test "a slot with no crossings runs out only if other slots have all its words" {
+  expect settled("...#...#C..", "cat dog") == "1A=DOG 2A= 3A=CAT dead:2A"
 }
 
 expect settled(".", "at") == ""

@@ -184,9 +184,9 @@ fn Puzzle.write(edit self, square: SquareId, content: Letter?) {
   candidates = if @now.letters[square] == content {
     @now.candidates
   } else if @now.letters[square] is none and content is some(letter) {
-    @now.candidates.after_entering(@board, square, letter, proof_only(@now.letters))
+    @now.candidates.after_entering(@board, square, letter, @now.letters)
   } else {
-    @now.candidates.after_erasing(@board, letters)
+    @now.candidates.afresh(@board, letters)
   }
 
   @earlier.push(replace(edit @now, State { letters, candidates }))

@@ -59,6 +59,22 @@ test "a refused edit isn't a step" {
   expect not puzzle.undo()
 }
 
+test "a dead slot keeps no word from another part, in whichever order its letters came" {
+  var puzzle = Puzzle.new(Grid.parse("...#..."), WordList.parse("cat\ndog\nemu"))
+  for (column, char) in each([(0, 'c'), (1, 'q')], [(1, 'q'), (0, 'c')]) {
+    puzzle.enter(0, column, letter_of(char))
+  }
+
+  expect puzzle.spelled() == [[], ["CAT", "DOG", "EMU"]] and puzzle.first_dead_end() == 0
+}
+
+test "the first dead end stays the first when another slot runs out" {
+  var puzzle = Puzzle.new(Grid.parse("...#..."), WordList.parse("cat\ndog\nemu"))
+  puzzle.enter(0, 4, letter_of('q'))
+  puzzle.enter(0, 0, letter_of('q'))
+  expect puzzle.is_dead_end(0) and puzzle.first_dead_end() == 1
+}
+
 test "counts and previews match the candidates, on both sides of each machine word's edge" {
   size = each(0, 1, 63, 64, 65, 128, 129, 1000)
   listed = List.filled_by(size, n => n.zero_pad(3))

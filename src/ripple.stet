@@ -13,26 +13,21 @@ import ./rules {
 // Candidates that haven't settled yet. A slot is pending if it may still rule out others' words.
 pub type Ripple {
   pub readonly sets: Sets,
-  pub readonly first_dead_end: SlotId?,
   pub readonly pending: BitSet,
+  // The slots that have no words, in the order that they ran out.
+  pub readonly emptied: List<SlotId>,
 }
-  claim is_dead_end_right(@sets, @first_dead_end)
-
-pub spec fn is_dead_end_right(sets: Sets, dead_end: SlotId?) -> Bool {
-  match dead_end {
-    some(slot) => slot < sets.size and is_empty(sets, slot)
-    none => every slot in 0..sets.size { not is_empty(sets, slot) }
+  claim every slot: SlotId {
+    @emptied.has(slot) == (slot < @sets.size and is_empty(@sets, slot))
   }
-}
 
 pub fn Ripple.new(take sets: Sets, take pending: BitSet) -> Ripple {
-  Ripple { first_dead_end: sets.find_where(set => set.first_from(0) is none), sets, pending }
-}
+  var emptied = List<SlotId>()
+  for slot, set in sets {
+    if not has_words(set.value) { emptied.push(slot) }
+  }
 
-pub fn Ripple.resume(take sets: Sets, first_dead_end: SlotId?) -> Ripple {
-  proved require is_dead_end_right(sets, first_dead_end)
-
-  Ripple { sets, first_dead_end, pending: BitSet.new() }
+  Ripple { sets, pending, emptied }
 }
 
 pub fn Ripple.settle(edit self, board: Board) {
@@ -191,8 +186,7 @@ fn Ripple.remove_repeats(edit self, board: Board, slot: SlotId, source: BitSet) 
     target == slot or not is_taken(board, slot, source, word)
   })
 
-  only = source.first_from(0) else return
-  if source.first_from(only + 1) is not none { return }
+  only = only_choice(source) else return
   for other, shelf in board.shelves {
     invariant @keeps(old self, board, (target, word) => {
       target == slot or target >= other or word != word_of(board, slot, only)
@@ -221,5 +215,13 @@ fn Ripple.remove(edit self, slot: SlotId, words: BitSet) {
   if not @sets[slot].has_any(words) { return }
   @sets[slot].edit_value(set => set.remove_all(words))
   @pending.add(slot)
-  if @first_dead_end is none and @sets[slot].first_from(0) is none { @first_dead_end = slot }
+  if not has_words(@sets[slot].value) { @emptied.push(slot) }
+}
+
+pub fn has_words(set: BitSet) -> Bool { set.first_from(0) is not none }
+
+// Returns none unless the set has exactly one word.
+pub fn only_choice(set: BitSet) -> Size? {
+  first = try set.first_from(0)
+  if set.first_from(first + 1) is none { first } else { none }
 }
