@@ -33,35 +33,80 @@ fn Model.is_open(self, row: Int, column: Int) -> Bool {
   0 <= column < @width and @squares.get(row * @width + column) is some(square) and square != '#'
 }
 
-fn Model.drops(self, slots: [List<Int>], left: [List<Text>], slot: Int, word: Str) -> Bool {
-  for position, square in slots[slot] {
+fn Model.conflicts(self, squares: [Int], word: Str) -> Bool {
+  for position, square in squares {
     if @squares[square] != '.' and @squares[square] != word[position] { return true }
-  }
-
-  for other, squares in slots {
-    if other == slot { continue }
-    if left[other].size == 1 and left[other][0] == word { return true }
-    for position, square in slots[slot] {
-      at = squares.find(square) else continue
-      if not left[other].any(crossing => crossing[at] == word[position]) { return true }
-    }
   }
 
   false
 }
 
-fn Model.candidates(self) -> List<List<Text>> {
-  slots = @slots()
-  words = Set.of(@words).keys().sorted()
-  var left = slots.map(squares => words.filter(word => word.size == squares.size))
-  loop {
-    next = List.filled_by(slots.size, slot => {
-      left[slot].filter(word => not @drops(slots, left, slot, word))
-    })
+// Returns the words for `slot` that `other` allows, when it has `choices` left.
+fn allowed(
+  slots: [List<Int>],
+  other: Int,
+  choices: [Text],
+  slot: Int,
+  take words: List<Text>,
+) -> List<Text> {
+  if other == slot { return words }
+  if choices is [only] { words.retain(word => word != only) }
+  for position, square in slots[slot] {
+    at = slots[other].find(square) else continue
+    words.retain(word => choices.any(crossing => crossing[at] == word[position]))
+  }
 
+  words
+}
+
+// Returns the words for `slot` that every other slot allows.
+fn allowed_by_all(
+  slots: [List<Int>],
+  left: [List<Text>],
+  slot: Int,
+  take words: List<Text>,
+) -> List<Text> {
+  for other, choices in left {
+    if not words.is_empty() { words = allowed(slots, other, choices, slot, words) }
+  }
+
+  words
+}
+
+// For each slot, the listed words of its length.
+fn Model.all_words(self, slots: [List<Int>]) -> List<List<Text>> {
+  words = Set.of(@words).keys().sorted()
+  slots.map(squares => words.filter(word => word.size == squares.size))
+}
+
+// Returns each slot's words that don't conflict with a letter.
+fn Model.fitting(self, slots: [List<Int>], take left: List<List<Text>>) -> List<List<Text>> {
+  for slot, squares in slots { left[slot].retain(word => not @conflicts(squares, word)) }
+  left
+}
+
+// What the rules leave, if only the chosen slots start with their fitting words.
+fn settled(slots: [List<Int>], fitting: [List<Text>], chosen: [Int]) -> List<List<Text>> {
+  var left = List.filled(slots.size, List<Text>())
+  for slot in chosen { left[slot] = fitting[slot] }
+  loop {
+    next = List.filled_by(slots.size, slot => allowed_by_all(slots, left, slot, left[slot]))
     if next == left { return left }
     left = next
   }
+}
+
+fn connected_to(slots: [List<Int>], start: Int) -> List<Int> {
+  var part: List<Int> = [start]
+  for _ in slots {
+    for slot, squares in slots {
+      if part.any(other => slots[other].any(square => squares.has(square))) {
+        part.push_unique(slot)
+      }
+    }
+  }
+
+  part
 }
 
 // Tries every word in each slot from `answers.size` on, and passes on each valid complete fill.
@@ -83,21 +128,22 @@ fn Model.each_fill(self, slots: [List<Int>], answers: List<Text>, edit fills: Li
   }
 }
 
-data World { width: Int, height: Int, alphabet: Int, most_words: Int }
+// With walls, every third column is all blocks, which cuts the grid into parts.
+data World { width: Int, height: Int, alphabet: Int, most_words: Int, has_walls: Bool = false }
 
 fn World.letter(self, edit rng: random.Rng) -> u8 { u8('A' + rng.below(@alphabet)) }
 
 fn World.model(self, edit rng: random.Rng) -> Model {
   var squares = List<u8>(), words = List<Text>()
-  for _ in 0..@width * @height {
-    squares.push(
-      if rng.chance(0.2) { '#' } else if rng.chance(0.05) { @letter(edit rng) } else { '.' }
-    )
+  for square in 0..@width * @height {
+    is_block = rng.chance(0.2) or (@has_walls and square % @width % 3 == 2)
+    squares.push(if is_block { '#' } else if rng.chance(0.05) { @letter(edit rng) } else { '.' })
   }
 
+  longest = if @has_walls { @height } else { max(@width, @height) }
   for _ in 0..rng.between(@most_words / 3, @most_words) {
     var word = ""
-    for _ in 0..2 + rng.below(max(@width, @height) - 1) { word.push_char(Char(@letter(edit rng))) }
+    for _ in 0..2 + rng.below(longest - 1) { word.push_char(Char(@letter(edit rng))) }
     words.push(word)
   }
 
@@ -118,23 +164,44 @@ fn compare(puzzle: Puzzle, model: Model) {
     expect puzzle.candidate_count(slot) == words.size
     expect puzzle.first_candidates(slot, 2).map(word => spell(word)) == words.first_items(2)
     expect puzzle.is_dead_end(slot) == words.is_empty()
-    expect not words.any(word => model.drops(slots, actual, slot, word))
   }
 
-  // At a dead end, the order of removals can matter if the grid is in separate parts (NOTES.md).
-  expected = model.candidates()
-  if puzzle.first_dead_end() is some(slot) {
-    expect actual[slot].is_empty() and expected.any(words => words.is_empty())
-  } else {
-    expect actual == expected and not expected.any(words => words.is_empty())
+  // A word is missing exactly when a rule drops it.
+  fitting = model.fitting(slots, model.all_words(slots))
+  for slot, words in fitting {
+    expect actual[slot] == allowed_by_all(slots, actual, slot, words)
   }
+
+  // The slots that have words have all that they would if the dead ends weren't in the grid.
+  live = List.filled_by(slots.size, slot => Int(slot)).filter(slot => not actual[slot].is_empty())
+  expect actual == settled(slots, fitting, live)
+  expect (puzzle.first_dead_end() is none) == (live.size == slots.size)
+
+  // No dead part could join them.
+  var tried = copy live
+  for slot in 0..slots.size {
+    if tried.has(slot) { continue }
+    part = connected_to(slots, slot)
+    joined = settled(slots, fitting, live + part)
+    expect (live + part).any(other => joined[other].is_empty())
+    tried.append(part)
+  }
+
+  // The rules may leave a choice of dead ends, but the order of the edits mustn't affect it.
+  if puzzle.first_dead_end() is some(first) {
+    expect actual[first].is_empty() and actual == spelled(puzzle_of(model))
+  }
+}
+
+fn puzzle_of(model: Model) -> Puzzle {
+  rows = model.squares.chunks(model.width).map(row => row.utf8_lossy())
+  Puzzle.new(Grid.parse(rows.join("\n")), WordList.parse(model.words.join("\n")))
 }
 
 // Calls `check` at the start and after each step. Each undo is compared with what was seen before.
 fn play(world: World, seed: Int, check: fn(Puzzle, Model)) {
   var rng = random.new(seed), model = world.model(edit rng)
-  rows = model.squares.chunks(world.width).map(row => row.utf8_lossy())
-  var puzzle = Puzzle.new(Grid.parse(rows.join("\n")), WordList.parse(model.words.join("\n")))
+  var puzzle = puzzle_of(model)
   var past = List<(Model, List<List<Text>>, Size?)>()
   check(puzzle, model)
   for step in 0..30 {
@@ -162,12 +229,29 @@ fn play(world: World, seed: Int, check: fn(Puzzle, Model)) {
 const tiny = World { width: 3, height: 3, alphabet: 3, most_words: 30 }
 const strip = World { width: 5, height: 2, alphabet: 2, most_words: 30 }
 
+// This has up to four parts, which compete for a few words.
+const islands = World { width: 11, height: 2, alphabet: 4, most_words: 16, has_walls: true }
+
 // This has over 64 words of a length, so its sets take more than one machine word.
 const wordy = World { width: 4, height: 3, alphabet: 6, most_words: 400 }
 
-test "small puzzles match the model" (seed: Int) { play(each(tiny, strip), seed, compare) }
+test "small puzzles match the model" (seed: Int) { play(each(tiny, strip, islands), seed, compare) }
 
 test "puzzles with many words match the model" { play(wordy, each(0..10), compare) }
+
+test "a dead end in one part spares the others" {
+  var spared_count = 0
+  for seed in 0..100 {
+    play(islands, seed, (puzzle, model) => {
+      compare(puzzle, model)
+      if puzzle.first_dead_end() is not none and spelled(puzzle).any(words => words.size > 0) {
+        spared_count += 1
+      }
+    })
+  }
+
+  expect spared_count > 500
+}
 
 test "every word of every valid fill is a candidate" {
   var fill_count = 0, dead_end_count = 0
