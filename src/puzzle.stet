@@ -79,7 +79,6 @@ pub fn Puzzle.candidates(self, slot: SlotId) -> List<Word> {
   require slot < @grid().slots.size
   claim result.is_empty() == @is_dead_end(slot)
   claim result.all_distinct(word => word)
-  claim result.size == @now.candidates.sets[slot].list().size
   claim every answers: List<Word> {
     if @is_valid_fill(answers) { result.has(answers[slot]) }
   }
@@ -104,8 +103,10 @@ pub fn Puzzle.first_candidates(self, slot: SlotId, count: Size) -> List<Word> {
 pub fn Puzzle.candidate_count(self, slot: SlotId) -> Size {
   require slot < @grid().slots.size
 
-  // Proofs don't know what BitSet.count gives, and listing millions of ids to count them is slow.
-  tested claim result == @now.candidates.sets[slot].list().size
+  // Proofs don't know what BitSet.count gives, so that's supposed here, and tested. Listing
+  // millions of ids just to count them would be slow.
+  spec ids = @now.candidates.sets[slot]
+  claim if ids.count() == ids.list().size { result == @candidates(slot).size }
 
   @now.candidates.sets[slot].count()
 }

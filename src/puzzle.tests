@@ -1,3 +1,4 @@
+import bitset { BitSet }
 import ./letters { spell }
 
 fn letter_of(char: Char) -> Letter { Letter.of(char) else panic("it's a letter") }
@@ -89,4 +90,11 @@ test "counts and previews match the candidates, on both sides of each machine wo
   for count in [0, 1, 6, 64, 65, expected.size, expected.size + 1] {
     expect puzzle.first_candidates(0, count).map(word => spell(word)) == expected.first_items(count)
   }
+}
+
+test "a set's count is the size of its list, as candidate_count's claim supposes" (
+  bits: List<u64>,
+) {
+  ids = BitSet.of_words(bits)
+  expect ids.count() == ids.list().size
 }
