@@ -81,13 +81,15 @@ pub fn Candidates.after_entering(
   prove keeps_viable(board, letters, ripple.sets)
   ripple.settle(board)
 
-  // A dead end may cancel removals that earlier edits made, so confining it starts afresh.
-  left = if needs_confining(board, ripple) { @afresh(board, letters).sets } else { ripple.sets }
-  if @first_dead_end is some(first) and not has_words(left[first].value) {
-    return Candidates { sets: left, first_dead_end: first }
-  }
+  var emptied = copy ripple.emptied
+  if @first_dead_end is some(first) { emptied.insert(0, first) }
+  if not needs_confining(board, ripple) { return Candidates.of(ripple.sets, emptied) }
 
-  Candidates.of(left, ripple.emptied)
+  // A dead end may cancel removals that earlier edits made, so confining it starts afresh. If two
+  // parts compete for a word, that may also move the dead end to the other one.
+  fresh = @afresh(board, letters)
+  if fresh.first_dead_end is some(first) { emptied.push(first) }
+  Candidates.of(fresh.sets, emptied)
 }
 
 // Returns what's left for these letters, starting again from the whole word list. A letter that was

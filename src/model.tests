@@ -96,6 +96,22 @@ fn settled(slots: [List<Int>], fitting: [List<Text>], chosen: [Int]) -> List<Lis
   }
 }
 
+// Lets the slots take turns, round and round the grid, at removing what they rule out. Returns the
+// `dead` slots that are empty after the first turn that leaves any of them so.
+fn first_to_run_out(slots: [List<Int>], take left: List<List<Text>>, dead: [Int]) -> List<Int> {
+  loop {
+    before = left
+    for source in 0..slots.size {
+      found = dead.filter(slot => left[slot].is_empty())
+      if not found.is_empty() { return found }
+      left =
+        List.filled_by(slots.size, slot => allowed(slots, source, left[source], slot, left[slot]))
+    }
+
+    if left == before { return [] }
+  }
+}
+
 fn connected_to(slots: [List<Int>], start: Int) -> List<Int> {
   var part: List<Int> = [start]
   for _ in slots {
@@ -193,6 +209,21 @@ fn compare(puzzle: Puzzle, model: Model) {
   }
 }
 
+// `start` has the words that the latest ripple began with, before its letters were applied.
+fn check_first_dead_end(puzzle: Puzzle, model: Model, start: List<List<Text>>) {
+  first = puzzle.first_dead_end() else return
+  slots = model.slots()
+  dead = List.filled_by(slots.size, slot => Int(slot)).filter(slot => puzzle.is_dead_end(slot))
+  var earliest = first_to_run_out(slots, model.fitting(slots, start), dead)
+
+  // If two parts compete for a word, the dead end may be in one that this ripple left alone.
+  if earliest.is_empty() {
+    earliest = first_to_run_out(slots, model.fitting(slots, model.all_words(slots)), dead)
+  }
+
+  expect earliest.has(first)
+}
+
 fn puzzle_of(model: Model) -> Puzzle {
   rows = model.squares.chunks(model.width).map(row => row.utf8_lossy())
   Puzzle.new(Grid.parse(rows.join("\n")), WordList.parse(model.words.join("\n")))
@@ -203,7 +234,9 @@ fn play(world: World, seed: Int, check: fn(Puzzle, Model)) {
   var rng = random.new(seed), model = world.model(edit rng)
   var puzzle = puzzle_of(model)
   var past = List<(Model, List<List<Text>>, Size?)>()
+  all_words = model.all_words(model.slots())
   check(puzzle, model)
+  check_first_dead_end(puzzle, model, all_words)
   for step in 0..30 {
     if step >= 20 or rng.chance(0.25) {
       expect puzzle.undo() == not past.is_empty()
@@ -213,12 +246,22 @@ fn play(world: World, seed: Int, check: fn(Puzzle, Model)) {
     } else {
       square = rng.below(model.squares.size)
       if model.squares[square] == '#' { continue }
-      past.push((model, spelled(puzzle), puzzle.first_dead_end()))
+      (content, candidates, dead_end) =
+        (model.squares[square], spelled(puzzle), puzzle.first_dead_end())
+      past.push((model, candidates, dead_end))
       (row, column) = (square / world.width, square % world.width)
       model.squares[square] = if rng.chance(0.35) { '.' } else { world.letter(edit rng) }
       match Letter.of(Char(model.squares[square])) {
         some(letter) => puzzle.enter(row, column, letter)
         none => puzzle.erase(row, column)
+      }
+
+      if content != '.' and content != model.squares[square] {
+        check_first_dead_end(puzzle, model, all_words)
+      } else if dead_end is some(first) and puzzle.is_dead_end(first) {
+        expect puzzle.first_dead_end() == first
+      } else {
+        check_first_dead_end(puzzle, model, candidates)
       }
     }
 
