@@ -1,12 +1,19 @@
 // Works out which words are left in each slot, at the start and after each edit.
+part proofs/candidates
+
 import bitset { BitSet }
 import ./board { Board }
-import ./dead_ends { confine_dead_ends }
+import ./dead_ends { collapse_is_a_reason, confine_dead_ends, confined_is_right }
 import ./grid { SlotId, SquareId }
-import ./letters { Letter }
-import ./parts { is_one_part }
+import ./letters { Letter, Word }
+import ./parts { is_one_part, share_fate }
+import ./reasons { fewer_rule_out_more, is_ripple_of, only_firm_removed }
 import ./ripple { Ripple, has_words }
-import ./rules { Sets, are_right, are_words, fit_letters, is_empty, keeps_fills, keeps_viable }
+import ./rules {
+  Sets, are_all_fitting, are_fitting, are_right, are_words, covers, has_reasons, has_rippled,
+  have_same_words, is_crossed, is_empty, is_fullest, is_settled, is_stable, is_valid_fill,
+  is_viable, is_within, keeps_fills, keeps_viable, rules_out,
+}
 
 pub type Candidates {
   // For each slot, the ids of its words on its shelf. A copy shares each set until that changes.
@@ -25,6 +32,8 @@ spec fn is_dead_end_right(sets: Sets, dead_end: SlotId?) -> Bool {
 
 // `emptied` has slots in the order that they ran out. Some may have got words back since.
 fn Candidates.of(take sets: Sets, emptied: [SlotId]) -> Candidates {
+  claim identical(result.sets, old sets)
+
   for slot in emptied {
     if not has_words(sets[slot].value) { return Candidates { sets, first_dead_end: slot } }
   }
@@ -37,27 +46,34 @@ pub fn Candidates.new(board: Board, letters: [Letter?]) -> Candidates {
   claim are_right(board, letters, result.sets)
 
   sets = board.shelves.map(shelf => Frozen.of(shelf.all()))
+  spec listed = sets
   var ripple = Ripple.new(sets, pending: BitSet.new().complement(sets.size))
   for square, entered in letters {
-    invariant are_words(board, ripple.sets) and fit_letters(board, letters[..square], ripple.sets)
+    invariant are_all_fitting(board, letters[..square], ripple.sets)
     invariant every slot in 0..board.shelves.size { ripple.pending.has(slot) }
-    invariant keeps_fills(board, letters, ripple.sets) and keeps_viable(board, letters, ripple.sets)
 
     if entered is some(letter) { ripple.remove_conflicts(board, square, letter) }
   }
 
   fitting = ripple.sets
+  prove are_all_fitting(board, letters, fitting)
+  prove keeps_fills(board, letters, fitting) and keeps_viable(board, letters, fitting)
   ripple.settle(board)
-  left = if needs_confining(board, ripple) {
-    confine_dead_ends(board, fitting, ripple.sets, ripple.emptied[0])
-  } else {
-    ripple.sets
+  prove keeps_fills(board, letters, ripple.sets) and keeps_viable(board, letters, ripple.sets)
+  if not needs_confining(board, ripple) {
+    proof plain_ripple_is_right(board, letters, listed, fitting, ripple.sets)
+    return Candidates.of(ripple.sets, ripple.emptied)
   }
 
+  left = confine_dead_ends(board, fitting, ripple.sets, ripple.emptied[0])
+  proof confined_is_right(board, letters, fitting, left)
+  proof dead_end_has_no_fills(board, letters, ripple.sets, ripple.emptied[0], left)
   Candidates.of(left, ripple.emptied)
 }
 
 fn needs_confining(board: Board, ripple: Ripple) -> Bool {
+  claim result or is_all_or_nothing(board, ripple.sets)
+
   not ripple.emptied.is_empty() and not is_one_part(board)
 }
 
@@ -79,11 +95,17 @@ pub fn Candidates.after_entering(
   ripple.remove_conflicts(board, square, letter)
   prove keeps_fills(board, letters, ripple.sets)
   prove keeps_viable(board, letters, ripple.sets)
+  spec fitting = ripple.sets
+  prove are_fitting(board, letters, @sets, fitting) and has_reasons(board, letters, @sets)
   ripple.settle(board)
+  prove keeps_fills(board, letters, ripple.sets) and keeps_viable(board, letters, ripple.sets)
 
   var emptied = copy ripple.emptied
   if @first_dead_end is some(first) { emptied.insert(0, first) }
-  if not needs_confining(board, ripple) { return Candidates.of(ripple.sets, emptied) }
+  if not needs_confining(board, ripple) {
+    proof plain_ripple_is_right(board, letters, @sets, fitting, ripple.sets)
+    return Candidates.of(ripple.sets, emptied)
+  }
 
   // A dead end may cancel removals that earlier edits made, so confining it starts afresh. If two
   // parts compete for a word, that may also move the dead end to the other one.
@@ -98,15 +120,17 @@ pub fn Candidates.afresh(self, board: Board, letters: [Letter?]) -> Candidates {
   claim are_right(board, letters, result.sets)
 
   var fresh = Candidates.new(board, letters)
+  spec unshared = fresh
 
   // Undo keeps every version, so share the sets that came out the same.
   for slot, set in @sets {
-    invariant are_right(board, letters, fresh.sets)
+    invariant have_same_words(unshared.sets, fresh.sets)
 
     if set.has_all(fresh.sets[slot].value) and fresh.sets[slot].has_all(set.value) {
       fresh.sets[slot] = set
     }
   }
 
+  proof same_words_are_right(board, letters, unshared.sets, fresh.sets)
   fresh
 }

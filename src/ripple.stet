@@ -5,8 +5,12 @@ import bitset { BitSet }
 import ./board { Board }
 import ./grid { Place, SlotId, SquareId }
 import ./letters { Letter, Word }
+import ./reasons {
+  is_ripple_of, none_collapse, none_run_out_needlessly, only_firm_removed, ripple_stays_firm,
+  ripple_stays_upheld,
+}
 import ./rules {
-  Sets, are_words, clashes, has, has_answers, has_rippled, is_empty, is_fill, is_taken,
+  Sets, are_words, clashes, has, has_answers, has_rippled, is_empty, is_fill, is_taken, is_turn,
   is_unmatched, is_unmatched_at, is_viable, is_within, offers, rules_out, word_of,
 }
 
@@ -24,6 +28,10 @@ pub type Ripple {
 pub fn Ripple.new(take sets: Sets, take pending: BitSet) -> Ripple {
   var emptied = List<SlotId>()
   for slot, set in sets {
+    invariant every other: SlotId {
+      emptied.has(other) == (other < slot and is_empty(sets, other))
+    }
+
     if not has_words(set.value) { emptied.push(slot) }
   }
 
@@ -32,9 +40,7 @@ pub fn Ripple.new(take sets: Sets, take pending: BitSet) -> Ripple {
 
 pub fn Ripple.settle(edit self, board: Board) {
   proved require @is_tracked(board)
-  claim are_words(board, @sets) and is_within(@sets, old @sets)
-  claim every source in 0..@sets.size { has_rippled(board, @sets, source) }
-  claim loses_nothing(board, old @sets, @sets)
+  claim is_ripple_of(board, old @sets, @sets) and loses_nothing(board, old @sets, @sets)
   claim terminates
 
   // Sweeping round the grid lets a slot collect several removals before it passes them on.
@@ -44,11 +50,18 @@ pub fn Ripple.settle(edit self, board: Board) {
 
     // A slot never rules out a word of a fill that's still among the candidates.
     invariant loses_nothing(board, old @sets, @sets)
+    invariant if none_collapse(board, old @sets, @sets) {
+      only_firm_removed(board, old @sets, @sets)
+    }
+
+    invariant none_run_out_needlessly(board, old @sets, @sets)
     decreases @work_left(board, board.shelves.size)
 
     spec before = self
     @pass_on(board, slot)
     proof ruling_out_loses_nothing(board, before.sets, slot, @sets)
+    proof ripple_stays_firm(board, old @sets, before.sets, slot, @sets)
+    proof ripple_stays_upheld(board, old @sets, before.sets, slot, @sets)
     proof less_work(board, before, self, slot, board.shelves.size)
     next = slot + 1
   }
@@ -58,13 +71,7 @@ pub fn Ripple.settle(edit self, board: Board) {
 fn Ripple.pass_on(edit self, board: Board, slot: SlotId) {
   proved require @is_tracked(board)
   claim @is_tracked(board) and slot < @sets.size and @is_after(old self, slot)
-  claim every target: Int {
-    every id: Int {
-      has(@sets, target, id)
-        == (has(old @sets, target, id)
-          and not rules_out(board, slot, (old @sets)[slot].value, target, id))
-    }
-  }
+  claim is_turn(board, old @sets, slot, @sets)
 
   @pending.remove(slot)
   source = @sets[slot]

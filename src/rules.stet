@@ -23,6 +23,17 @@ pub spec fn is_within(part: Sets, whole: Sets) -> Bool {
   }
 }
 
+pub spec fn have_same_words(a: Sets, b: Sets) -> Bool {
+  a.size == b.size and every slot: Int {
+    every id: Int { has(a, slot, id) == has(b, slot, id) }
+  }
+}
+
+// `other` has a word in each slot in which `sets` has one.
+pub spec fn covers(other: Sets, sets: Sets) -> Bool {
+  every slot in 0..sets.size { is_empty(sets, slot) or not is_empty(other, slot) }
+}
+
 pub spec fn is_word(board: Board, slot: Int, id: Int) -> Bool {
   0 <= slot < board.shelves.size and 0 <= id < board.shelves[slot].words.size
 }
@@ -33,6 +44,16 @@ pub spec fn word_of(board: Board, slot: Int, id: Int) -> [Letter] {
 
 pub spec fn squares_of(board: Board, slot: Int) -> [Size] {
   if 0 <= slot < board.grid.slots.size { board.grid.slots[slot].squares } else { [] }
+}
+
+pub spec fn crosses(board: Board, a: Int, b: Int) -> Bool {
+  a != b and any i in 0..squares_of(board, a).size {
+    any j in 0..squares_of(board, b).size { squares_of(board, a)[i] == squares_of(board, b)[j] }
+  }
+}
+
+pub spec fn is_crossed(board: Board, slot: Int) -> Bool {
+  any other: Int { crosses(board, slot, other) }
 }
 
 // In this slot, the word would put some other letter in the square.
@@ -112,6 +133,20 @@ pub spec fn are_words(board: Board, sets: Sets) -> Bool {
   }
 }
 
+// One step of a ripple: `after` is `before`, less all that `source` rules out.
+pub spec fn is_turn(board: Board, before: Sets, source: Int, after: Sets) -> Bool {
+  are_words(board, before)
+    and after.size == before.size
+    and 0 <= source < before.size
+    and every slot: Int {
+      every id: Int {
+        has(after, slot, id)
+          == (has(before, slot, id)
+            and not rules_out(board, source, before[source].value, slot, id))
+      }
+    }
+}
+
 // The first rule removes nothing more.
 pub spec fn fit_letters(board: Board, letters: [Letter?], sets: Sets) -> Bool {
   every slot: Int {
@@ -119,6 +154,28 @@ pub spec fn fit_letters(board: Board, letters: [Letter?], sets: Sets) -> Bool {
       if has(sets, slot, id) {
         not conflicts(board, letters, slot, word_of(board, slot, id))
       }
+    }
+  }
+}
+
+// `sets` has just those words of `earlier` that the first rule allows.
+pub spec fn are_fitting(board: Board, letters: [Letter?], earlier: Sets, sets: Sets) -> Bool {
+  sets.size == earlier.size and every slot: Int {
+    every id: Int {
+      has(sets, slot, id)
+        == (has(earlier, slot, id)
+          and not conflicts(board, letters, slot, word_of(board, slot, id)))
+    }
+  }
+}
+
+// `sets` has just those listed words that the first rule allows.
+pub spec fn are_all_fitting(board: Board, letters: [Letter?], sets: Sets) -> Bool {
+  sets.size == board.shelves.size and every slot: Int {
+    every id: Int {
+      has(sets, slot, id)
+        == (is_word(board, slot, id)
+          and not conflicts(board, letters, slot, word_of(board, slot, id)))
     }
   }
 }
@@ -132,10 +189,13 @@ pub spec fn has_rippled(board: Board, sets: Sets, source: Int) -> Bool {
   }
 }
 
+// The second and third rules remove nothing more.
+pub spec fn is_stable(board: Board, sets: Sets) -> Bool {
+  are_words(board, sets) and every source in 0..sets.size { has_rippled(board, sets, source) }
+}
+
 pub spec fn is_settled(board: Board, letters: [Letter?], sets: Sets) -> Bool {
-  are_words(board, sets)
-    and fit_letters(board, letters, sets)
-    and every source in 0..sets.size { has_rippled(board, sets, source) }
+  is_stable(board, sets) and fit_letters(board, letters, sets)
 }
 
 // Every slot has a word, and the second and third rules remove none of them.
@@ -199,9 +259,33 @@ pub spec fn keeps_viable(board: Board, letters: [Letter?], sets: Sets) -> Bool {
   }
 }
 
+// For each word that's missing, one of the three rules still applies, even at a dead end.
+pub spec fn has_reasons(board: Board, letters: [Letter?], sets: Sets) -> Bool {
+  opaque
+  every slot: Int {
+    every id: Int {
+      if is_word(board, slot, id) and not has(sets, slot, id) {
+        conflicts(board, letters, slot, word_of(board, slot, id))
+          or any source in 0..sets.size { rules_out(board, source, sets[source].value, slot, id) }
+      }
+    }
+  }
+}
+
+// The rules would allow no more words, unless a slot that has some were emptied for them. Two empty
+// slots that cross are each other's reason, so it takes this to stop a sound part being emptied.
+pub spec fn is_fullest(board: Board, letters: [Letter?], sets: Sets) -> Bool {
+  opaque
+  every other: Sets {
+    if is_settled(board, letters, other) and covers(other, sets) { is_within(other, sets) }
+  }
+}
+
 // These are the candidates that the spec asks for.
 pub spec fn are_right(board: Board, letters: [Letter?], sets: Sets) -> Bool {
   is_settled(board, letters, sets)
     and keeps_fills(board, letters, sets)
     and keeps_viable(board, letters, sets)
+    and has_reasons(board, letters, sets)
+    and is_fullest(board, letters, sets)
 }
