@@ -8,11 +8,12 @@ import ./grid { SlotId, SquareId }
 import ./letters { Letter, Word }
 import ./parts { is_one_part, share_fate }
 import ./reasons { fewer_rule_out_more, is_ripple_of, only_firm_removed }
-import ./ripple { Ripple, has_words }
+import ./ripple { Ripple, has_words, is_listed_first, listed_first_ran_out_first }
 import ./rules {
-  Sets, are_all_fitting, are_fitting, are_right, are_words, covers, has_reasons, has_rippled,
-  have_same_words, is_crossed, is_empty, is_fullest, is_settled, is_stable, is_valid_fill,
-  is_viable, is_within, keeps_fills, keeps_viable, rules_out,
+  History, Sets, are_all_fitting, are_fitting, are_right, are_words, covers, has_reasons,
+  has_rippled, have_same_words, is_crossed, is_empty, is_empty_first, is_first_afresh,
+  is_first_after, is_fullest, is_settled, is_stable, is_valid_fill, is_viable, is_within,
+  keeps_fills, keeps_viable, ran_out_first, rules_out,
 }
 
 pub type Candidates {
@@ -30,9 +31,27 @@ spec fn is_dead_end_right(sets: Sets, dead_end: SlotId?) -> Bool {
   }
 }
 
+pub spec fn Candidates.names_first_afresh(self, board: Board, letters: [Letter?]) -> Bool {
+  first = @first_dead_end else return true
+  is_first_afresh(board, letters, @sets, first)
+}
+
+// The first dead end of `earlier` stays the first for as long as it's empty.
+pub spec fn Candidates.names_first_after(
+  self,
+  earlier: Candidates,
+  board: Board,
+  letters: [Letter?],
+) -> Bool {
+  first = @first_dead_end else return true
+  if earlier.first_dead_end is some(slot) and is_empty(@sets, slot) { return first == slot }
+  is_first_after(board, letters, earlier.sets, @sets, first)
+}
+
 // `emptied` has slots in the order that they ran out. Some may have got words back since.
 fn Candidates.of(take sets: Sets, emptied: [SlotId]) -> Candidates {
   claim identical(result.sets, old sets)
+  claim if result.first_dead_end is some(first) { is_listed_first(emptied, result.sets, first) }
 
   for slot in emptied {
     if not has_words(sets[slot].value) { return Candidates { sets, first_dead_end: slot } }
@@ -43,7 +62,7 @@ fn Candidates.of(take sets: Sets, emptied: [SlotId]) -> Candidates {
 
 // Starts from the whole word list. `letters` has what's entered in each square.
 pub fn Candidates.new(board: Board, letters: [Letter?]) -> Candidates {
-  claim are_right(board, letters, result.sets)
+  claim are_right(board, letters, result.sets) and result.names_first_afresh(board, letters)
 
   sets = board.shelves.map(shelf => Frozen.of(shelf.all()))
   spec listed = sets
@@ -60,15 +79,18 @@ pub fn Candidates.new(board: Board, letters: [Letter?]) -> Candidates {
   prove keeps_fills(board, letters, fitting) and keeps_viable(board, letters, fitting)
   ripple.settle(board)
   prove keeps_fills(board, letters, ripple.sets) and keeps_viable(board, letters, ripple.sets)
-  if not needs_confining(board, ripple) {
-    proof plain_ripple_is_right(board, letters, listed, fitting, ripple.sets)
-    return Candidates.of(ripple.sets, ripple.emptied)
+  var left = ripple.sets
+  if needs_confining(board, ripple) {
+    left = confine_dead_ends(board, fitting, ripple.sets, ripple.emptied[0])
+    proof confined_is_right(board, letters, fitting, left)
+    proof dead_end_has_no_fills(board, letters, ripple.sets, ripple.emptied[0], left)
+  } else {
+    proof plain_ripple_is_right(board, letters, listed, fitting, left)
   }
 
-  left = confine_dead_ends(board, fitting, ripple.sets, ripple.emptied[0])
-  proof confined_is_right(board, letters, fitting, left)
-  proof dead_end_has_no_fills(board, letters, ripple.sets, ripple.emptied[0], left)
-  Candidates.of(left, ripple.emptied)
+  found = Candidates.of(left, ripple.emptied)
+  proof named_slot_ran_out_first(board, fitting, ripple, found)
+  found
 }
 
 fn needs_confining(board: Board, ripple: Ripple) -> Bool {
@@ -88,6 +110,7 @@ pub fn Candidates.after_entering(
 ) -> Candidates {
   proved require square < before.size and before[square] is none and are_right(board, before, @sets)
   claim are_right(board, before.with_item_at(square, letter), result.sets)
+  claim result.names_first_after(self, board, before.with_item_at(square, letter))
 
   var letters = copy before
   letters[square] = letter
@@ -101,23 +124,30 @@ pub fn Candidates.after_entering(
   prove keeps_fills(board, letters, ripple.sets) and keeps_viable(board, letters, ripple.sets)
 
   var emptied = copy ripple.emptied
-  if @first_dead_end is some(first) { emptied.insert(0, first) }
-  if not needs_confining(board, ripple) {
-    proof plain_ripple_is_right(board, letters, @sets, fitting, ripple.sets)
-    return Candidates.of(ripple.sets, emptied)
+  var left = ripple.sets
+  if needs_confining(board, ripple) {
+    // A dead end may cancel removals that earlier edits made, so confining it starts afresh. If two
+    // parts compete for a word, that may also move the dead end to the other one.
+    fresh = @afresh(board, letters)
+    if fresh.first_dead_end is some(first) { emptied.push(first) }
+    left = fresh.sets
+  } else {
+    proof plain_ripple_is_right(board, letters, @sets, fitting, left)
   }
 
-  // A dead end may cancel removals that earlier edits made, so confining it starts afresh. If two
-  // parts compete for a word, that may also move the dead end to the other one.
-  fresh = @afresh(board, letters)
-  if fresh.first_dead_end is some(first) { emptied.push(first) }
-  Candidates.of(fresh.sets, emptied)
+  if @first_dead_end is some(first) and not has_words(left[first].value) {
+    return Candidates { sets: left, first_dead_end: first }
+  }
+
+  found = Candidates.of(left, emptied)
+  proof named_slot_ran_out_first(board, fitting, ripple, found)
+  found
 }
 
 // Returns what's left for these letters, starting again from the whole word list. A letter that was
 // erased or written over calls for that, since it may have ruled out words anywhere.
 pub fn Candidates.afresh(self, board: Board, letters: [Letter?]) -> Candidates {
-  claim are_right(board, letters, result.sets)
+  claim are_right(board, letters, result.sets) and result.names_first_afresh(board, letters)
 
   var fresh = Candidates.new(board, letters)
   spec unshared = fresh
@@ -125,6 +155,7 @@ pub fn Candidates.afresh(self, board: Board, letters: [Letter?]) -> Candidates {
   // Undo keeps every version, so share the sets that came out the same.
   for slot, set in @sets {
     invariant have_same_words(unshared.sets, fresh.sets)
+    invariant fresh.first_dead_end == unshared.first_dead_end
 
     if set.has_all(fresh.sets[slot].value) and fresh.sets[slot].has_all(set.value) {
       fresh.sets[slot] = set
@@ -132,5 +163,6 @@ pub fn Candidates.afresh(self, board: Board, letters: [Letter?]) -> Candidates {
   }
 
   proof same_words_are_right(board, letters, unshared.sets, fresh.sets)
+  proof same_words_name_same_slot(board, letters, unshared, fresh)
   fresh
 }

@@ -28,6 +28,24 @@ spec fn Puzzle.is_step_from(self, before: Puzzle, square: Int, content: Letter?)
     and identical(@earlier, before.earlier + [before.now])
     and 0 <= square < before.now.letters.size
     and @now.letters == before.now.letters.with_item_at(square, content)
+    and @now.names_first(@board, before.now, before.now.letters[square], content)
+}
+
+// The right dead end is called the first, now that a square which had `previous` has `content`.
+spec fn State.names_first(
+  self,
+  board: Board,
+  before: State,
+  previous: Letter?,
+  content: Letter?,
+) -> Bool {
+  if previous == content {
+    identical(@candidates, before.candidates)
+  } else if previous is none {
+    @candidates.names_first_after(before.candidates, board, @letters)
+  } else {
+    @candidates.names_first_afresh(board, @letters)
+  }
 }
 
 spec fn is_open(grid: Grid, row: Int, column: Int) -> Bool {
@@ -58,6 +76,8 @@ pub fn Puzzle.new(take grid: Grid, words: WordList) -> Puzzle {
       :block | :blank => result.letters()[at] is none
     }
   }
+
+  claim result.now.candidates.names_first_afresh(result.board, result.now.letters)
 
   letters = grid.squares.map(square => if square is :given(letter) { some(letter) } else { none })
   board = Board.new(grid, words)
@@ -121,6 +141,8 @@ pub fn Puzzle.is_dead_end(self, slot: SlotId) -> Bool {
 // Returns the slot that ran out of words first, or none if every slot has some. A dead end empties
 // every slot that's connected to it, so this is the one to show to the user.
 pub fn Puzzle.first_dead_end(self) -> SlotId? {
+  // The claims of `new`, `enter`, `erase` and `undo` say which slot this is.
+  claim result == @now.candidates.first_dead_end
   claim if result is some(slot) { @is_dead_end(slot) }
   claim if result is none {
     every slot in 0..@board.grid.slots.size { not @is_dead_end(slot) }

@@ -10,8 +10,9 @@ import ./reasons {
   ripple_stays_upheld,
 }
 import ./rules {
-  Sets, are_words, clashes, has, has_answers, has_rippled, is_empty, is_fill, is_taken, is_turn,
-  is_unmatched, is_unmatched_at, is_viable, is_within, offers, rules_out, word_of,
+  History, Sets, are_turns, are_words, clashes, has, has_answers, has_rippled, is_empty,
+  is_empty_first, is_fill, is_stable, is_taken, is_turn, is_unmatched, is_unmatched_at, is_viable,
+  is_within, offers, ran_out_first, rules_out, word_of,
 }
 
 // Candidates that haven't settled yet. A slot is pending if it may still rule out others' words.
@@ -41,10 +42,12 @@ pub fn Ripple.new(take sets: Sets, take pending: BitSet) -> Ripple {
 pub fn Ripple.settle(edit self, board: Board) {
   proved require @is_tracked(board)
   claim is_ripple_of(board, old @sets, @sets) and loses_nothing(board, old @sets, @sets)
+  claim @records_order(board, old @sets)
   claim terminates
 
   // Sweeping round the grid lets a slot collect several removals before it passes them on.
   var next: Size = 0
+  spec var states: List<Sets> = [@sets]
   while (@pending.first_from(next) else @pending.first_from(0)) is some(slot) {
     invariant @is_tracked(board) and is_within(@sets, old @sets)
 
@@ -55,6 +58,7 @@ pub fn Ripple.settle(edit self, board: Board) {
     }
 
     invariant none_run_out_needlessly(board, old @sets, @sets)
+    invariant @has_history(board, old @sets, states)
     decreases @work_left(board, board.shelves.size)
 
     spec before = self
@@ -63,15 +67,19 @@ pub fn Ripple.settle(edit self, board: Board) {
     proof ripple_stays_firm(board, old @sets, before.sets, slot, @sets)
     proof ripple_stays_upheld(board, old @sets, before.sets, slot, @sets)
     proof less_work(board, before, self, slot, board.shelves.size)
+    proof history_grows(board, old @sets, states, before, slot, self)
+    spec states = states + [@sets]
     next = slot + 1
   }
+
+  proof history_shows_order(board, old @sets, History { states }, self)
 }
 
 // Removes all that this slot rules out in the others.
 fn Ripple.pass_on(edit self, board: Board, slot: SlotId) {
   proved require @is_tracked(board)
   claim @is_tracked(board) and slot < @sets.size and @is_after(old self, slot)
-  claim is_turn(board, old @sets, slot, @sets)
+  claim is_turn(board, old @sets, slot, @sets) and @extends_order(old self)
 
   @pending.remove(slot)
   source = @sets[slot]

@@ -289,3 +289,53 @@ pub spec fn are_right(board: Board, letters: [Letter?], sets: Sets) -> Bool {
     and has_reasons(board, letters, sets)
     and is_fullest(board, letters, sets)
 }
+
+// The states that a ripple has passed through. Unlike a List's, their number has no limit.
+pub spec data History { states: List<Sets> }
+
+// Each state after `start` comes from the one before it by a turn.
+pub spec fn are_turns(board: Board, start: Sets, states: [Sets]) -> Bool {
+  states.size > 0 and identical(states[0], start) and every k in 1..states.size {
+    any source: Int { is_turn(board, states[k - 1], source, states[k]) }
+  }
+}
+
+// In these states, no slot that's a dead end in `left` is ever empty unless `first` is.
+pub spec fn is_empty_first(states: [Sets], left: Sets, first: Int) -> Bool {
+  every state in states {
+    every slot in 0..left.size {
+      if is_empty(left, slot) and is_empty(state, slot) { is_empty(state, first) }
+    }
+  }
+}
+
+// In a complete ripple from `start`, none of the dead ends of `left` runs out before `first` does.
+pub spec fn ran_out_first(board: Board, start: Sets, left: Sets, first: Int) -> Bool {
+  opaque
+  any history: History {
+    states = history.states
+    are_turns(board, start, states)
+      and is_stable(board, states[states.size - 1])
+      and is_empty_first(states, left, first)
+  }
+}
+
+// That's so for a ripple that starts from all the listed words that fit the letters.
+pub spec fn is_first_afresh(board: Board, letters: [Letter?], left: Sets, first: Int) -> Bool {
+  any start: Sets {
+    are_all_fitting(board, letters, start) and ran_out_first(board, start, left, first)
+  }
+}
+
+// That's so for a ripple that starts from the words of `earlier` that fit the letters.
+pub spec fn is_first_after(
+  board: Board,
+  letters: [Letter?],
+  earlier: Sets,
+  left: Sets,
+  first: Int,
+) -> Bool {
+  any start: Sets {
+    are_fitting(board, letters, earlier, start) and ran_out_first(board, start, left, first)
+  }
+}

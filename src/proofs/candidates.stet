@@ -136,3 +136,43 @@ proof fn same_words_are_right(board: Board, letters: [Letter?], sets: Sets, same
 
   prove every other: Sets { covers(other, sets) == covers(other, same) }
 }
+
+proof fn named_slot_ran_out_first(board: Board, start: Sets, ripple: Ripple, found: Candidates) {
+  require ripple.records_order(board, start)
+    and is_stable(board, ripple.sets)
+    and found.sets.size == ripple.sets.size
+  require if found.first_dead_end is some(first) {
+    is_listed_first(ripple.emptied, found.sets, first)
+  }
+
+  claim if found.first_dead_end is some(first) { ran_out_first(board, start, found.sets, first) }
+
+  if found.first_dead_end is some(first) {
+    listed_first_ran_out_first(board, start, ripple, found.sets, first)
+  }
+}
+
+proof fn same_words_name_same_slot(
+  board: Board,
+  letters: [Letter?],
+  found: Candidates,
+  same: Candidates,
+) {
+  require found.names_first_afresh(board, letters)
+  require have_same_words(found.sets, same.sets) and same.first_dead_end == found.first_dead_end
+  claim same.names_first_afresh(board, letters)
+
+  if found.first_dead_end is some(first) {
+    prove every slot: Int { is_empty(found.sets, slot) == is_empty(same.sets, slot) }
+    prove every history: History {
+      is_empty_first(history.states, found.sets, first)
+        == is_empty_first(history.states, same.sets, first)
+    }
+
+    prove every start: Sets {
+      if ran_out_first(board, start, found.sets, first) {
+        ran_out_first(board, start, same.sets, first)
+      }
+    }
+  }
+}

@@ -4,6 +4,7 @@ part of ripple
 // Since `earlier`, words have only been removed, and each slot that lost any is pending.
 spec fn Ripple.follows(self, earlier: Ripple) -> Bool {
   @sets.size == earlier.sets.size
+    and @extends_order(earlier)
     and is_within(@sets, earlier.sets)
     and (every slot in 0..@sets.size {
       if @pending.has(slot) {
@@ -151,5 +152,100 @@ proof fn viable_words_stay(
   prove not rules_out(board, source, viable[source].value, slot, id)
   prove every word: Int {
     if viable[source].has(word) { has(viable, source, word) and sets[source].has(word) }
+  }
+}
+
+// The slots that have run out since `earlier` are listed after those that had already.
+spec fn Ripple.extends_order(self, earlier: Ripple) -> Bool {
+  earlier.emptied.size <= @emptied.size and every k in 0..@emptied.size {
+    if k < earlier.emptied.size {
+      @emptied[k] == earlier.emptied[k]
+    } else {
+      not is_empty(earlier.sets, @emptied[k])
+    }
+  }
+}
+
+// Of these slots, the ones that are empty in `state` come first.
+spec fn are_empty_in_order(state: Sets, emptied: [SlotId]) -> Bool {
+  every later in 0..emptied.size {
+    every sooner in 0..later {
+      if is_empty(state, emptied[later]) { is_empty(state, emptied[sooner]) }
+    }
+  }
+}
+
+// The ripple came here from `start` through these states, and its slots ran out in the listed
+// order.
+spec fn Ripple.has_history(self, board: Board, start: Sets, states: [Sets]) -> Bool {
+  opaque
+  are_turns(board, start, states)
+    and identical(states[states.size - 1], @sets)
+    and every state in states {
+      is_within(@sets, state) and are_empty_in_order(state, @emptied)
+    }
+}
+
+pub spec fn Ripple.records_order(self, board: Board, start: Sets) -> Bool {
+  any history: History { @has_history(board, start, history.states) }
+}
+
+proof fn history_shows_order(board: Board, start: Sets, history: History, ripple: Ripple) {
+  require ripple.has_history(board, start, history.states)
+  claim ripple.records_order(board, start)
+}
+
+proof fn history_grows(
+  board: Board,
+  start: Sets,
+  states: [Sets],
+  before: Ripple,
+  source: SlotId,
+  after: Ripple,
+) {
+  require before.has_history(board, start, states)
+  require is_turn(board, before.sets, source, after.sets) and after.extends_order(before)
+  claim after.has_history(board, start, states + [after.sets])
+
+  prove are_turns(board, start, states + [after.sets])
+  prove every slot in after.emptied { is_empty(after.sets, slot) }
+  prove every state in states {
+    is_within(after.sets, state) and are_empty_in_order(state, after.emptied)
+  }
+}
+
+// No slot that's listed before `first` is empty in `left`.
+pub spec fn is_listed_first(emptied: [SlotId], left: Sets, first: SlotId) -> Bool {
+  every k in 0..emptied.size {
+    if is_empty(left, emptied[k]) {
+      any at in 0..k + 1 { emptied[at] == first }
+    }
+  }
+}
+
+pub proof fn listed_first_ran_out_first(
+  board: Board,
+  start: Sets,
+  ripple: Ripple,
+  left: Sets,
+  first: SlotId,
+) {
+  require ripple.records_order(board, start) and is_stable(board, ripple.sets)
+  require left.size == ripple.sets.size and is_listed_first(ripple.emptied, left, first)
+  claim ran_out_first(board, start, left, first)
+
+  prove every history: History {
+    if ripple.has_history(board, start, history.states) { ran_out_first(board, start, left, first) }
+  } by {
+    prove every state in history.states {
+      every slot in 0..left.size {
+        if is_empty(left, slot) and is_empty(state, slot) { is_empty(state, first) }
+      }
+    } by {
+      prove is_within(ripple.sets, state) and are_empty_in_order(state, ripple.emptied)
+      prove is_empty(ripple.sets, slot) and ripple.emptied.has(slot)
+    }
+
+    prove is_empty_first(history.states, left, first) and are_turns(board, start, history.states)
   }
 }
