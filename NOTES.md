@@ -35,5 +35,12 @@
 - Letters that are given in the grid can be erased or written over, but not undone.
 - Every accepted `enter` or `erase` is one step for undo, even if it changed nothing. There's no
   limit on the history, and no redo.
-- Letters can still be entered and erased at a dead end. Erasing or writing over a letter works the
-  candidates out afresh, so the dead end that's called the first may then change.
+- The dead end that's called the first is the one that ran out first, of those that stay empty.
+  Letters are applied first, and then the slots take turns in the order that `show` lists them.
+  If parts compete for words and no slot that ran out stays empty, it's the one that a ripple from
+  the whole list empties first, or failing that, the first that `show` lists.
+- Letters can still be entered and erased at a dead end. Entering one in an empty square keeps the
+  first dead end, if that slot stays empty. Erasing or writing over a letter works the candidates
+  out afresh, so the first may then change.
+- In a grid of several parts, entering a letter can give words back: if it kills one part, the
+  others regain that part's only choices.

@@ -48,7 +48,8 @@ pub spec fn Candidates.names_first_after(
   is_first_after(board, letters, earlier.sets, @sets, first)
 }
 
-// `emptied` has slots in the order that they ran out. Some may have got words back since.
+// `emptied` has slots in the order that they ran out. Some may have got words back since, and if
+// all have, any dead end that's left is found in the order of the slots.
 fn Candidates.of(take sets: Sets, emptied: [SlotId]) -> Candidates {
   claim identical(result.sets, old sets)
   claim if result.first_dead_end is some(first) { is_listed_first(emptied, result.sets, first) }

@@ -209,11 +209,16 @@ fn compare(puzzle: Puzzle, model: Model) {
   }
 }
 
+fn dead_ends_of(puzzle: Puzzle) -> List<Int> {
+  slots = List.filled_by(puzzle.grid().slots.size, slot => Int(slot))
+  slots.filter(slot => puzzle.is_dead_end(slot))
+}
+
 // `start` has the words that the latest ripple began with, before its letters were applied.
 fn check_first_dead_end(puzzle: Puzzle, model: Model, start: List<List<Text>>) {
   first = puzzle.first_dead_end() else return
   slots = model.slots()
-  dead = List.filled_by(slots.size, slot => Int(slot)).filter(slot => puzzle.is_dead_end(slot))
+  dead = dead_ends_of(puzzle)
   var earliest = first_to_run_out(slots, model.fitting(slots, start), dead)
 
   // If two parts compete for a word, the dead end may be in one that this ripple left alone.
@@ -221,7 +226,7 @@ fn check_first_dead_end(puzzle: Puzzle, model: Model, start: List<List<Text>>) {
     earliest = first_to_run_out(slots, model.fitting(slots, model.all_words(slots)), dead)
   }
 
-  expect earliest.has(first)
+  if earliest.is_empty() { expect first == dead[0] } else { expect earliest.has(first) }
 }
 
 fn puzzle_of(model: Model) -> Puzzle {
@@ -294,6 +299,17 @@ test "a dead end in one part spares the others" {
   }
 
   expect spared_count > 500
+}
+
+// It took a long search to find this grid.
+test "if every slot that ran out gets words back, the first dead end in the grid is named" {
+  rows = ".#####.B#.###A" + ".##B.#..#.A###"
+  model = Model { width: 14, squares: rows.bytes, words: ["AB", "BA", "BB"] }
+  (puzzle, slots) = (puzzle_of(model), model.slots())
+  dead = dead_ends_of(puzzle)
+  compare(puzzle, model)
+  expect first_to_run_out(slots, model.fitting(slots, model.all_words(slots)), dead) == []
+  expect puzzle.first_dead_end() is some(first) and first == dead[0]
 }
 
 test "every word of every valid fill is a candidate" {
