@@ -155,9 +155,6 @@ pub fn Candidates.afresh(self, board: Board, letters: [Letter?]) -> Candidates {
 
   // Undo keeps every version, so share the sets that came out the same.
   for slot, set in @sets {
-    invariant have_same_words(unshared.sets, fresh.sets)
-    invariant fresh.first_dead_end == unshared.first_dead_end
-
     if set.has_all(fresh.sets[slot].value) and fresh.sets[slot].has_all(set.value) {
       fresh.sets[slot] = set
     }

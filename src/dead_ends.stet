@@ -9,9 +9,7 @@ import bitset { BitSet }
 import ./board { Board }
 import ./grid { SlotId }
 import ./letters { Letter }
-import ./parts {
-  crossings_share_fate, emptiness_spreads, has_crossing, is_closed, part_of, share_fate,
-}
+import ./parts { crossings_share_fate, has_crossing, is_closed, part_of, share_fate }
 import ./reasons {
   covers_firm, fewer_rule_out_more, firm_reasons_last, has_some_of, is_collapsed, is_firm,
   is_firmly_out, is_ripple_of, is_within_uncollapsed, none_collapse, none_run_out_needlessly,
@@ -20,7 +18,7 @@ import ./reasons {
 import ./ripple { Ripple, has_words, only_choice }
 import ./rules {
   Sets, are_all_fitting, are_words, covers, crosses, has, has_reasons, has_rippled, is_empty,
-  is_fullest, is_settled, is_stable, is_taken, is_unmatched, is_within, rules_out, word_of,
+  is_fullest, is_settled, is_stable, is_taken, is_within, rules_out, word_of,
 }
 
 // `fitting` has the words that fit the letters, and `rippled` is what's left of them after a ripple
@@ -36,7 +34,6 @@ pub fn confine_dead_ends(board: Board, fitting: Sets, rippled: Sets, first: Slot
   // just one of them can come back, the dead end should stay where it began, so that part is last.
   origin = part_of(board, first)
   order = origin.complement(fitting.size).list() + origin.list()
-  prove every slot in 0..fitting.size { order.has(slot) }
   var tried = BitSet.new()
   for done, slot in order {
     invariant is_sound(board, fitting, sets)
@@ -147,8 +144,6 @@ fn refilled(board: Board, fitting: Sets, sets: Sets, part: BitSet) -> Sets {
 
   var start = sets
   for slot in 0..sets.size {
-    invariant is_refilled(board, fitting, sets, part, slot, start)
-
     if part.has(slot) { start[slot] = Frozen.of(untaken(board, fitting, sets, slot)) }
   }
 
@@ -172,7 +167,6 @@ fn untaken(board: Board, fitting: Sets, sets: Sets, slot: SlotId) -> BitSet {
           and not is_only_choice(board, sets, other, word_of(board, slot, id)))
     }
 
-    prove every id: Int { has(sets, other, id) == sets[other].has(id) }
     if shelf.length == board.shelves[slot].length and only_choice(sets[other].value) is some(only) {
       words.remove(only)
     }

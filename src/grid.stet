@@ -186,8 +186,6 @@ fn run_from(
   var run = List<SquareId>(), square = start
   if start - step >= low and squares[start - step] is not :block { return run }
   while square < high and squares[square] is not :block {
-    invariant square >= start
-    invariant if direction is :across and square < high { square % width == square - row_start }
     invariant if run.is_empty() {
       square == start
     } else {

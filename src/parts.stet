@@ -2,7 +2,7 @@
 import bitset { BitSet }
 import ./board { Board }
 import ./grid { SlotId }
-import ./rules { Sets, crosses, has, is_crossed, is_empty, is_stable, rules_out }
+import ./rules { Sets, crosses, is_crossed, is_empty, is_stable, rules_out }
 
 // Nothing outside these slots crosses one of them.
 pub spec fn is_closed(board: Board, part: BitSet) -> Bool {
@@ -24,15 +24,12 @@ pub spec fn share_fate(board: Board, a: Int, b: Int) -> Bool {
 pub proof fn emptiness_spreads(board: Board, sets: Sets, source: Int, slot: Int) {
   require 0 <= source < sets.size and is_empty(sets, source) and crosses(board, source, slot)
   claim every id: Int { rules_out(board, source, sets[source].value, slot, id) }
-
-  prove every id: Int { not has(sets, source, id) and not sets[source].has(id) }
 }
 
 pub proof fn crossings_share_fate(board: Board, a: Int, b: Int) {
   require crosses(board, a, b)
   claim share_fate(board, a, b) and crosses(board, b, a)
 
-  prove crosses(board, b, a)
   prove every sets: Sets {
     if is_stable(board, sets) { is_empty(sets, a) == is_empty(sets, b) }
   } by {
@@ -135,7 +132,6 @@ fn crossing_slots(board: Board, slot: SlotId) -> List<SlotId> {
   var found = List<SlotId>()
   squares = board.grid.slots[slot].squares
   for done, square in squares {
-    invariant every other in found { crosses(board, slot, other) }
     invariant every k in 0..done {
       squares[k] < board.grid.places.size and every place in board.grid.places[squares[k]] {
         place.slot == slot or found.has(place.slot)

@@ -4,8 +4,8 @@ import ./board { Board }
 import ./grid { SlotId }
 import ./parts { emptiness_spreads }
 import ./rules {
-  Sets, are_words, covers, crosses, has, has_rippled, is_crossed, is_empty, is_stable, is_taken,
-  is_turn, is_unmatched, is_within, rules_out, word_of,
+  Sets, are_words, covers, crosses, has, has_rippled, is_crossed, is_empty, is_stable, is_turn,
+  is_unmatched, is_within, rules_out, word_of,
 }
 
 pub spec fn is_collapsed(board: Board, sets: Sets, slot: Int) -> Bool {
@@ -138,6 +138,7 @@ pub proof fn remover_is_firm(board: Board, sets: Sets, source: Int, slot: Int, i
   claim is_firm(board, sets, source)
 
   if is_unmatched(board, source, sets[source].value, slot, word_of(board, slot, id)) {
+    // Only a slot that crosses a word can fail to match it.
     prove crosses(board, source, slot)
   } else {
     prove has_one_at_most(sets, source)
@@ -177,15 +178,8 @@ proof fn firm_slots_survive(board: Board, before: Sets, source: SlotId, after: S
   claim is_firm(board, after, slot)
 
   if not is_crossed(board, slot) {
-    prove not crosses(board, slot, source)
     prove every id: Int {
       if has(before, slot, id) { has(after, slot, id) }
-    } by {
-      prove every own: Int { has(before, slot, own) == before[slot].has(own) }
-      prove every own: Int { has(before, source, own) == before[source].has(own) }
-      prove is_taken(board, slot, before[slot].value, word_of(board, slot, id))
-      prove source == slot
-        or not is_taken(board, source, before[source].value, word_of(board, slot, id))
     }
 
     fewer_rule_out_more(board, after, before, slot)
@@ -206,10 +200,8 @@ proof fn removal_is_firm(
   claim is_firm(board, after, source) and is_firmly_out(board, after, slot, id)
 
   if is_empty(before, source) {
-    prove every own: Int { has(before, source, own) == before[source].has(own) }
     prove crosses(board, source, slot) and crosses(board, slot, source)
     emptiness_spreads(board, before, source, slot)
-    prove is_collapsed(board, after, slot)
   } else {
     fewer_rule_out_more(board, before, after, source)
     fewer_rule_out_more(board, after, before, source)
@@ -246,7 +238,6 @@ proof fn turn_is_firm(board: Board, before: Sets, source: SlotId, after: Sets) {
     }
   } by {
     if is_firm(board, after, source) {
-      prove not is_empty(before, source)
       fewer_rule_out_more(board, before, other, source)
       prove has_rippled(board, other, source)
     }
@@ -267,9 +258,7 @@ pub proof fn ripple_stays_firm(
   claim if none_collapse(board, start, after) { only_firm_removed(board, start, after) }
 
   if none_collapse(board, start, after) {
-    prove none_collapse(board, start, before)
     turn_is_firm(board, before, source, after)
-    prove stay_firm(board, before, after)
     prove every other: Sets {
       if covers_firm(board, other, after) { covers_firm(board, other, before) }
     }
@@ -282,11 +271,6 @@ proof fn turn_is_upheld(board: Board, before: Sets, source: SlotId, after: Sets,
 
   if not is_empty(before, source) { fewer_rule_out_more(board, before, other, source) }
   prove has_rippled(board, other, source)
-  prove every slot in 0..before.size {
-    if not is_empty(before, slot) {
-      has_some_of(other, after, slot) and not is_empty(after, slot)
-    }
-  }
 
   prove every slot in 0..before.size {
     if is_empty(before, slot) { is_empty(after, slot) and has_rippled(board, after, slot) }

@@ -10,9 +10,9 @@ import ./reasons {
   ripple_stays_upheld,
 }
 import ./rules {
-  History, Sets, are_turns, are_words, clashes, has, has_answers, has_rippled, is_empty,
-  is_empty_first, is_fill, is_stable, is_taken, is_turn, is_unmatched, is_unmatched_at, is_viable,
-  is_within, offers, ran_out_first, rules_out, word_of,
+  History, Sets, are_turns, are_words, clashes, has, has_answers, has_rippled, is_empty, is_fill,
+  is_stable, is_taken, is_turn, is_unmatched, is_unmatched_at, is_viable, is_within, offers,
+  ran_out_first, rules_out, word_of,
 }
 
 // Candidates that haven't settled yet. A slot is pending if it may still rule out others' words.
@@ -58,7 +58,6 @@ pub fn Ripple.settle(edit self, board: Board) {
     }
 
     invariant none_run_out_needlessly(board, old @sets, @sets)
-    invariant @has_history(board, old @sets, states)
     decreases @work_left(board, board.shelves.size)
 
     spec before = self
@@ -71,8 +70,6 @@ pub fn Ripple.settle(edit self, board: Board) {
     spec states = states + [@sets]
     next = slot + 1
   }
-
-  proof history_shows_order(board, old @sets, History { states }, self)
 }
 
 // Removes all that this slot rules out in the others.

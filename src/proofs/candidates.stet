@@ -87,12 +87,6 @@ proof fn total_collapse_is_right(board: Board, letters: [Letter?], sets: Sets, d
 
   prove every other: Sets {
     if is_settled(board, letters, other) { is_within(other, sets) }
-  } by {
-    if is_empty(other, 0) {
-      prove every slot in 0..sets.size { is_empty(other, slot) }
-    } else {
-      prove is_viable(board, other)
-    }
   }
 }
 
@@ -163,16 +157,9 @@ proof fn same_words_name_same_slot(
   claim same.names_first_afresh(board, letters)
 
   if found.first_dead_end is some(first) {
-    prove every slot: Int { is_empty(found.sets, slot) == is_empty(same.sets, slot) }
     prove every history: History {
       is_empty_first(history.states, found.sets, first)
         == is_empty_first(history.states, same.sets, first)
-    }
-
-    prove every start: Sets {
-      if ran_out_first(board, start, found.sets, first) {
-        ran_out_first(board, start, same.sets, first)
-      }
     }
   }
 }

@@ -91,9 +91,6 @@ proof fn ripple_is_sound(board: Board, fitting: Sets, start: Sets, sets: Sets) {
   claim is_sound(board, fitting, sets)
 
   prove only_firm_removed(board, start, sets) and stay_firm(board, start, sets)
-  prove every other: Sets {
-    if covers_firm(board, other, sets) { covers_firm(board, other, start) }
-  }
 
   prove every slot: Int {
     if is_collapsed(board, start, slot) { is_collapsed(board, sets, slot) }
@@ -115,15 +112,9 @@ proof fn refill_disturbs_nothing(
   claim has_rippled(board, start, source)
 
   fewer_rule_out_more(board, start, sets, source)
-  prove has_rippled(board, sets, source)
   prove every slot: Int {
     every id: Int {
       if has(start, slot, id) { not rules_out(board, source, sets[source].value, slot, id) }
-    }
-  } by {
-    if part.has(slot) {
-      prove not crosses(board, slot, source)
-      prove not is_unmatched(board, source, sets[source].value, slot, word_of(board, slot, id))
     }
   }
 }
@@ -148,12 +139,6 @@ proof fn refill_is_explained(board: Board, fitting: Sets, sets: Sets, part: BitS
     refill_disturbs_nothing(board, fitting, sets, part, start, source)
   }
 
-  prove every slot in 0..sets.size {
-    if is_firm(board, sets, slot) {
-      not part.has(slot) and is_firm(board, start, slot) and has_some_of(start, sets, slot)
-    }
-  }
-
   firm_reasons_last(board, sets, start)
   prove every slot: Int {
     every id: Int {
@@ -167,7 +152,6 @@ proof fn refill_is_explained(board: Board, fitting: Sets, sets: Sets, part: BitS
         is_firmly_out(board, sets, slot, id)
       }
     } by {
-      prove every own: Int { has(sets, source, own) == sets[source].has(own) }
       remover_is_firm(board, sets, source, slot, id)
     }
   }
@@ -218,7 +202,6 @@ proof fn firm_reasons_bind_others(board: Board, sets: Sets, other: Sets) {
     }
   } by {
     fewer_rule_out_more(board, sets, other, source)
-    prove has_rippled(board, other, source)
   }
 }
 
@@ -276,7 +259,6 @@ pub proof fn collapse_is_a_reason(board: Board, sets: Sets, slot: Int, id: Int) 
     }
   } by {
     crossings_share_fate(board, slot, source)
-    emptiness_spreads(board, sets, source, slot)
   }
 }
 
@@ -307,6 +289,5 @@ pub proof fn confined_is_right(board: Board, letters: [Letter?], fitting: Sets, 
     if is_settled(board, letters, other) and covers(other, sets) { is_within(other, sets) }
   } by {
     prove is_within(other, fitting) and covers_firm(board, other, sets)
-    prove is_within_uncollapsed(board, other, sets)
   }
 }

@@ -190,11 +190,6 @@ pub spec fn Ripple.records_order(self, board: Board, start: Sets) -> Bool {
   any history: History { @has_history(board, start, history.states) }
 }
 
-proof fn history_shows_order(board: Board, start: Sets, history: History, ripple: Ripple) {
-  require ripple.has_history(board, start, history.states)
-  claim ripple.records_order(board, start)
-}
-
 proof fn history_grows(
   board: Board,
   start: Sets,
@@ -207,8 +202,6 @@ proof fn history_grows(
   require is_turn(board, before.sets, source, after.sets) and after.extends_order(before)
   claim after.has_history(board, start, states + [after.sets])
 
-  prove are_turns(board, start, states + [after.sets])
-  prove every slot in after.emptied { is_empty(after.sets, slot) }
   prove every state in states {
     is_within(after.sets, state) and are_empty_in_order(state, after.emptied)
   }
@@ -242,10 +235,7 @@ pub proof fn listed_first_ran_out_first(
         if is_empty(left, slot) and is_empty(state, slot) { is_empty(state, first) }
       }
     } by {
-      prove is_within(ripple.sets, state) and are_empty_in_order(state, ripple.emptied)
       prove is_empty(ripple.sets, slot) and ripple.emptied.has(slot)
     }
-
-    prove is_empty_first(history.states, left, first) and are_turns(board, start, history.states)
   }
 }
