@@ -61,28 +61,56 @@ test "the README's example" {
 
 On a 21×21 grid with 500,000 words, loading takes about 0.3 s and 130 MB, entering a letter about
 1 ms, and erasing one or reaching a dead end about 20 ms. Each step of history holds the letters, a
-pointer for each slot, and the candidate sets that changed.
+pointer for each slot, and the candidate sets that changed. If the grid has parts that don't touch,
+then while it has a dead end, every edit starts again from the whole list, and takes 20 to 45 ms.
 
 ## What's proved
 These hold for every grid, word list and series of edits, unless a call panics or runs out of
-memory. src/rules.stet defines the terms.
+memory. src/rules.stet and src/slot_rules.stet define most of the terms.
+
+**Reading**
+- A word list has the word of each line, and no others. It's refused exactly when an entry has a
+  character that can't be kept or left out, or a score has a line break inside it.
+- A grid that's accepted has the squares of its lines. Its slots are exactly its runs of two or more
+  open squares, numbered as in a newspaper.
+- A puzzle starts with just the letters that its grid gives, and the words of its list.
+
+**Candidates**
 - A word that belongs to some valid complete fill is always a candidate, so a dead end is never
   reported for a grid that can still be filled.
 - No candidate is left that one of the three rules would remove, and the ripple always ends.
-- If the three rules can leave every slot with a word, no word that they could leave is missing,
-  even after an erase.
+- For each listed word of a slot's length that's missing, one of the three rules still applies, even
+  after an erase or at a dead end.
+- The rules would allow no more words, unless a slot that has some were emptied for them. So a part
+  of the grid is emptied only if it can't keep words along with the parts that do.
+- `candidates` lists each word once, and `first_candidates` is the start of that list.
+  `candidate_count` is its size, provided that Stet's `BitSet.count` is right, which is only tested.
+
+**Dead ends**
 - A slot is a dead end exactly when it has no candidates, and `first_dead_end` names such a slot
   whenever there is one.
+- A letter that's entered in an empty square keeps the first dead end, if that slot stays empty, and
+  so does an edit that changes nothing.
+- At the start and after any other edit, there's an order for the slots to pass on their removals in
+  which no dead end runs out before the named one. That says nothing if none of them runs out in
+  that ripple, which can happen when separate parts compete for a word.
+
+**Edits**
 - Each edit writes just its square, and adds the previous letters and candidates to the history.
   Each undo restores precisely the latest of those, and keeps the rest.
 - An edit is refused only for a block or a square that's off the grid, and then changes nothing.
 
 ## What's only tested
-- Reading the two files, and finding and numbering a grid's slots. The proofs start from the slots,
-  letters and words that were read.
-- `candidate_count`, `first_candidates`, the order of the candidates, which dead end is called the
-  first, and that a dead end doesn't empty the parts of a grid that it isn't connected to.
-- The command, and that nothing panics. A slot's id is checked on every call that takes one.
+- What each character means: which are letters, blocks, line breaks or left out, and how case and
+  accents are treated. The claims about reading share those helpers with the code.
+- Which grids are refused, the line numbers in errors, and finding a slot by its name.
+- The order of the candidates.
+- The order in which slots pass on their removals, and which dead end is named when parts compete.
+- That at a dead end, the same letters give the same candidates in whatever order they came.
+- The command, including opening the files and the text of the status line and `show`.
+- That nothing panics. A slot's id is checked on every call that takes one.
 
-The tests also compare random play with a plain model and with every complete fill of small grids,
-and fill, erase and undo the large puzzle above.
+The tests also compare random play with a plain model, at dead ends and on grids of several parts
+too, and with every complete fill of small grids. They read generated word lists and grids, number
+every 3×4 and 4×3 grid, read 100,000 lines back through the command, and fill, erase and undo the
+large puzzle above.
