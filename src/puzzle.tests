@@ -98,3 +98,11 @@ test "a set's count is the size of its list, as candidate_count's claim supposes
   ids = BitSet.of_words(bits)
   expect ids.count() == ids.list().size
 }
+
+test "a letter that Unicode has twice fits the word that it was copied from" {
+  // The first is the ά of a polytonic Greek keyboard, and the second is a Korean form of 樂.
+  char = each('\u{1f71}', '\u{f914}')
+  var puzzle = Puzzle.new(Grid.parse(".."), WordList.parse("{char}x"))
+  puzzle.enter(0, 0, letter_of(char))
+  expect puzzle.first_dead_end() is none and puzzle.candidate_count(0) == 1
+}
