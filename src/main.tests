@@ -1,5 +1,7 @@
 // These tests run the real main on a simulated machine.
+import unicode
 import server/scenarios { CommandResult, becomes_true, run_command, start_command, write_file }
+import ./letters { Letter }
 
 fn with_tool(scene: fn()) {
   files = [("grid", "..\n..\n"), ("words", "at\nam\nto\nme\nno\non\nan\n")]
@@ -110,4 +112,18 @@ test "any input is either read or refused" (text: Text, line: List<u8>) {
   words = WordList.parse(text) catch _ { WordList.of([]) }
   var puzzle = Puzzle.new(Grid.parse(text) catch _ { return }, words)
   expect session.respond(edit puzzle, :show_all).ends_with(session.status(puzzle))
+}
+
+test "a character is the same letter to a caller, in either file and in a command" {
+  for code in 0x80..0x110000 {
+    char = Char.of(u32(code)) else continue
+    if unicode.category(char) is :unassigned | :private_use { continue }
+    letter = Letter.of(char)
+    squares = Grid.parse("{char}").squares catch _ { [] }
+    words = WordList.parse("{char}").shelf(1).words catch _ { [] }
+    command = session.parse("enter 1 1 {char}") catch _ { none }
+    expect squares == if letter is some(it) { [:given(it)] } else { [] }
+    expect words == if letter is some(it) { [[it]] } else { [] }
+    expect command == letter.map(it => session.Command.enter(0, 0, it))
+  }
 }
