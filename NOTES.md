@@ -26,7 +26,8 @@
 ## Other rules
 - A slot is a run of two or more open squares. A square in no slot can hold a letter, to no effect.
 - A letter is one letter of any alphabet, or a digit. Case is ignored, but accents aren't. A mark
-  that doesn't join its letter into one character is refused.
+  that doesn't join its letter into one character is refused, and so is a character that Unicode's
+  NFC splits into a letter and such a mark. Characters that NFC makes the same are one letter.
 - Spaces and `- ' ’ . , ! ?` are left out of a listed phrase. Any other sign makes the whole list
   be refused, with its line number, since dropping it could invent a word.
 - A line ends in LF or CR LF. A word list with another kind of line break inside a line, such as a

@@ -11,10 +11,18 @@ pub type Word = List<Letter>
 
 // Returns none if the character is neither a letter nor a digit.
 pub fn Letter.of(char: Char) -> Letter? {
-  if not unicode.is_letter(char) and not unicode.is_digit(char) { return none }
+  usual = try usual_form(char)
+  if not unicode.is_letter(usual) and not unicode.is_digit(usual) { return none }
 
   // A few letters have two forms that upper_char leaves apart, such as ß and ẞ.
-  Letter { char: unicode.upper_char(unicode.fold_char(char)) }
+  Letter { char: unicode.upper_char(unicode.fold_char(usual)) }
+}
+
+// Unicode has some letters twice, such as the Greek ά. Returns the one that `characters` would, or
+// none if that would be a letter and a separate mark.
+fn usual_form(char: Char) -> Char? {
+  if Int(char) < 0x80 { return char }
+  if characters("{char}") is [usual] { usual } else { none }
 }
 
 pub fn spell(word: [Letter]) -> Text {
