@@ -18,6 +18,11 @@ pub fn Letter.of(char: Char) -> Letter? {
   Letter { char: unicode.upper_char(unicode.fold_char(usual)) }
 }
 
+// Returns none unless the text is just one letter, whose accent may be a character of its own.
+pub fn Letter.parse(text: Str) -> Letter? {
+  if characters(text) is [char] { Letter.of(char) } else { none }
+}
+
 // Unicode has some letters twice, such as the Greek ά. Returns the one that `characters` would, or
 // none if that would be a letter and a separate mark.
 fn usual_form(char: Char) -> Char? {
@@ -43,6 +48,8 @@ expect Letter.of('ẞ') == Letter.of('ß')
 expect Letter.of('İ') != Letter.of('I')
 expect Letter.of('7')?.char == '7'
 expect Letter.of('#') is none
+expect Letter.parse("e\u{301}")?.char == 'É'
+expect Letter.parse(each("", "ab", "a ", "#")) is none
 expect characters("e\u{301}a") == ['é', 'a']
 
 test "every case of a letter is the same letter" {

@@ -1,6 +1,6 @@
 // The commands that drive a puzzle, and their replies.
 import unicode
-import ./letters { Letter, characters, spell }
+import ./letters { Letter, spell }
 import ./puzzle { Puzzle }
 
 pub type Command =
@@ -50,8 +50,7 @@ fn index_of(text: Str) -> Int {
 }
 
 fn letter_of(text: Str) -> Letter {
-  if characters(text) is [char] and Letter.of(char) is some(letter) { return letter }
-  fail Mistake { message: "'{text}' isn't a single letter" }
+  Letter.parse(text) else fail Mistake { message: "'{text}' isn't a single letter" }
 }
 
 // Carries out the command, and returns the lines to print.
