@@ -2,12 +2,10 @@
 //
 // Loads a puzzle, and then answers a command from each line of standard input.
 import cli
+import crossfill { Grid, Puzzle, WordList }
 import io
 import system
-import ./grid { Grid }
-import ./puzzle { Puzzle }
 import ./session
-import ./words { WordList }
 
 // Shows which words still fit a crossword's slots as you enter letters. Type help for the commands.
 data Options {

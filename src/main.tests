@@ -1,7 +1,7 @@
 // These tests run the real main on a simulated machine.
 import unicode
+import crossfill { Letter }
 import server/scenarios { CommandResult, becomes_true, run_command, start_command, write_file }
-import ./letters { Letter }
 
 fn with_tool(scene: fn()) {
   files = [("grid", "..\n..\n"), ("words", "at\nam\nto\nme\nno\non\nan\n")]

@@ -1,8 +1,5 @@
 // Keep this the same as the example in README.md.
-import ./grid { Grid }
-import ./letters { Letter, spell }
-import ./puzzle { Puzzle }
-import ./words { WordList }
+import crossfill { Grid, Letter, Puzzle, WordList, spell }
 
 test "the README's example" {
   var puzzle = Puzzle.new(Grid.parse("..\n.."), WordList.parse("at\nan\nto\nno\non"))

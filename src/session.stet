@@ -1,7 +1,6 @@
 // The commands that drive a puzzle, and their replies.
+import crossfill { Letter, Puzzle, spell }
 import unicode
-import ./letters { Letter, spell }
-import ./puzzle { Puzzle }
 
 pub type Command =
   | enter(row: Int, column: Int, letter: Letter)

@@ -1,5 +1,4 @@
-import ./grid { Grid }
-import ./words { WordList }
+import crossfill { Grid, WordList }
 
 // The word list is the first `count` numbers of four digits.
 fn shown(row: Str, count: Size) -> Text {
