@@ -36,14 +36,12 @@ A mistaken command is reported and skipped, and the exit code is then 1. It's 2 
 wrong, or a file can't be read or understood.
 
 ## The library
-Start from src/puzzle.stet. The library is all of src/ but main.stet and session.stet, and does no
-input or output. Its rows and columns count from 0.
+Add it to a project with `stet add DIR scope/crossfill`, and there write `import scope/crossfill`.
+crossfill.stet lists what callers get, and src/puzzle.stet is the place to start reading. The library
+does no input or output, and its rows and columns count from 0.
 
 ```stet
-import ./grid { Grid }
-import ./letters { Letter, spell }
-import ./puzzle { Puzzle }
-import ./words { WordList }
+import crossfill { Grid, Letter, Puzzle, WordList, spell }
 
 test "the README's example" {
   var puzzle = Puzzle.new(Grid.parse("..\n.."), WordList.parse("at\nan\nto\nno\non"))

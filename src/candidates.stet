@@ -102,7 +102,7 @@ fn needs_confining(board: Board, ripple: Ripple) -> Bool {
 
 // Returns what's left once this letter is added to those in `before`, in an empty square. Only the
 // slots that the change reaches are looked at, unless a grid of several parts has a dead end.
-pub fn Candidates.after_entering(
+internal fn Candidates.after_entering(
   self,
   board: Board,
   square: SquareId,

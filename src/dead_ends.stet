@@ -23,7 +23,7 @@ import ./rules {
 
 // `fitting` has the words that fit the letters, and `rippled` is what's left of them after a ripple
 // in which `first` ran out first. Returns what's left if collapsed slots take nothing from others.
-pub fn confine_dead_ends(board: Board, fitting: Sets, rippled: Sets, first: SlotId) -> Sets {
+internal fn confine_dead_ends(board: Board, fitting: Sets, rippled: Sets, first: SlotId) -> Sets {
   proved require are_words(board, fitting) and is_ripple_of(board, fitting, rippled)
   claim is_confined(board, fitting, result)
   claim terminates

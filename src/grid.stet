@@ -70,7 +70,7 @@ pub GridError is Shown {
 
 // Reads a row from each line that isn't blank: # is a block, . is an empty square, and a letter is
 // one that's already entered.
-pub fn Grid.parse(text: Str) -> Grid {
+pub fn Grid.parse(text: Str) -> Grid fails GridError {
   // Each row's characters are its squares, and no row is lost.
   claim if succeeds {
     are_rows(text.lines(), result.width, result.height, result.squares)
@@ -97,6 +97,14 @@ pub fn Grid.parse(text: Str) -> Grid {
   }
 
   if height == 0 { fail GridError.empty }
+  Grid.of(width, height, squares)
+}
+
+// This is apart from `parse` so that a project which adds the library can prove Grid's claims.
+fn Grid.of(width: Size, height: Size, take squares: List<Square>) -> Grid {
+  require squares.size == width * height
+  claim result.width == width and result.height == height and result.squares == old squares
+
   slots = find_slots(squares, width)
   Grid { width, height, places: find_places(slots, squares.size), squares, slots }
 }

@@ -1,6 +1,6 @@
 // These tests run the real main on a simulated machine.
-import unicode
 import crossfill { Letter }
+import unicode
 import server/scenarios { CommandResult, becomes_true, run_command, start_command, write_file }
 
 fn with_tool(scene: fn()) {

@@ -1,4 +1,4 @@
-// The library's front door: a grid that's being filled, with its candidates kept current.
+// A grid that's being filled, with its candidates kept current.
 import ./board { Board }
 import ./candidates { Candidates }
 import ./grid { Grid, SlotId, SquareId }
@@ -157,7 +157,7 @@ pub fn Puzzle.first_dead_end(self) -> SlotId? {
 }
 
 // Puts a letter in a square, in place of any that's there. Rows and columns count from 0.
-pub fn Puzzle.enter(edit self, row: Int, column: Int, letter: Letter) {
+pub fn Puzzle.enter(edit self, row: Int, column: Int, letter: Letter) fails Refusal {
   claim succeeds == is_open(@board.grid, row, column)
   claim if succeeds {
     @is_step_from(old self, row * @board.grid.width + column, letter)
@@ -168,7 +168,7 @@ pub fn Puzzle.enter(edit self, row: Int, column: Int, letter: Letter) {
   @write(open_square(@board.grid, row, column), letter)
 }
 
-pub fn Puzzle.erase(edit self, row: Int, column: Int) {
+pub fn Puzzle.erase(edit self, row: Int, column: Int) fails Refusal {
   claim succeeds == is_open(@board.grid, row, column)
   claim if succeeds {
     @is_step_from(old self, row * @board.grid.width + column, none)

@@ -39,7 +39,7 @@ pub fn Ripple.new(take sets: Sets, take pending: BitSet) -> Ripple {
   Ripple { sets, pending, emptied }
 }
 
-pub fn Ripple.settle(edit self, board: Board) {
+internal fn Ripple.settle(edit self, board: Board) {
   proved require @is_tracked(board)
   claim is_ripple_of(board, old @sets, @sets) and loses_nothing(board, old @sets, @sets)
   claim @records_order(board, old @sets)
@@ -85,7 +85,7 @@ fn Ripple.pass_on(edit self, board: Board, slot: SlotId) {
 }
 
 // Removes the words that would put another letter in this square.
-pub fn Ripple.remove_conflicts(edit self, board: Board, square: SquareId, entered: Letter) {
+internal fn Ripple.remove_conflicts(edit self, board: Board, square: SquareId, entered: Letter) {
   proved require are_words(board, @sets)
   claim @keeps(old self, board, (target, word) => {
     not clashes(board, target, word, square, entered)

@@ -100,7 +100,7 @@ pub fn WordList.of(words: [Word]) -> WordList {
 }
 
 // Returns the words of this length, of which there may be none.
-pub fn WordList.shelf(self, length: Size) -> Frozen<Shelf> {
+internal fn WordList.shelf(self, length: Size) -> Frozen<Shelf> {
   claim result.length == length
   claim every word: Word {
     result.words.has(word) == (word.size == length and @has(word))
@@ -121,7 +121,7 @@ pub BadWord is Shown {
 // Reads a word or a phrase from each line, as it would be written in a grid: in upper case, and
 // with no spaces or joining punctuation. Many lists give a score after a semicolon, which is
 // ignored.
-pub fn WordList.parse(text: Str) -> WordList {
+pub fn WordList.parse(text: Str) -> WordList fails BadWord {
   // Every line's word is in the list, and no other word is.
   claim if succeeds {
     every word: Word { result.has(word) == is_listed(text.lines(), word) }

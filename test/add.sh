@@ -1,5 +1,5 @@
 #!/bin/sh
-# Adds the library to a new project, as another program's author would, and calls it from there.
+# Adds the library to a new project, as another program's author would, and releases that program.
 set -eu
 
 library=$(cd "$(dirname "$0")/.." && pwd)
@@ -8,19 +8,28 @@ cd app
 stet add "$library" puzzles/crossfill
 
 cat > src/main.stet <<'END'
-import puzzles/crossfill { Grid, Letter, Puzzle, WordList, spell }
+import puzzles/crossfill { Grid, Letter, Puzzle, SlotId, WordList, spell }
+
+// The release has to prove this, and so the library's claims that it depends on.
+fn first_word(puzzle: Puzzle, slot: SlotId) -> Text? {
+  require slot < puzzle.grid().slots.size
+  claim (result is none) == puzzle.is_dead_end(slot)
+
+  spell(try puzzle.candidates(slot).first())
+}
 
 fn main() {
   var puzzle = Puzzle.new(Grid.parse("..\n.."), WordList.parse("at\nan\nto\nno\non"))
   puzzle.enter(0, 1, Letter.of('t') else panic("t is a letter"))
   for id, slot in puzzle.grid().slots {
-    for word in puzzle.candidates(id) { Console.print("{slot.name()} {spell(word)}") }
+    Console.print("{slot.name()} {first_word(puzzle, id) else "none"}")
   }
 }
 END
 
-stet run src/main.stet > out
-diff - out <<'END'
+stet release
+out/main > shown
+diff - shown <<'END'
 1A AT
 3A NO
 1D AN

@@ -1,0 +1,30 @@
+// Tracks which words still fit each slot of a crossword, as letters are entered and erased.
+//
+// This is all that other projects see. Start from Puzzle, which is made of a Grid and a WordList.
+pub module
+
+import ./src/grid
+import ./src/letters
+import ./src/puzzle
+import ./src/words
+
+pub type Puzzle = puzzle.Puzzle
+pub type Refusal = puzzle.Refusal
+
+pub type Grid = grid.Grid
+pub type GridError = grid.GridError
+pub type Square = grid.Square
+pub type SquareId = grid.SquareId
+pub type Slot = grid.Slot
+pub type SlotId = grid.SlotId
+pub type Direction = grid.Direction
+pub type Place = grid.Place
+
+pub type WordList = words.WordList
+pub type BadWord = words.BadWord
+
+pub type Letter = letters.Letter
+pub type Word = letters.Word
+
+// Returns the word as text, in upper case.
+pub fn spell(word: [Letter]) -> Text { letters.spell(word) }
