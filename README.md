@@ -69,8 +69,9 @@ memory. src/rules.stet and src/slot_rules.stet define most of the terms.
 **Reading**
 - A word list has the word of each line, and no others. It's refused exactly when an entry has a
   character that can't be kept or left out, or a score has a line break inside it.
-- A grid that's accepted has the squares of its lines. Its slots are exactly its runs of two or more
-  open squares, numbered as in a newspaper.
+- A grid is accepted exactly when it has a row, its rows are equally long, and each character
+  stands for a square. It then has the squares of its lines. Its slots are exactly its runs of two
+  or more open squares, numbered as in a newspaper.
 - A puzzle starts with just the letters that its grid gives, and the words of its list.
 
 **Candidates**
@@ -101,7 +102,7 @@ memory. src/rules.stet and src/slot_rules.stet define most of the terms.
 ## What's only tested
 - What each character means: which are letters, blocks, line breaks or left out, and how case and
   accents are treated. The claims about reading share those helpers with the code.
-- Which grids are refused, the line numbers in errors, and finding a slot by its name.
+- Which reason and line number an error gives, and finding a slot by its name.
 - The order of the candidates.
 - The order in which slots pass on their removals, and which dead end is named when parts compete.
 - That at a dead end, the same letters give the same candidates in whatever order they came.

@@ -76,10 +76,18 @@ pub fn Grid.parse(text: Str) -> Grid fails GridError {
     are_rows(text.lines(), result.width, result.height, result.squares)
   }
 
+  claim succeeds == is_rectangle(text.lines())
+
   var squares = List<Square>(), width: Size = 0, height: Size = 0
   lines = text.lines()
   for index, line in lines {
     invariant squares.size == width * height and are_rows(lines[..index], width, height, squares)
+    invariant every earlier in lines[..index] { is_row(earlier) }
+    invariant if height == 0 {
+      every earlier in lines[..index] { row_of(earlier).size == 0 }
+    } else {
+      width > 0 and any earlier in lines[..index] { row_of(earlier).size == width }
+    }
 
     row = characters(line.trim())
     if row.is_empty() { continue }
@@ -88,6 +96,7 @@ pub fn Grid.parse(text: Str) -> Grid fails GridError {
     for at, char in row {
       invariant squares.map(square => some(square))
         == above.map(square => some(square)) + row[..at].map(square_of)
+      invariant every earlier in row[..at] { square_of(earlier) is not none }
 
       squares.push(square_of(char) else fail GridError.bad_square(index + 1, char))
     }
@@ -119,6 +128,21 @@ spec fn are_rows(lines: [Str], width: Int, height: Int, squares: [Square]) -> Bo
   height == lines.count(line => row_of(line).size > 0)
     and (every line in lines { row_of(line).size == 0 or row_of(line).size == width })
     and squares.map(square => some(square)) == lines.flat_map(line => row_of(line).map(square_of))
+}
+
+// There's a row, all the rows are as long as each other, and each character stands for a square.
+spec fn is_rectangle(lines: [Str]) -> Bool {
+  (any line in lines { row_of(line).size > 0 })
+    and (every a in lines {
+      every b in lines {
+        row_of(a).size == 0 or row_of(b).size == 0 or row_of(a).size == row_of(b).size
+      }
+    })
+    and every line in lines { is_row(line) }
+}
+
+spec fn is_row(line: Str) -> Bool {
+  every char in row_of(line) { square_of(char) is not none }
 }
 
 // Returns the square at this row and column, both counted from 0, or none if it's off the grid.
