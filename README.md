@@ -33,7 +33,7 @@ input, and `help` lists them. Rows and columns count from 1.
 - **A word list** has a word or a phrase on each line. A `;` and a score may follow, and are ignored.
 
 A mistaken command is reported and skipped, and the exit code is then 1. It's 2 if the arguments are
-wrong, or a file can't be read or understood.
+wrong, a file can't be read or understood, or standard input or output fails.
 
 ## The library
 Add it to a project with `stet add DIR scope/crossfill`, and there write `import scope/crossfill`.

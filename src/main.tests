@@ -74,6 +74,16 @@ test "a mistaken command is reported, and the session goes on" with scenarios {
   })
 }
 
+test "a mistake's line number counts blank lines, and quit keeps its exit code" with scenarios {
+  with_tool(() => {
+    expect run_command("grid words", input: "\nundo\nquit\n") == CommandResult {
+      exit_code: 1,
+      stdout: opening,
+      stderr: "crossfill: line 2: there's nothing to undo\n",
+    }
+  })
+}
+
 fn refusal(message: Str) -> CommandResult {
   CommandResult { exit_code: 2, stderr: "crossfill: {message}\n" }
 }

@@ -17,3 +17,13 @@ code=0
 "$PROGRAM" grid missing 2> err || code=$?
 test "$code" = 2
 grep -q 'no such file or folder' err
+
+code=0
+"$PROGRAM" grid words < /dev/null > /dev/full 2> err || code=$?
+test "$code" = 2
+grep -q 'the disk is full' err
+
+code=0
+"$PROGRAM" grid words < . > out 2> err || code=$?
+test "$code" = 2
+grep -q "standard input.*it's a folder" err
