@@ -9,7 +9,17 @@
   word stays banned once the slot whose only choice it was has run out. Here it comes back, so a
   dead part takes nothing from the others. If two parts can each keep words, but not both at once,
   the rules don't say which is the dead end. The choice depends on the letters alone, and not on the
-  order that they came in, so it may not be the part that was edited last.
+  order that they came in, so it may not be the part that was edited last. With `..#..` and the
+  words AT and TO, an A in 2A leaves 1A just TO. An A in 1A then gives it AT back, and makes 2A the
+  dead end. The alternative is to blame the edited slot, and let the order of edits matter.
+- **Is every Unicode letter one square?** Here it is. So `ﬁsh`, with the ligature that PDFs use,
+  fits three squares, `Hawaiʻi` and `isnʼt` give their apostrophe-like letters a square, an invisible
+  Hangul filler takes one too, and full-width `ＣＡＴ` isn't a repeat of `CAT`. The alternative is to
+  expand or leave out such characters, or to refuse the list.
+- **Does case depend on the language?** Here it doesn't, so the Turkish `kır` and `kir` are both KIR.
+  A Turkish list has to be in upper case already. The alternative is a language setting.
+- **Can a score follow a comma or a space?** Here only `;` starts one, and digits are letters, so
+  `cat,50` and `cat 50` are silently read as CAT50. Refusing those would also refuse `Catch 22`.
 
 ## Rules that must always hold
 1. A word that belongs to some valid complete fill is never removed.

@@ -61,6 +61,8 @@ On a 21×21 grid with 500,000 words, loading takes about 0.3 s and 130 MB, enter
 1 ms, and erasing one or reaching a dead end about 20 ms. Each step of history holds the letters, a
 pointer for each slot, and the candidate sets that changed. If the grid has parts that don't touch,
 then while it has a dead end, every edit starts again from the whole list, and takes 20 to 45 ms.
+The index grows with the number of words times the size of their alphabet, so 50,000 four-letter
+words over 6,000 Chinese characters take about 180 MB, and 500,000 take 1.9 GB.
 
 ## What's proved
 These hold for every grid, word list and series of edits, unless a call panics or runs out of
@@ -101,15 +103,17 @@ memory. src/rules.stet and src/slot_rules.stet define most of the terms.
 
 ## What's only tested
 - What each character means: which are letters, blocks, line breaks or left out, and how case and
-  accents are treated. The claims about reading share those helpers with the code.
+  accents are treated. The claims about reading share those helpers with the code, and the others
+  take each `Letter` as given.
 - Which reason and line number an error gives, and finding a slot by its name.
 - The order of the candidates.
 - The order in which slots pass on their removals, and which dead end is named when parts compete.
 - That at a dead end, the same letters give the same candidates in whatever order they came.
 - The command, including opening the files and the text of the status line and `show`.
+- That another project can add the library, and prove a claim that relies on it.
 - That nothing panics. A slot's id is checked on every call that takes one.
 
 The tests also compare random play with a plain model, at dead ends and on grids of several parts
 too, and with every complete fill of small grids. They read generated word lists and grids, number
 every 3×4 and 4×3 grid, read 100,000 lines back through the command, and fill, erase and undo the
-large puzzle above.
+large puzzle above. Nothing checks the times or the memory, or that the history shares its sets.
