@@ -96,7 +96,6 @@ pub fn Grid.parse(text: Str) -> Grid fails GridError {
     for at, char in row {
       invariant squares.map(square => some(square))
         == above.map(square => some(square)) + row[..at].map(square_of)
-      invariant every earlier in row[..at] { square_of(earlier) is not none }
 
       squares.push(square_of(char) else fail GridError.bad_square(index + 1, char))
     }

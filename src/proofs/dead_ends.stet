@@ -112,11 +112,6 @@ proof fn refill_disturbs_nothing(
   claim has_rippled(board, start, source)
 
   fewer_rule_out_more(board, start, sets, source)
-  prove every slot: Int {
-    every id: Int {
-      if has(start, slot, id) { not rules_out(board, source, sets[source].value, slot, id) }
-    }
-  }
 }
 
 proof fn refill_is_explained(board: Board, fitting: Sets, sets: Sets, part: BitSet, start: Sets) {

@@ -201,10 +201,6 @@ proof fn history_grows(
   require before.has_history(board, start, states)
   require is_turn(board, before.sets, source, after.sets) and after.extends_order(before)
   claim after.has_history(board, start, states + [after.sets])
-
-  prove every state in states {
-    is_within(after.sets, state) and are_empty_in_order(state, after.emptied)
-  }
 }
 
 // No slot that's listed before `first` is empty in `left`.
@@ -234,8 +230,6 @@ pub proof fn listed_first_ran_out_first(
       every slot in 0..left.size {
         if is_empty(left, slot) and is_empty(state, slot) { is_empty(state, first) }
       }
-    } by {
-      prove is_empty(ripple.sets, slot) and ripple.emptied.has(slot)
     }
   }
 }
