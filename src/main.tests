@@ -99,6 +99,31 @@ test "a bad file stops the command" with scenarios {
   })
 }
 
+fn run_on(grid: Str, words: Str, commands: Str) -> CommandResult {
+  write_file("grid", grid)
+  write_file("words", words)
+  run_command("grid words", input: commands)
+}
+
+test "a score after a comma or a space stops the command" with scenarios {
+  (words, line) = each(("horse\ncat,50\ndog,25\n", 2), ("cat;50\n\ndog -1.5 \r\nhorse 50\n", 3))
+  advice = "a score goes after a ';', and a phrase that ends in a number needs a ';' after it"
+  with_tool(() => {
+    expect run_on("...#.....\n", words, "show\n")
+      == refusal("in the word list, line {line}: {advice}")
+  })
+}
+
+test "a word may have digits, and a phrase may end in a number before a semicolon" with scenarios {
+  words = "Catch 22;\nApollo 13;40\nB-52\nR2D2\n 2001\n7 Up\n"
+  with_tool(() => {
+    expect run_on("...#....#.......#........\n", words, "show 1A\nshow 2A\nshow 3A\nshow 4A\n")
+      == CommandResult {
+        stdout: "6 candidates in 4 slots\n7UP\nB52\n2001\nR2D2\nCATCH22\nAPOLLO13\n",
+      }
+  })
+}
+
 test "files from Windows editors are read" with scenarios {
   with_tool(() => {
     write_file("grid", "\u{feff}..\r\n")
