@@ -158,6 +158,16 @@ spec fn is_readable(line: Str) -> Bool {
   (every char in entry_of(line) { Letter.of(char) is not none or is_left_out(char) })
     and not (line.cut(';').1 is some(score)
       and any char in score.trim_end().char_list() { is_line_break(char) })
+    and (line.has(';') or not ends_in_number(entry_of(line)))
+}
+
+// The entry ends in a comma, a space or a tab, and then a number.
+spec fn ends_in_number(entry: [Char]) -> Bool {
+  any gap in 0..entry.size {
+    entry[gap] is ',' | ' ' | '\t'
+      and (every at in gap + 1..entry.size { entry[at] is '0'..='9' | '-' | '.' })
+      and any at in gap + 1..entry.size { entry[at] is '0'..='9' }
+  }
 }
 
 // Returns no letters for a blank line.

@@ -74,9 +74,24 @@ fn file_of(entries: [Entry]) -> Text {
   entries.map(entry => entry.phrase() + entry.ending.typed).join("")
 }
 
+// The rule for a number that may be a score, as README.md words it.
+fn may_have_score(line: Str) -> Bool {
+  fields = line.trim().replace(",", " ").replace("\t", " ").split(' ').map(field => "{field}")
+  digits = fields[fields.size - 1].replace("-", "").replace(".", "")
+  not line.has(';')
+    and fields.size > 1
+    and not digits.is_empty()
+    and digits.chars.all(char => "0123456789".contains("{char}"))
+}
+
+// Puts a semicolon after each phrase that ends in a number, as the list's owner is told to.
+fn mended(text: Str) -> Text {
+  text.split('\n').map(line => if may_have_score(line) { "{line};" } else { "{line}" }).join("\n")
+}
+
 test "a list has the word of each line, and no others" (entries: List<Entry>, last: Entry) {
   var found = List<Text>()
-  for _, shelf in WordList.parse(file_of(entries) + last.phrase()).shelves {
+  for _, shelf in WordList.parse(mended(file_of(entries) + last.phrase())).shelves {
     found.append(shelf.words.map(word => spell(word)))
   }
 
@@ -90,8 +105,35 @@ test "a sign is refused with its line's number" (
   after: List<Entry>,
 ) {
   start = file_of(before) + entry.phrase()
-  expect WordList.parse("{start}&{file_of(after)}") fails problem
+  expect WordList.parse(mended("{start}&{file_of(after)}")) fails problem
     and problem == BadWord { line: start.count("\n") + 1, char: '&' }
+}
+
+fn asks_for_semicolon(problem: BadWord, line: Int) -> Bool {
+  problem.line == line and problem.text().starts_with("line {line}: a score goes after a ';'")
+}
+
+test "a score without a semicolon is refused with its line's number" (
+  before: List<Entry>,
+  entry: Entry,
+  after: List<Entry>,
+) {
+  start = mended(file_of(before))
+  score = each(",", " ", "\t", ", ") + each("50", "-1.5", "9876543210.")
+  expect WordList.parse("{start}x{entry.phrase()}{score} \r\n{file_of(after)}&") fails problem
+    and asks_for_semicolon(problem, start.count("\n") + 1)
+}
+
+test "a short line is refused for its number exactly when that may be a score" {
+  var lines: List<Text> = [""]
+  for _ in 0..5 {
+    lines = lines.flat_map(line => "a09-., \t;".char_list().map(char => "{line}{char}"))
+    for line in lines {
+      var is_refused = false
+      _ = WordList.parse(line) catch e { is_refused = asks_for_semicolon(e, 1) }
+      expect (line, is_refused) == (line, may_have_score(line))
+    }
+  }
 }
 
 test "each ASCII character is kept, left out or refused" {
