@@ -18,8 +18,6 @@
   expand or leave out such characters, or to refuse the list.
 - **Does case depend on the language?** Here it doesn't, so the Turkish `kır` and `kir` are both KIR.
   A Turkish list has to be in upper case already. The alternative is a language setting.
-- **Can a score follow a comma or a space?** Here only `;` starts one, and digits are letters, so
-  `cat,50` and `cat 50` are silently read as CAT50. Refusing those would also refuse `Catch 22`.
 
 ## Rules that must always hold
 1. A word that belongs to some valid complete fill is never removed.
@@ -32,6 +30,7 @@
 5. Undo restores precisely the previous letters and candidates, however many steps back it goes,
    even from a dead end.
 6. An edit that's refused changes nothing.
+7. A line without `;` that ends in a comma or space and a number never becomes a word.
 
 ## Other rules
 - A slot is a run of two or more open squares. A square in no slot can hold a letter, to no effect.
@@ -40,6 +39,7 @@
   NFC splits into a letter and such a mark. Characters that NFC makes the same are one letter.
 - Spaces and `- ' ’ . , ! ?` are left out of a listed phrase. Any other sign makes the whole list
   be refused, with its line number, since dropping it could invent a word.
+- A line that ends in a number which may be a score is refused for that, even if it has a sign too.
 - A line ends in LF or CR LF. A word list with another kind of line break inside a line, such as a
   lone CR, is refused, even if the break is in a score, where it would hide the words after it.
 - Entries that come to the same letters are one word. Blank lines are skipped in both files.

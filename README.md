@@ -32,6 +32,12 @@ input, and `help` lists them. Rows and columns count from 1.
 - **A grid** has a line for each row, with `#` for a block, `.` for an empty square, or a letter.
 - **A word list** has a word or a phrase on each line. A `;` and a score may follow, and are ignored.
 
+Nothing can tell `cat 50` from `Catch 22`. So a list is refused if a line has no `;` and, with its
+margins trimmed, all that follows its last comma, space or tab is a number. A number has at least
+one digit 0 to 9, and nothing but those digits, `-` and `.`. Write `cat;50` and `Catch 22;` instead.
+`B-52`, `7 Up` and `2001` need no `;`. That's the only check for such scores, so `cat50`, `cat,50,`
+and `50,cat` are read as words with digits in them.
+
 A mistaken command is reported and skipped, and the exit code is then 1. It's 2 if the arguments are
 wrong, a file can't be read or understood, or standard input or output fails.
 
@@ -70,7 +76,8 @@ memory. src/rules.stet and src/slot_rules.stet define most of the terms.
 
 **Reading**
 - A word list has the word of each line, and no others. It's refused exactly when an entry has a
-  character that can't be kept or left out, or a score has a line break inside it.
+  character that can't be kept or left out, a score has a line break inside it, or a line with no
+  `;` ends in a comma, a space or a tab and then a number.
 - A grid is accepted exactly when it has a row, its rows are equally long, and each character
   stands for a square. It then has the squares of its lines. Its slots are exactly its runs of two
   or more open squares, numbered as in a newspaper.

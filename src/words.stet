@@ -109,10 +109,16 @@ internal fn WordList.shelf(self, length: Size) -> Frozen<Shelf> {
   @shelves.get(length) else Frozen.of(Shelf.new(length, []))
 }
 
-pub data BadWord { line: Int, char: Char }
+// If `may_start_score`, then `char` is the comma, space or tab before a number that ends the line.
+pub data BadWord { line: Int, char: Char, may_start_score: Bool = false }
 
 pub BadWord is Shown {
   fn text(self) -> Text {
+    if @may_start_score {
+      return "line {@line}: a score goes after a ';', "
+        + "and a phrase that ends in a number needs a ';' after it"
+    }
+
     if is_line_break(@char) { return "line {@line}: lines have to end in LF or CR LF" }
     "line {@line}: '{@char}' can't be part of a word"
   }
@@ -120,7 +126,7 @@ pub BadWord is Shown {
 
 // Reads a word or a phrase from each line, as it would be written in a grid: in upper case, and
 // with no spaces or joining punctuation. Many lists give a score after a semicolon, which is
-// ignored.
+// ignored. A line with no semicolon is refused if it ends in a number that may be a score.
 pub fn WordList.parse(text: Str) -> WordList fails BadWord {
   // Every line's word is in the list, and no other word is.
   claim if succeeds {
@@ -176,8 +182,14 @@ fn read_word(line: Str, line_number: Int) -> Word {
   claim if succeeds { result == letters_of(entry_of(line)) }
 
   (entry, score) = line.cut(';')
-  var word = Word()
   chars = characters(entry.trim())
+
+  // Nothing can tell the score of "cat 50" from the end of "Catch 22".
+  if score is none and gap_before_last_number(chars) is some(char) {
+    fail BadWord { line: line_number, char, may_start_score: true }
+  }
+
+  var word = Word()
   for at, char in chars {
     invariant word == letters_of(chars[..at])
 
@@ -195,6 +207,15 @@ fn read_word(line: Str, line_number: Int) -> Word {
   }
 
   word
+}
+
+// Returns the entry's last comma, space or tab, if all that follows it is a number.
+fn gap_before_last_number(entry: [Char]) -> Char? {
+  claim (result is not none) == ends_in_number(entry)
+
+  gap = try entry.find_last_where(char => char is not ('0'..='9' | '-' | '.'))
+  has_digit = entry[gap + 1..].any(char => char is '0'..='9')
+  if has_digit and entry[gap] is ',' | ' ' | '\t' { entry[gap] } else { none }
 }
 
 fn is_left_out(char: Char) -> Bool { char is ' ' | '-' | '\'' | '’' | '.' | ',' | '!' | '?' }

@@ -16,8 +16,9 @@ test "phrases and scored lists are read as they'd be written in a grid" {
   expect listed("café\ncafe\u{301}\nr2d2", 4) == ["CAFÉ", "R2D2"]
 }
 
-expect WordList.parse("cat\n\nAT&T") fails BadWord { line: 3, char: '&' }
-expect WordList.parse("cat\t50") fails BadWord { line: 1, char: '\t' }
+expect WordList.parse("cat\n\nAT&T") fails BadWord { line: 3, char: '&', may_start_score: false }
+expect WordList.parse("cat\tdog") fails BadWord { line: 1, char: '\t', may_start_score: false }
+expect WordList.parse("cat\t50") fails BadWord { line: 1, char: '\t', may_start_score: true }
 
 test "a score can't hide the words after a strange line break" {
   char = each('\r', '\u{b}', '\u{c}', '\u{85}', '\u{2028}', '\u{2029}')
