@@ -124,6 +124,45 @@ test "a word may have digits, and a phrase may end in a number before a semicolo
   })
 }
 
+test "an apostrophe that Unicode calls a letter takes no square" with scenarios {
+  with_tool(() => {
+    expect run_on("....#......\n", "Hawai\u{2bb}i\nisn\u{2bc}t\nisn't\n", "show 1A\nshow 2A\n")
+      == CommandResult { stdout: "2 candidates in 2 slots\nISNT\nHAWAII\n" }
+  })
+}
+
+test "full-width letters and digits are the ordinary ones" with scenarios {
+  commands = "show 1A\nshow 2A\nenter 1 5 Ｄ\nshow 2A\nundo\n"
+  (three, two) = ("3 candidates in 2 slots\n", "2 candidates in 2 slots\n")
+  with_tool(() => {
+    expect run_on("ｃ..#...\n", "ＣＡＴ\ncat\nｄog\nＢ５２\n", commands)
+      == CommandResult { stdout: "{three}CAT\nB52\nDOG\n{two}DOG\n{three}" }
+  })
+}
+
+test "a ligature or an invisible filler stops the command" with scenarios {
+  (words, message) = each(
+    ("bird\n\u{fb01}sh\ncat\n", "line 2: '\u{fb01}' can't be part of a word"),
+    ("dog\nbird\nca\u{3164}t\n", "line 3: '\u{3164}' can't be part of a word"),
+  )
+  with_tool(() => {
+    expect run_on("...#....\n", words, "show\n") == refusal("in the word list, {message}")
+  })
+}
+
+test "an apostrophe or a ligature can't be entered, and other letters take a square"
+    with scenarios {
+  commands = "enter 1 1 \u{2bb}\nenter 1 1 \u{fb01}\nshow 1A\n"
+  with_tool(() => {
+    expect run_on("...\n", "ĳle\nÆon\nmaß\nkır\nkir\n", commands) == CommandResult {
+      exit_code: 1,
+      stdout: "4 candidates in 1 slot\nKIR\nMAß\nÆON\nĲLE\n",
+      stderr: "crossfill: line 1: '\u{2bb}' isn't a single letter\n"
+        + "crossfill: line 2: '\u{fb01}' isn't a single letter\n",
+    }
+  })
+}
+
 test "files from Windows editors are read" with scenarios {
   with_tool(() => {
     write_file("grid", "\u{feff}..\r\n")
