@@ -36,6 +36,11 @@ expect Grid.parse(" \n") fails :empty
 expect Grid.parse("..\n\n...") fails :uneven(3)
 expect Grid.parse("..\n.?") fails :bad_square(2, '?')
 
+test "an apostrophe, a ligature or a filler can't be a square" {
+  char = each('&', '\u{2bb}', '\u{2bc}', '\u{fb00}', '\u{fb06}', '\u{115f}', '\u{ffa0}')
+  expect Grid.parse("..\n.{char}") fails problem and problem == :bad_square(2, char)
+}
+
 // Cuts each line of squares at its blocks.
 fn runs(lines: [List<Int>], is_block: [Bool]) -> List<List<Int>> {
   var found = List<List<Int>>()
@@ -75,13 +80,15 @@ test "a slot with a long number isn't mistaken for one with a short one" {
 }
 
 // What may be typed in a square, and what it stands for.
-table Cell | typed: Str | meant: Char {
-  block    | "#"        | '#'
-  blank    | "."        | '.'
-  lower    | "a"        | 'A'
-  upper    | "Z"        | 'Z'
-  digit    | "7"        | '7'
-  two_part | "e\u{301}" | 'É'
+table Cell    | typed: Str  | meant: Char {
+  block       | "#"         | '#'
+  blank       | "."         | '.'
+  lower       | "a"         | 'A'
+  upper       | "Z"         | 'Z'
+  digit       | "7"         | '7'
+  two_part    | "e\u{301}"  | 'É'
+  wide        | "ｚ"        | 'Z'
+  wide_accent | "ｅ\u{301}" | 'É'
 }
 
 fn char_of(square: Square) -> Char {

@@ -1,3 +1,4 @@
+import unicode
 import ./letters { spell }
 
 fn listed(text: Str, length: Size) -> List<Text> {
@@ -39,21 +40,24 @@ test "the index has the words with each letter at each position" {
 }
 
 // What may be typed in an entry, and what a grid would have for it.
-table Piece   | typed: Str | squares: Str {
-  lower       | "a"        | "A"
-  upper       | "A"        | "A"
-  last        | "z"        | "Z"
-  digit       | "0"        | "0"
-  accented    | "é"        | "É"
-  two_part    | "E\u{301}" | "É"
-  final_sigma | "ς"        | "Σ"
-  sharp_s     | "ẞ"        | "ß"
-  caseless    | "字"       | "字"
-  four_bytes  | "𐐨"        | "𐐀"
-  space       | " "        | ""
-  hyphen      | "-"        | ""
-  apostrophes | "'’"       | ""
-  stops       | ".,!?"     | ""
+table Piece   | typed: Str  | squares: Str {
+  lower       | "a"         | "A"
+  upper       | "A"         | "A"
+  last        | "z"         | "Z"
+  digit       | "0"         | "0"
+  accented    | "é"         | "É"
+  two_part    | "E\u{301}"  | "É"
+  final_sigma | "ς"         | "Σ"
+  sharp_s     | "ẞ"         | "ß"
+  caseless    | "字"        | "字"
+  four_bytes  | "𐐨"         | "𐐀"
+  wide        | "ａＺ"      | "AZ"
+  wide_digit  | "９"        | "9"
+  wide_accent | "ｅ\u{301}" | "É"
+  space       | " "         | ""
+  hyphen      | "-"         | ""
+  apostrophes | "'’ʻʼ"      | ""
+  stops       | ".,!?"      | ""
 }
 
 table Ending | typed: Str {
@@ -82,7 +86,7 @@ fn may_have_score(line: Str) -> Bool {
   not line.has(';')
     and fields.size > 1
     and not digits.is_empty()
-    and digits.chars.all(char => "0123456789".contains("{char}"))
+    and digits.chars.all(char => "0123456789０１２３４５６７８９".contains("{char}"))
 }
 
 // Puts a semicolon after each phrase that ends in a number, as the list's owner is told to.
@@ -120,7 +124,7 @@ test "a score without a semicolon is refused with its line's number" (
   after: List<Entry>,
 ) {
   start = mended(file_of(before))
-  score = each(",", " ", "\t", ", ") + each("50", "-1.5", "9876543210.")
+  score = each(",", " ", "\t", ", ") + each("50", "-1.5", "9876543210.", "５０", "-1.９")
   expect WordList.parse("{start}x{entry.phrase()}{score} \r\n{file_of(after)}&") fails problem
     and asks_for_semicolon(problem, start.count("\n") + 1)
 }
@@ -128,7 +132,7 @@ test "a score without a semicolon is refused with its line's number" (
 test "a short line is refused for its number exactly when that may be a score" {
   var lines: List<Text> = [""]
   for _ in 0..5 {
-    lines = lines.flat_map(line => "a09-., \t;".char_list().map(char => "{line}{char}"))
+    lines = lines.flat_map(line => "a09５-., \t;".char_list().map(char => "{line}{char}"))
     for line in lines {
       var is_refused = false
       _ = WordList.parse(line) catch e { is_refused = asks_for_semicolon(e, 1) }
@@ -150,5 +154,39 @@ test "each ASCII character is kept, left out or refused" {
     expect listed(text, 2) == ["XX", "YY"]
   } else {
     expect WordList.parse(text) fails problem and problem == BadWord { line: 1, char: Char(byte) }
+  }
+}
+
+type Meaning = square(Char) | left_out | sign
+
+// Where it can, this goes by Unicode's properties, so that it doesn't share a list with the code.
+fn meaning_of(typed: Char) -> Meaning {
+  [char] = unicode.nfc("{typed}").char_list() else return :sign
+  if "’ʻʼ".contains("{char}") { return :left_out }
+  if not unicode.is_letter(char) and not unicode.is_digit(char) { return :sign }
+  if unicode.is_default_ignorable(char) or 0xfb00 <= Int(char) <= 0xfb06 { return :sign }
+  plain = unicode.nfkc("{char}")
+  if unicode.char_width(char) == 2 and plain.is_ascii() {
+    return :square(Char(plain.upper_ascii()[0]))
+  }
+
+  :square(unicode.upper_char(unicode.fold_char(char)))
+}
+
+test "each other character takes one square, is left out or is refused" {
+  for code in 0x80..0x110000 {
+    char = Char.of(u32(code)) else continue
+    if unicode.category(char) is :unassigned | :private_use { continue }
+
+    // No accent joins a digit.
+    text = "0{char}0"
+    match meaning_of(char) {
+      :square(shown) => expect listed(text, 3) == ["0{shown}0"] and Letter.of(char)?.char == shown
+      :left_out => expect listed(text, 2) == ["00"] and Letter.of(char) is none
+      :sign => {
+        expect WordList.parse(text) fails BadWord { line: 1, may_start_score: false, char: _ }
+        expect Letter.of(char) is none
+      }
+    }
   }
 }
