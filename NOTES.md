@@ -12,10 +12,6 @@
   order that they came in, so it may not be the part that was edited last. With `..#..` and the
   words AT and TO, an A in 2A leaves 1A just TO. An A in 1A then gives it AT back, and makes 2A the
   dead end. The alternative is to blame the edited slot, and let the order of edits matter.
-- **Is every Unicode letter one square?** Here it is. So `ﬁsh`, with the ligature that PDFs use,
-  fits three squares, `Hawaiʻi` and `isnʼt` give their apostrophe-like letters a square, an invisible
-  Hangul filler takes one too, and full-width `ＣＡＴ` isn't a repeat of `CAT`. The alternative is to
-  expand or leave out such characters, or to refuse the list.
 - **Does case depend on the language?** Here it doesn't, so the Turkish `kır` and `kir` are both KIR.
   A Turkish list has to be in upper case already. The alternative is a language setting.
 
@@ -31,14 +27,18 @@
    even from a dead end.
 6. An edit that's refused changes nothing.
 7. A line without `;` that ends in a comma or space and a number never becomes a word.
+8. A character is the same letter, or is no letter, whether it's listed, given in the grid or
+   entered.
 
 ## Other rules
 - A slot is a run of two or more open squares. A square in no slot can hold a letter, to no effect.
-- A letter is one letter of any alphabet, or a digit. Case is ignored, but accents aren't. A mark
-  that doesn't join its letter into one character is refused, and so is a character that Unicode's
-  NFC splits into a letter and such a mark. Characters that NFC makes the same are one letter.
-- Spaces and `- ' ’ . , ! ?` are left out of a listed phrase. Any other sign makes the whole list
-  be refused, with its line number, since dropping it could invent a word.
+- A letter is one letter of any alphabet, or a digit, apart from those that README.md names. Case is
+  ignored, but accents aren't. A mark that doesn't join its letter into one character is refused,
+  and so is a character that Unicode's NFC splits into a letter and such a mark. Characters that NFC
+  makes the same are one letter. An accent joins a full-width letter as it does the ordinary one.
+- Spaces and `- ' ’ ʻ ʼ . , ! ?` are left out of a listed phrase. Any other sign makes the whole
+  list be refused, with its line number, since dropping it could invent a word. Full-width spaces
+  and punctuation are signs.
 - A line that ends in a number which may be a score is refused for that, even if it has a sign too.
 - A line ends in LF or CR LF. A word list with another kind of line break inside a line, such as a
   lone CR, is refused, even if the break is in a score, where it would hide the words after it.

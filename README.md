@@ -38,6 +38,15 @@ one digit 0 to 9, and nothing but those digits, `-` and `.`. Write `cat;50` and 
 `B-52`, `7 Up` and `2001` need no `;`. That's the only check for such scores, so `cat50`, `cat,50,`
 and `50,cat` are read as words with digits in them.
 
+A character is the same letter, or is no letter, whether it's listed, given in the grid or entered.
+- The full-width Ａ to Ｚ, ａ to ｚ and ０ to ９ are the ordinary letters and digits, in that number
+  too, and are shown as those.
+- U+02BB (ʻ) and U+02BC (ʼ) are apostrophes, and are left out of a listed phrase as `'` is.
+- The ligatures U+FB00 to U+FB06, such as ﬁ, and the invisible fillers U+115F, U+1160, U+3164 and
+  U+FFA0 are signs, and refuse a list as `&` does.
+- Those apostrophes, ligatures and fillers are refused in a grid and as an entered letter.
+- Every other letter is one square, including ß, Æ and the Dutch Ĳ.
+
 A mistaken command is reported and skipped, and the exit code is then 1. It's 2 if the arguments are
 wrong, a file can't be read or understood, or standard input or output fails.
 
@@ -109,9 +118,9 @@ memory. src/rules.stet and src/slot_rules.stet define most of the terms.
 - An edit is refused only for a block or a square that's off the grid, and then changes nothing.
 
 ## What's only tested
-- What each character means: which are letters, blocks, line breaks or left out, and how case and
-  accents are treated. The claims about reading share those helpers with the code, and the others
-  take each `Letter` as given.
+- What each character means: which are letters, blocks, line breaks or left out, and how case,
+  accents and full-width forms are treated. The claims about reading share those helpers with the
+  code, and the others take each `Letter` as given. The tests try every assigned character.
 - Which reason and line number an error gives, and finding a slot by its name.
 - The order of the candidates.
 - The order in which slots pass on their removals, and which dead end is named when parts compete.

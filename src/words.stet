@@ -1,6 +1,6 @@
 // The user's word list, indexed by length, and by the letter at each position.
 import bitset { BitSet }
-import ./letters { Letter, Word, characters }
+import ./letters { Letter, Word, characters, is_apostrophe }
 
 // All the words of one length, in order. A word's id is its position here, so a set of words is a
 // BitSet, and the sets can be compared 64 words at a time.
@@ -218,7 +218,9 @@ fn gap_before_last_number(entry: [Char]) -> Char? {
   if has_digit and entry[gap] is ',' | ' ' | '\t' { entry[gap] } else { none }
 }
 
-fn is_left_out(char: Char) -> Bool { char is ' ' | '-' | '\'' | '’' | '.' | ',' | '!' | '?' }
+fn is_left_out(char: Char) -> Bool {
+  is_apostrophe(char) or char is ' ' | '-' | '.' | ',' | '!' | '?'
+}
 
 fn is_line_break(char: Char) -> Bool {
   char is '\r' | '\u{b}' | '\u{c}' | '\u{85}' | '\u{2028}' | '\u{2029}'
