@@ -132,4 +132,6 @@ memory. src/rules.stet and src/slot_rules.stet define most of the terms.
 The tests also compare random play with a plain model, at dead ends and on grids of several parts
 too, and with every complete fill of small grids. They read generated word lists and grids, number
 every 3×4 and 4×3 grid, read 100,000 lines back through the command, and fill, erase and undo the
-large puzzle above. Nothing checks the times or the memory, or that the history shares its sets.
+large puzzle above. On that puzzle, 1,000 small edits may add no more than a quarter to the peak
+memory, which checks that the history shares its sets. Nothing checks the times, or the memory that
+loading takes.

@@ -1,7 +1,8 @@
 #!/usr/bin/env python3
 """Fills a Sunday-size grid from 500,000 words with the built program, then undoes every step.
 
-The word list is random, apart from the answers of one hidden fill, which has to survive.
+The word list is random, apart from the answers of one hidden fill, which has to survive. First,
+a long history of small edits has to take next to no memory.
 """
 import os
 import random
@@ -53,6 +54,11 @@ def show():
     return ask("show", len(SHAPE) + len(answers) + 1)
 
 
+def peak_megabytes():
+    with open(f"/proc/{program.pid}/status") as file:
+        return next(int(line.split()[1]) for line in file if line.startswith("VmHWM:")) / 1024
+
+
 statuses = [[program.stdout.readline()]]
 print(f"loaded in {time.monotonic() - started:.2f} s: {statuses[0][0]}", end="")
 opening = show()
@@ -63,6 +69,14 @@ def edit(name, commands):
     statuses.extend(ask(command) for command in commands)
     print(f"{name}: {(time.monotonic() - started) / len(commands) * 1000:.2f} ms each")
 
+
+# An erase works out every slot's set again. If the history kept them all, and not just the few that
+# changed, these steps would take six times the memory that loading did.
+loaded = peak_megabytes()
+edit("enter and erase", ["enter 1 1 e", "erase 1 1"] * 500)
+peak = peak_megabytes()
+print(f"peak memory: {loaded:.0f} MB loaded, and {peak:.0f} MB after 1,000 steps")
+assert peak < loaded * 1.25, "the history doesn't share the sets that stayed the same"
 
 squares = [(r + 1, c + 1, x) for r, row in enumerate(fill) for c, x in enumerate(row) if x != "#"]
 rng.shuffle(squares)
