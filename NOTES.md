@@ -1,19 +1,7 @@
 # Notes
 
 ## Open questions about the spec
-- **Should a dead end stop the ripple?** The spec says that each removal ripples until nothing more
-  changes, so it doesn't. An empty slot offers no letter to its crossings, so every slot that's
-  connected to it empties too, and all of them are dead ends. Since that hides where the trouble
-  began, the slot that ran out first is reported as well.
-- **What's left at a dead end, in a grid whose parts don't touch?** The spec doesn't say whether a
-  word stays banned once the slot whose only choice it was has run out. Here it comes back, so a
-  dead part takes nothing from the others. If two parts can each keep words, but not both at once,
-  the rules don't say which is the dead end. The choice depends on the letters alone, and not on the
-  order that they came in, so it may not be the part that was edited last. With `..#..` and the
-  words AT and TO, an A in 2A leaves 1A just TO. An A in 1A then gives it AT back, and makes 2A the
-  dead end. The alternative is to blame the edited slot, and let the order of edits matter.
-- **Does case depend on the language?** Here it doesn't, so the Turkish `kır` and `kir` are both KIR.
-  A Turkish list has to be in upper case already. The alternative is a language setting.
+None.
 
 ## Rules that must always hold
 1. A word that belongs to some valid complete fill is never removed.
@@ -29,6 +17,12 @@
 7. A line without `;` that ends in a comma or space and a number never becomes a word.
 8. A character is the same letter, or is no letter, whether it's listed, given in the grid or
    entered.
+9. A dead end doesn't stop the ripple. An empty slot offers no letter to its crossings, so every
+   slot that's connected to it empties too.
+10. When separate parts compete for a word, the letters alone decide which is emptied, whatever
+    order they came in. So it may not be the part that was edited last. With `..#..` and the words
+    AT and TO, an A in both slots makes 2A the dead end, even if 1A's came second.
+11. Case doesn't depend on the language.
 
 ## Other rules
 - A slot is a run of two or more open squares. A square in no slot can hold a letter, to no effect.

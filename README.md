@@ -46,6 +46,8 @@ A character is the same letter, or is no letter, whether it's listed, given in t
   U+FFA0 are signs, and refuse a list as `&` does.
 - Those apostrophes, ligatures and fillers are refused in a grid and as an entered letter.
 - Every other letter is one square, including ß, Æ and the Dutch Ĳ.
+- Case doesn't depend on the language, so `kır` and `kir` are both KIR. A Turkish list has to be in
+  upper case already, and so do the letters that are given or entered with it.
 
 A mistaken command is reported and skipped, and the exit code is then 1. It's 2 if the arguments are
 wrong, a file can't be read or understood, or standard input or output fails.

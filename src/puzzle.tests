@@ -69,6 +69,12 @@ test "a dead slot keeps no word from another part, in whichever order its letter
   expect puzzle.spelled() == [[], ["CAT", "DOG", "EMU"]] and puzzle.first_dead_end() == 0
 }
 
+test "when two parts compete for a word, the same one is emptied in either order" {
+  var puzzle = Puzzle.new(Grid.parse("..#.."), WordList.parse("at\nto"))
+  for column in each([0, 3], [3, 0]) { puzzle.enter(0, column, letter_of('a')) }
+  expect puzzle.spelled() == [["AT"], []] and puzzle.first_dead_end() == 1
+}
+
 test "the first dead end stays the first when another slot runs out" {
   var puzzle = Puzzle.new(Grid.parse("...#..."), WordList.parse("cat\ndog\nemu"))
   puzzle.enter(0, 4, letter_of('q'))

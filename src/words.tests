@@ -17,6 +17,11 @@ test "phrases and scored lists are read as they'd be written in a grid" {
   expect listed("café\ncafe\u{301}\nr2d2", 4) == ["CAFÉ", "R2D2"]
 }
 
+test "Turkish words stay apart only in upper case" {
+  expect listed("kır\nkir", 3) == ["KIR"]
+  expect listed("KIR\nKİR", 3) == ["KIR", "KİR"]
+}
+
 expect WordList.parse("cat\n\nAT&T") fails BadWord { line: 3, char: '&', may_start_score: false }
 expect WordList.parse("cat\tdog") fails BadWord { line: 1, char: '\t', may_start_score: false }
 expect WordList.parse("cat\t50") fails BadWord { line: 1, char: '\t', may_start_score: true }
