@@ -45,7 +45,8 @@ A character is the same letter, or is no letter, whether it's listed, given in t
 - The ligatures U+FB00 to U+FB06, such as ﬁ, and the invisible fillers U+115F, U+1160, U+3164 and
   U+FFA0 are signs, and refuse a list as `&` does.
 - Those apostrophes, ligatures and fillers are refused in a grid and as an entered letter.
-- Every other letter is one square, including ß, Æ and the Dutch Ĳ.
+- Every other letter is one square, including ß, Æ and the Dutch Ĳ. But a mark that doesn't
+  join its letter is refused, and so are the few letters that Unicode splits into two such parts.
 - Case doesn't depend on the language, so `kır` and `kir` are both KIR. A Turkish list has to be in
   upper case already, and so do the letters that are given or entered with it.
 

@@ -24,7 +24,7 @@ pub fn Letter.parse(text: Str) -> Letter? {
   if characters(text) is [char] { Letter.of(char) } else { none }
 }
 
-// Unicode calls the last two letters, as in Hawaiʻi.
+// To Unicode, the last two are letters. One is the ʻ of Hawaiʻi.
 pub fn is_apostrophe(char: Char) -> Bool { char is '\'' | '’' | '\u{2bb}' | '\u{2bc}' }
 
 // Each of these joins two or three letters, as the ﬁ in a PDF does.
