@@ -192,6 +192,9 @@ fn read_word(line: Str, line_number: Int) -> Word {
   var word = Word()
   for at, char in chars {
     invariant word == letters_of(chars[..at])
+    invariant every earlier in chars[..at] {
+      Letter.of(earlier) is not none or is_left_out(earlier)
+    }
 
     if Letter.of(char) is some(letter) {
       word.push(letter)
