@@ -1,9 +1,13 @@
 # Notes
 
 ## Open questions about the spec
-None.
+- Does banning a word that was neither listed, added nor banned count as changing nothing? It's
+  taken to be a change, since `changes` shows it, so the dead end is then named afresh.
 
 ## Rules that must always hold
+A puzzle's words are the listed ones, plus those added, less those banned. Fills and candidates are
+made of those.
+
 1. A word that belongs to some valid complete fill is never removed.
 2. No candidate is left that conflicts with an entered letter, that has a letter which a crossing
    slot can't match, or that's another slot's only remaining choice.
@@ -11,18 +15,24 @@ None.
    only it had ruled out. That holds at a dead end too, and a part of the grid is emptied only if it
    can't keep words along with the parts that do.
 4. A slot is reported as a dead end exactly when it has no candidates.
-5. Undo restores precisely the previous letters and candidates, however many steps back it goes,
-   even from a dead end.
-6. An edit that's refused changes nothing.
-7. A line without `;` that ends in a comma or space and a number never becomes a word.
-8. A character is the same letter, or is no letter, whether it's listed, given in the grid or
-   entered.
+5. One undo takes back one whole command. It restores precisely the previous letters, words, bans
+   and candidates, however many steps back it goes, even from a dead end.
+6. An edit that's refused changes none of those.
+7. A line without `;` that ends in a comma or space and a number never becomes a word, whether it's
+   in a list or is a command's WORD.
+8. A character is the same letter, or is no letter, whether it's listed, given in the grid, entered
+   or part of a command's WORD.
 9. A dead end doesn't stop the ripple. An empty slot offers no letter to its crossings, so every
    slot that's connected to it empties too.
-10. When separate parts compete for a word, the letters alone decide which is emptied, whatever
-    order they came in. So it may not be the part that was edited last. With `..#..` and the words
-    AT and TO, an A in both slots makes 2A the dead end, even if 1A's came second.
+10. When separate parts compete for a word, the letters and the puzzle's words alone decide which is
+    emptied, whatever order they came in. So it may not be the part that was edited last. With
+    `..#..` and the words AT and TO, an A in both slots makes 2A the dead end, even if 1A's came
+    second.
 11. Case doesn't depend on the language.
+12. Every slot has exactly the candidates that a new session would give it for the present letters
+    and the puzzle's words. So a banned word is never offered, and lifting its ban brings back all
+    that the ban ruled out.
+13. Adding or banning in one puzzle never affects another that shares its list.
 
 ## Other rules
 - A slot is a run of two or more open squares. A square in no slot can hold a letter, to no effect.
@@ -38,14 +48,20 @@ None.
   lone CR, is refused, even if the break is in a score, where it would hide the words after it.
 - Entries that come to the same letters are one word. Blank lines are skipped in both files.
 - Letters that are given in the grid can be erased or written over, but not undone.
-- Every accepted `enter` or `erase` is one step for undo, even if it changed nothing. There's no
-  limit on the history, and no redo.
+- Every accepted `enter`, `erase`, `place`, `clear`, `add` or `ban` is one step for undo, even if it
+  changed nothing. There's no limit on the history, and no redo.
+- A word that's both banned and the wrong length for its slot is refused for its length, since `add`
+  wouldn't help.
+- A word that was added and then banned shows in `changes` only as banned.
 - The dead end that's called the first is the one that ran out first, of those that stay empty.
   Letters are applied first, and then the slots take turns in the order that `show` lists them.
   If parts compete for words and no slot that ran out stays empty, it's the one that a ripple from
-  the whole list empties first, or failing that, the first that `show` lists.
+  all the puzzle's words empties first, or failing that, the first that `show` lists.
 - Letters can still be entered and erased at a dead end. Entering one in an empty square keeps the
   first dead end, if that slot stays empty. Erasing or writing over a letter works the candidates
   out afresh, so the first may then change.
+- `place`, `clear`, `add` and `ban` work at a dead end too. One that changes no letter, word or ban
+  keeps the first dead end. After any other, it's named as a new session would name it, even if
+  `place` only filled empty squares.
 - In a grid of several parts, entering a letter can give words back: if it kills one part, the
   others regain that part's only choices.
