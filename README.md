@@ -24,7 +24,9 @@ input, and `help` lists them. Rows and columns count from 1.
 |-|-|
 | `enter ROW COLUMN LETTER` | Puts a letter in a square, in place of any that's there |
 | `erase ROW COLUMN` | Empties a square |
-| `undo` | Takes back the last `enter` or `erase` |
+| `clear SLOT` | Empties a slot's squares, except those of a crossing slot that has all its letters |
+| `clear SLOT all` | Empties all of a slot's squares |
+| `undo` | Takes back the last of the commands above |
 | `show` | Shows the grid, and each slot's count and first few candidates |
 | `show SLOT` | Lists all the candidates of a slot, such as `1A` or `2D` |
 | `quit` | Stops. Nothing is saved |

@@ -53,6 +53,15 @@ test "a dead end is reported, and can be undone" with scenarios {
   })
 }
 
+test "clear keeps the letters of a full crossing slot, unless it's told to empty all"
+    with scenarios {
+  with_tool(() => {
+    write_file("grid", "AT\nN.\n")
+    expect run_command("grid words", input: "clear 1a\nshow").stdout.contains("\nA.\nN.\n")
+    expect run_command("grid words", input: "clear 1a all\nshow").stdout.contains("\n..\nN.\n")
+  })
+}
+
 test "a mistaken command is reported, and the session goes on" with scenarios {
   (command, message) = each(
     ("undo", "there's nothing to undo"),
@@ -63,6 +72,9 @@ test "a mistaken command is reported, and the session goes on" with scenarios {
     ("enter 1 1 ab", "'ab' isn't a single letter"),
     ("enter 1 1 #", "'#' isn't a single letter"),
     ("show 2A", "there's no slot '2A'"),
+    ("clear 2A", "there's no slot '2A'"),
+    ("clear 2A all", "there's no slot '2A'"),
+    ("clear 1A some", "'clear 1A some' isn't a command; try help"),
     ("enter 1 1", "'enter 1 1' isn't a command; try help"),
   )
   with_tool(() => {

@@ -144,6 +144,25 @@ fn Model.each_fill(self, slots: [List<Int>], answers: List<Text>, edit fills: Li
   }
 }
 
+// An edit that works in whole words.
+type Move = clear(slot: Size) | clear_all(slot: Size)
+
+fn Model.after(self, move: Move) -> Model {
+  var next = self
+  slots = @slots()
+  match move {
+    :clear(slot) => for square in slots[slot] {
+      crossings = slots.filter(other => other != slots[slot] and other.has(square))
+      if not crossings.any(other => other.all(at => @squares[at] != '.')) {
+        next.squares[square] = '.'
+      }
+    }
+    :clear_all(slot) => for square in slots[slot] { next.squares[square] = '.' }
+  }
+
+  next
+}
+
 // With walls, every third column is all blocks, which cuts the grid into parts.
 data World { width: Int, height: Int, alphabet: Int, most_words: Int, has_walls: Bool = false }
 
@@ -164,6 +183,18 @@ fn World.model(self, edit rng: random.Rng) -> Model {
   }
 
   Model { width: @width, squares, words }
+}
+
+fn random_move(edit rng: random.Rng, model: Model) -> Move {
+  slot = rng.below(model.slots().size)
+  if rng.chance(0.7) { :clear(slot) } else { :clear_all(slot) }
+}
+
+fn make(edit puzzle: Puzzle, move: Move) {
+  match move {
+    :clear(slot) => puzzle.clear(slot)
+    :clear_all(slot) => puzzle.clear_all(slot)
+  }
 }
 
 fn spelled(puzzle: Puzzle) -> List<List<Text>> {
@@ -235,7 +266,7 @@ fn puzzle_of(model: Model) -> Puzzle {
 }
 
 // Calls `check` at the start and after each step. Each undo is compared with what was seen before.
-fn play(world: World, seed: Int, check: fn(Puzzle, Model)) {
+fn play(world: World, seed: Int, check: fn(Puzzle, Model), has_moves: Bool = false) {
   var rng = random.new(seed), model = world.model(edit rng)
   var puzzle = puzzle_of(model)
   var past = List<(Model, List<List<Text>>, Size?)>()
@@ -248,6 +279,15 @@ fn play(world: World, seed: Int, check: fn(Puzzle, Model)) {
       (earlier, candidates, dead_end) = past.pop() else continue
       expect spelled(puzzle) == candidates and puzzle.first_dead_end() == dead_end
       model = earlier
+    } else if has_moves and rng.chance(0.65) {
+      if model.slots().is_empty() { continue }
+      move = random_move(edit rng, model)
+      (next, dead_end) = (model.after(move), puzzle.first_dead_end())
+      past.push((model, spelled(puzzle), dead_end))
+      make(edit puzzle, move)
+      expect puzzle.first_dead_end()
+        == if next == model { dead_end } else { puzzle_of(next).first_dead_end() }
+      model = next
     } else {
       square = rng.below(model.squares.size)
       if model.squares[square] == '#' { continue }
@@ -286,6 +326,14 @@ const wordy = World { width: 4, height: 3, alphabet: 6, most_words: 400 }
 test "small puzzles match the model" (seed: Int) { play(each(tiny, strip, islands), seed, compare) }
 
 test "puzzles with many words match the model" { play(wordy, each(0..10), compare) }
+
+test "small puzzles match the model when whole words are edited too" (seed: Int) {
+  play(each(tiny, strip, islands), seed, compare, has_moves: true)
+}
+
+test "puzzles with many words match the model when whole words are edited too" {
+  play(wordy, each(0..10), compare, has_moves: true)
+}
 
 test "a dead end in one part spares the others" {
   var spared_count = 0

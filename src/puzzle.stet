@@ -3,7 +3,7 @@ import ./board { Board }
 import ./candidates { Candidates }
 import ./grid { Grid, SlotId, SquareId }
 import ./letters { Letter, Word }
-import ./rules
+import ./rules { squares_of }
 import ./words { WordList }
 
 // All that an edit changes, and so all that undo has to put back.
@@ -22,10 +22,14 @@ pub spec fn Puzzle.is_valid_fill(self, answers: [Word]) -> Bool {
   rules.is_valid_fill(@board, @now.letters, answers)
 }
 
-// This is `before` with one square written, and with all that `before` showed saved for undo.
+// This has the history of `before`, and then all that `before` showed, saved for undo.
+spec fn Puzzle.follows(self, before: Puzzle) -> Bool {
+  identical(@board, before.board) and identical(@earlier, before.earlier + [before.now])
+}
+
+// This is one step on from `before`, which wrote one square.
 spec fn Puzzle.is_step_from(self, before: Puzzle, square: Int, content: Letter?) -> Bool {
-  identical(@board, before.board)
-    and identical(@earlier, before.earlier + [before.now])
+  @follows(before)
     and 0 <= square < before.now.letters.size
     and @now.letters == before.now.letters.with_item_at(square, content)
     and @now.names_first(@board, before.now, before.now.letters[square], content)
@@ -45,6 +49,26 @@ spec fn State.names_first(
     @candidates.names_first_after(before.candidates, board, @letters)
   } else {
     @candidates.names_first_afresh(board, @letters)
+  }
+}
+
+// This is one step on from `before`, which worked in whole words. If that changed anything, the
+// dead end is named as a new puzzle's would be.
+spec fn Puzzle.is_whole_step_from(self, before: Puzzle) -> Bool {
+  @follows(before)
+    and if @now.letters == before.now.letters {
+      identical(@now.candidates, before.now.candidates)
+    } else {
+      @now.candidates.names_first_afresh(@board, @now.letters)
+    }
+}
+
+// The square is in some slot other than this one, which has a letter in every square.
+spec fn Puzzle.is_in_full_crossing(self, slot: Int, square: Int) -> Bool {
+  any other in 0..@board.grid.slots.size {
+    other != slot
+      and squares_of(@board, other).has(square)
+      and every at in squares_of(@board, other) { @now.letters.get(at) is some(some(_)) }
   }
 }
 
@@ -179,7 +203,31 @@ pub fn Puzzle.erase(edit self, row: Int, column: Int) fails Refusal {
   @write(open_square(@board.grid, row, column), none)
 }
 
-// Takes back the latest `enter` or `erase` that wasn't refused. Returns false if there's none.
+// Empties the slot's squares, except those of a crossing slot that has a letter in every square.
+pub fn Puzzle.clear(edit self, slot: SlotId) {
+  require slot < @grid().slots.size
+  claim @is_whole_step_from(old self) and @letters().size == (old self).letters().size
+  claim every square, content in (old self).letters() {
+    is_emptied =
+      squares_of(@board, slot).has(square) and not (old self).is_in_full_crossing(slot, square)
+    @letters()[square] == if is_emptied { none } else { content }
+  }
+
+  @empty(@grid().slots[slot].squares.filter(square => not @has_full_crossing(slot, square)))
+}
+
+// Empties all of the slot's squares.
+pub fn Puzzle.clear_all(edit self, slot: SlotId) {
+  require slot < @grid().slots.size
+  claim @is_whole_step_from(old self) and @letters().size == (old self).letters().size
+  claim every square, content in (old self).letters() {
+    @letters()[square] == if squares_of(@board, slot).has(square) { none } else { content }
+  }
+
+  @empty(@grid().slots[slot].squares)
+}
+
+// Takes back the latest edit that wasn't refused. Returns false if there's none.
 pub fn Puzzle.undo(edit self) -> Bool {
   claim result == not (old @earlier).is_empty()
   claim if result {
@@ -196,6 +244,39 @@ fn open_square(grid: Grid, row: Int, column: Int) -> SquareId {
   square = grid.square_at(row, column) else fail Refusal.off_grid
   if grid.squares[square] is :block { fail Refusal.block }
   square
+}
+
+fn Puzzle.has_full_crossing(self, slot: SlotId, square: SquareId) -> Bool {
+  claim result == @is_in_full_crossing(slot, square)
+
+  grid = @grid()
+  grid.places[square].any(place => {
+    place.slot != slot and grid.slots[place.slot].squares.all(at => @now.letters[at] is not none)
+  })
+}
+
+fn Puzzle.empty(edit self, squares: [SquareId]) {
+  claim @is_whole_step_from(old self) and @letters().size == (old self).letters().size
+  claim every square, content in (old self).letters() {
+    @letters()[square] == if squares.has(square) { none } else { content }
+  }
+
+  var letters = @now.letters
+  for square in squares { letters[square] = none }
+  @rewrite(letters)
+}
+
+// Writes any number of squares in one step.
+fn Puzzle.rewrite(edit self, take letters: List<Letter?>) {
+  claim @is_whole_step_from(old self) and @now.letters == old letters
+
+  candidates = if letters == @now.letters {
+    @now.candidates
+  } else {
+    @now.candidates.afresh(@board, letters)
+  }
+
+  @earlier.push(replace(edit @now, State { letters, candidates }))
 }
 
 // An edit that changes nothing is still a step, so that a caller can pair each edit with an undo.

@@ -1,10 +1,12 @@
 // The commands that drive a puzzle, and their replies.
-import crossfill { Letter, Puzzle, spell }
+import crossfill { Letter, Puzzle, SlotId, spell }
 import unicode
 
 pub type Command =
   | enter(row: Int, column: Int, letter: Letter)
   | erase(row: Int, column: Int)
+  | clear(slot: Text)
+  | clear_all(slot: Text)
   | undo
   | show_all
   | show_slot(Text)
@@ -16,7 +18,9 @@ pub data Mistake { message: Text }
 const help = """
   enter ROW COLUMN LETTER  put a letter in a square, counting from 1 at the top left
   erase ROW COLUMN         empty a square
-  undo                     take back the last enter or erase
+  clear SLOT               empty a slot, but keep the letters of crossing slots that are full
+  clear SLOT all           empty every square of a slot
+  undo                     take back the last of the commands above
   show                     show the grid, and each slot's first few candidates
   show SLOT                list all the candidates of a slot, such as 1A or 2D
   help                     show this list
@@ -33,6 +37,8 @@ pub fn parse(line: [u8]) -> Command? {
     [] => none
     ["enter", row, column, letter] => :enter(index_of(row), index_of(column), letter_of(letter))
     ["erase", row, column] => :erase(index_of(row), index_of(column))
+    ["clear", name] => :clear(name)
+    ["clear", name, "all"] => :clear_all(name)
     ["undo"] => :undo
     ["show"] => :show_all
     ["show", name] => :show_slot(name)
@@ -61,6 +67,8 @@ pub fn respond(edit puzzle: Puzzle, command: Command) -> Text {
     :erase(row, column) => {
       puzzle.erase(row, column) catch refusal { fail Mistake { message: refusal.message } }
     }
+    :clear(name) => puzzle.clear(slot_named(puzzle, name))
+    :clear_all(name) => puzzle.clear_all(slot_named(puzzle, name))
     :undo => if not puzzle.undo() { fail Mistake { message: "there's nothing to undo" } }
     :show_all => return picture(puzzle) + overview(puzzle) + status(puzzle)
     :show_slot(name) => return listing(puzzle, name)
@@ -69,6 +77,10 @@ pub fn respond(edit puzzle: Puzzle, command: Command) -> Text {
   }
 
   status(puzzle)
+}
+
+fn slot_named(puzzle: Puzzle, name: Str) -> SlotId {
+  puzzle.grid().find_slot(name) else fail Mistake { message: "there's no slot '{name}'" }
 }
 
 pub fn status(puzzle: Puzzle) -> Text {
@@ -109,7 +121,7 @@ fn overview(puzzle: Puzzle) -> Text {
 }
 
 fn listing(puzzle: Puzzle, name: Str) -> Text {
-  slot = puzzle.grid().find_slot(name) else fail Mistake { message: "there's no slot '{name}'" }
+  slot = slot_named(puzzle, name)
   if puzzle.is_dead_end(slot) { return "(dead end)\n" }
   puzzle.candidates(slot).map(word => "{spell(word)}\n").join("")
 }
