@@ -28,3 +28,6 @@ pub type Word = letters.Word
 
 // Returns the word as text, in upper case.
 pub fn spell(word: [Letter]) -> Text { letters.spell(word) }
+
+// Reads a word or a phrase exactly as a line of a word list is read. A blank line has no letters.
+pub fn parse_word(line: Str) -> Word fails BadWord { words.read_word(line, 1) }

@@ -113,15 +113,17 @@ internal fn WordList.shelf(self, length: Size) -> Frozen<Shelf> {
 pub data BadWord { line: Int, char: Char, may_start_score: Bool = false }
 
 pub BadWord is Shown {
-  fn text(self) -> Text {
-    if @may_start_score {
-      return "line {@line}: a score goes after a ';', "
-        + "and a phrase that ends in a number needs a ';' after it"
-    }
+  fn text(self) -> Text { "line {@line}: {@reason()}" }
+}
 
-    if is_line_break(@char) { return "line {@line}: lines have to end in LF or CR LF" }
-    "line {@line}: '{@char}' can't be part of a word"
+// Says what's wrong, without the line's number.
+pub fn BadWord.reason(self) -> Text {
+  if @may_start_score {
+    return "a score goes after a ';', and a phrase that ends in a number needs a ';' after it"
   }
+
+  if is_line_break(@char) { return "lines have to end in LF or CR LF" }
+  "'{@char}' can't be part of a word"
 }
 
 // Reads a word or a phrase from each line, as it would be written in a grid: in upper case, and
@@ -177,7 +179,7 @@ spec fn ends_in_number(entry: [Char]) -> Bool {
 }
 
 // Returns no letters for a blank line.
-fn read_word(line: Str, line_number: Int) -> Word {
+pub fn read_word(line: Str, line_number: Int) -> Word {
   claim succeeds == is_readable(line)
   claim if succeeds { result == letters_of(entry_of(line)) }
 
@@ -226,5 +228,5 @@ fn is_left_out(char: Char) -> Bool {
 }
 
 fn is_line_break(char: Char) -> Bool {
-  char is '\r' | '\u{b}' | '\u{c}' | '\u{85}' | '\u{2028}' | '\u{2029}'
+  char is '\n' | '\r' | '\u{b}' | '\u{c}' | '\u{85}' | '\u{2028}' | '\u{2029}'
 }

@@ -1,3 +1,4 @@
+import crossfill { parse_word }
 import unicode
 import ./letters { spell }
 
@@ -108,6 +109,19 @@ test "a list has the word of each line, and no others" (entries: List<Entry>, la
   answers = (entries + [last]).map(entry => entry.answer()).filter(answer => not answer.is_empty())
   expect found.sorted() == Set.of(answers).keys().sorted()
 }
+
+test "a word is read as a list's line is" (entry: Entry) {
+  line = each("", " ") + entry.phrase() + each("", " 22", " 22;", ";50", "&", "\t", ";5\r0")
+  list = WordList.parse(line) catch problem {
+    expect parse_word(line) fails same and same == problem
+    return
+  }
+
+  expect spell(parse_word(line)) == listed(line, parse_word(line).size).join("")
+  expect list.shelves.is_empty() == parse_word(line).is_empty()
+}
+
+expect parse_word(each("cat\ndog", "cat;50\ndog")) fails BadWord { char: '\n', .. }
 
 test "a sign is refused with its line's number" (
   before: List<Entry>,
