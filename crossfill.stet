@@ -10,6 +10,7 @@ import ./src/words
 
 pub type Puzzle = puzzle.Puzzle
 pub type Refusal = puzzle.Refusal
+pub type WordRefusal = puzzle.WordRefusal
 
 pub type Grid = grid.Grid
 pub type GridError = grid.GridError

@@ -1,26 +1,42 @@
-// The part of a puzzle that never changes: a grid, and the words of the right length for each slot.
+// The part of a puzzle that letters don't change: a grid, and the words of each slot's length.
 import ./grid { Grid }
 import ./letters { Word }
-import ./words { Shelf, WordList }
+import ./own_words { OwnShelf, OwnWords }
+import ./words { WordList }
 
-pub type Board { pub readonly grid: Grid, pub readonly shelves: List<Frozen<Shelf>> }
+pub type Board {
+  pub readonly grid: Frozen<Grid>,
+  pub readonly words: OwnWords,
+  pub readonly shelves: List<Frozen<OwnShelf>>,
+}
   claim @shelves.size == @grid.slots.size
-  claim every slot in 0..@shelves.size { @shelves[slot].length == @grid.slots[slot].squares.size }
+  claim every slot in 0..@shelves.size { @shelves[slot].length() == @grid.slots[slot].squares.size }
+
+  claim every shelf in @shelves {
+    every word: Word {
+      shelf.has(word) == (word.size == shelf.length() and @words.has(word))
+    }
+  }
+
   // An id means the same word in all the slots of one length.
   claim every a in @shelves {
     every b in @shelves {
-      if a.length == b.length { a.words == b.words }
+      if a.length() == b.length() { a.listed.words == b.listed.words }
     }
   }
 
-pub fn Board.new(take grid: Grid, words: WordList) -> Board {
-  claim identical(result.grid, old grid)
-  claim every shelf in result.shelves {
-    every word: Word {
-      shelf.words.has(word) == (word.size == shelf.length and words.has(word))
-    }
+pub fn Board.new(take grid: Grid, list: WordList) -> Board {
+  claim identical(result.grid.value, old grid)
+  claim every word: Word {
+    result.words.has(word) == list.has(word) and not result.words.is_banned(word)
   }
+
+  Board.of(Frozen.of(grid), OwnWords.new(list))
+}
+
+pub fn Board.of(take grid: Frozen<Grid>, take words: OwnWords) -> Board {
+  claim identical(result.grid, old grid) and identical(result.words, old words)
 
   shelves = grid.slots.map(slot => words.shelf(slot.squares.size))
-  Board { grid, shelves }
+  Board { grid, words, shelves }
 }

@@ -61,7 +61,7 @@ fn Candidates.of(take sets: Sets, emptied: [SlotId]) -> Candidates {
   Candidates { first_dead_end: sets.find_where(set => not has_words(set.value)), sets }
 }
 
-// Starts from the whole word list. `letters` has what's entered in each square.
+// Starts from all the puzzle's words. `letters` has what's entered in each square.
 pub fn Candidates.new(board: Board, letters: [Letter?]) -> Candidates {
   claim are_right(board, letters, result.sets) and result.names_first_afresh(board, letters)
 
@@ -145,8 +145,8 @@ internal fn Candidates.after_entering(
   found
 }
 
-// Returns what's left for these letters, starting again from the whole word list. A letter that was
-// erased or written over calls for that, since it may have ruled out words anywhere.
+// Returns what's left for these letters, starting again from all the board's words. A letter that
+// was erased or written over calls for that, since it may have ruled out words anywhere.
 pub fn Candidates.afresh(self, board: Board, letters: [Letter?]) -> Candidates {
   claim are_right(board, letters, result.sets) and result.names_first_afresh(board, letters)
 

@@ -13,7 +13,7 @@ fn given_letters(board: Board) -> List<Letter?> {
 fn describe(board: Board, candidates: Candidates) -> Text {
   var parts = List<Text>()
   for slot, set in candidates.sets {
-    words = set.list().map(id => spell(board.shelves[slot].words[id]))
+    words = set.list().map(id => spell(board.shelves[slot].word(id)))
     parts.push("{board.grid.slots[slot].name()}={words.join(",")}")
   }
 

@@ -167,7 +167,8 @@ fn untaken(board: Board, fitting: Sets, sets: Sets, slot: SlotId) -> BitSet {
           and not is_only_choice(board, sets, other, word_of(board, slot, id)))
     }
 
-    if shelf.length == board.shelves[slot].length and only_choice(sets[other].value) is some(only) {
+    if shelf.length() == board.shelves[slot].length()
+        and only_choice(sets[other].value) is some(only) {
       words.remove(only)
     }
   }

@@ -62,6 +62,13 @@ test "clear keeps the letters of a full crossing slot, unless it's told to empty
   })
 }
 
+test "a banned word is no candidate, until the ban is undone" with scenarios {
+  with_tool(() => {
+    expect replies("  ban\t N-o ;50 \nshow 3A\nundo")
+      == "12 candidates in 4 slots\nME\nON\nTO\n{opening}"
+  })
+}
+
 test "a mistaken command is reported, and the session goes on" with scenarios {
   (command, message) = each(
     ("undo", "there's nothing to undo"),
@@ -75,6 +82,15 @@ test "a mistaken command is reported, and the session goes on" with scenarios {
     ("clear 2A", "there's no slot '2A'"),
     ("clear 2A all", "there's no slot '2A'"),
     ("clear 1A some", "'clear 1A some' isn't a command; try help"),
+    ("ban", "'ban' isn't a command; try help"),
+    ("ban ---", "that word has no letters"),
+    ("ban ;50", "that word has no letters"),
+    ("ban a&t", "'&' can't be part of a word"),
+    ("ban a\tt", "'\t' can't be part of a word"),
+    (
+      "ban at 50",
+      "a score goes after a ';', and a phrase that ends in a number needs a ';' after it",
+    ),
     ("enter 1 1", "'enter 1 1' isn't a command; try help"),
   )
   with_tool(() => {

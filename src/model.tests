@@ -2,12 +2,12 @@
 // The model works on plain text, and calls nothing of the library's.
 import random
 import ./grid { Grid }
-import ./letters { Letter, spell }
+import ./letters { Letter, Word, spell }
 import ./puzzle { Puzzle }
 import ./words { WordList }
 
-// `squares` has '#', '.' or a letter for each square.
-data Model { width: Int, squares: List<u8>, words: List<Text> }
+// `squares` has '#', '.' or a letter for each square. `words` has the puzzle's own words.
+data Model { width: Int, squares: List<u8>, words: List<Text>, banned: Set<Text> = Set() }
 
 // The across runs and then the down runs, each in the order of their first squares.
 fn Model.slots(self) -> List<List<Int>> {
@@ -73,7 +73,7 @@ fn allowed_by_all(
   words
 }
 
-// For each slot, the listed words of its length.
+// For each slot, the words of its length.
 fn Model.all_words(self, slots: [List<Int>]) -> List<List<Text>> {
   words = Set.of(@words).keys().sorted()
   slots.map(squares => words.filter(word => word.size == squares.size))
@@ -145,7 +145,7 @@ fn Model.each_fill(self, slots: [List<Int>], answers: List<Text>, edit fills: Li
 }
 
 // An edit that works in whole words.
-type Move = clear(slot: Size) | clear_all(slot: Size)
+type Move = clear(slot: Size) | clear_all(slot: Size) | ban(Text)
 
 fn Model.after(self, move: Move) -> Model {
   var next = self
@@ -158,6 +158,10 @@ fn Model.after(self, move: Move) -> Model {
       }
     }
     :clear_all(slot) => for square in slots[slot] { next.squares[square] = '.' }
+    :ban(word) => {
+      next.words.retain(other => other != word)
+      next.banned.add(word)
+    }
   }
 
   next
@@ -185,15 +189,33 @@ fn World.model(self, edit rng: random.Rng) -> Model {
   Model { width: @width, squares, words }
 }
 
-fn random_move(edit rng: random.Rng, model: Model) -> Move {
-  slot = rng.below(model.slots().size)
-  if rng.chance(0.7) { :clear(slot) } else { :clear_all(slot) }
+// The word is a candidate, a banned word, or random letters, which may be of any length.
+fn World.move(self, edit rng: random.Rng, model: Model, candidates: [List<Text>]) -> Move {
+  slots = model.slots()
+  slot = rng.below(slots.size)
+  var made_up = ""
+  for _ in 0..if rng.chance(0.85) { slots[slot].size } else { rng.below(6) } {
+    made_up.push_char(Char(@letter(edit rng)))
+  }
+
+  known = if rng.chance(0.7) { candidates[slot] } else { model.banned.keys() }
+  word = if known.is_empty() or rng.chance(0.4) { made_up } else { known[rng.below(known.size)] }
+  match rng.below(4) {
+    0 => :clear(slot)
+    1 => :clear_all(slot)
+    else => :ban(word)
+  }
 }
+
+fn Model.refuses(self, move: Move) -> Bool { move is :ban(word) and word.is_empty() }
+
+fn word_of(text: Str) -> Word { text.char_list().filter_map(char => Letter.of(char)) }
 
 fn make(edit puzzle: Puzzle, move: Move) {
   match move {
     :clear(slot) => puzzle.clear(slot)
     :clear_all(slot) => puzzle.clear_all(slot)
+    :ban(word) => puzzle.ban(word_of(word))
   }
 }
 
@@ -270,9 +292,8 @@ fn play(world: World, seed: Int, check: fn(Puzzle, Model), has_moves: Bool = fal
   var rng = random.new(seed), model = world.model(edit rng)
   var puzzle = puzzle_of(model)
   var past = List<(Model, List<List<Text>>, Size?)>()
-  all_words = model.all_words(model.slots())
   check(puzzle, model)
-  check_first_dead_end(puzzle, model, all_words)
+  check_first_dead_end(puzzle, model, model.all_words(model.slots()))
   for step in 0..30 {
     if step >= 20 or rng.chance(0.25) {
       expect puzzle.undo() == not past.is_empty()
@@ -281,7 +302,13 @@ fn play(world: World, seed: Int, check: fn(Puzzle, Model), has_moves: Bool = fal
       model = earlier
     } else if has_moves and rng.chance(0.65) {
       if model.slots().is_empty() { continue }
-      move = random_move(edit rng, model)
+      move = world.move(edit rng, model, spelled(puzzle))
+      if model.refuses(move) {
+        expect make(edit puzzle, move) fails _
+        check(puzzle, model)
+        continue
+      }
+
       (next, dead_end) = (model.after(move), puzzle.first_dead_end())
       past.push((model, spelled(puzzle), dead_end))
       make(edit puzzle, move)
@@ -302,7 +329,7 @@ fn play(world: World, seed: Int, check: fn(Puzzle, Model), has_moves: Bool = fal
       }
 
       if content != '.' and content != model.squares[square] {
-        check_first_dead_end(puzzle, model, all_words)
+        check_first_dead_end(puzzle, model, model.all_words(model.slots()))
       } else if dead_end is some(first) and puzzle.is_dead_end(first) {
         expect puzzle.first_dead_end() == first
       } else {

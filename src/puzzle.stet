@@ -3,52 +3,56 @@ import ./board { Board }
 import ./candidates { Candidates }
 import ./grid { Grid, SlotId, SquareId }
 import ./letters { Letter, Word }
+import ./own_words { OwnWords }
 import ./rules { squares_of }
 import ./words { WordList }
 
 // All that an edit changes, and so all that undo has to put back.
-type State { letters: List<Letter?>, candidates: Candidates }
+type State { board: Frozen<Board>, letters: List<Letter?>, candidates: Candidates }
 
-pub type Puzzle { board: Board, now: State, earlier: List<State> }
-  claim @now.is_right(@board)
-  claim every state in @earlier { state.is_right(@board) }
+pub type Puzzle { now: State, earlier: List<State> }
+  claim @now.is_right()
+  claim every state in @earlier { state.is_right() }
 
-spec fn State.is_right(self, board: Board) -> Bool {
-  rules.are_right(board, @letters, @candidates.sets)
-}
+spec fn State.is_right(self) -> Bool { rules.are_right(@board.value, @letters, @candidates.sets) }
 
-// `answers` has a different listed word for each slot, which fits its crossings and the letters.
+// The word is listed, and isn't banned.
+pub spec fn Puzzle.has_word(self, word: Word) -> Bool { @now.board.words.has(word) }
+
+pub fn Puzzle.is_banned(self, word: Word) -> Bool { @now.board.words.is_banned(word) }
+
+// `answers` has a different one of the puzzle's words for each slot, which fits its crossings and
+// the letters.
 pub spec fn Puzzle.is_valid_fill(self, answers: [Word]) -> Bool {
-  rules.is_valid_fill(@board, @now.letters, answers)
+  rules.is_valid_fill(@now.board.value, @now.letters, answers)
 }
 
 // This has the history of `before`, and then all that `before` showed, saved for undo.
 spec fn Puzzle.follows(self, before: Puzzle) -> Bool {
-  identical(@board, before.board) and identical(@earlier, before.earlier + [before.now])
+  identical(@grid(), before.grid()) and identical(@earlier, before.earlier + [before.now])
+}
+
+spec fn Puzzle.has_words_of(self, before: Puzzle) -> Bool {
+  identical(@now.board, before.now.board)
 }
 
 // This is one step on from `before`, which wrote one square.
 spec fn Puzzle.is_step_from(self, before: Puzzle, square: Int, content: Letter?) -> Bool {
   @follows(before)
+    and @has_words_of(before)
     and 0 <= square < before.now.letters.size
     and @now.letters == before.now.letters.with_item_at(square, content)
-    and @now.names_first(@board, before.now, before.now.letters[square], content)
+    and @now.names_first(before.now, before.now.letters[square], content)
 }
 
 // The right dead end is called the first, now that a square which had `previous` has `content`.
-spec fn State.names_first(
-  self,
-  board: Board,
-  before: State,
-  previous: Letter?,
-  content: Letter?,
-) -> Bool {
+spec fn State.names_first(self, before: State, previous: Letter?, content: Letter?) -> Bool {
   if previous == content {
     identical(@candidates, before.candidates)
   } else if previous is none {
-    @candidates.names_first_after(before.candidates, board, @letters)
+    @candidates.names_first_after(before.candidates, @board.value, @letters)
   } else {
-    @candidates.names_first_afresh(board, @letters)
+    @candidates.names_first_afresh(@board.value, @letters)
   }
 }
 
@@ -56,19 +60,19 @@ spec fn State.names_first(
 // dead end is named as a new puzzle's would be.
 spec fn Puzzle.is_whole_step_from(self, before: Puzzle) -> Bool {
   @follows(before)
-    and if @now.letters == before.now.letters {
+    and if @now.letters == before.now.letters and @has_words_of(before) {
       identical(@now.candidates, before.now.candidates)
     } else {
-      @now.candidates.names_first_afresh(@board, @now.letters)
+      @now.candidates.names_first_afresh(@now.board.value, @now.letters)
     }
 }
 
 // The square is in some slot other than this one, which has a letter in every square.
 spec fn Puzzle.is_in_full_crossing(self, slot: Int, square: Int) -> Bool {
-  any other in 0..@board.grid.slots.size {
+  any other in 0..@grid().slots.size {
     other != slot
-      and squares_of(@board, other).has(square)
-      and every at in squares_of(@board, other) { @now.letters.get(at) is some(some(_)) }
+      and squares_of(@now.board.value, other).has(square)
+      and every at in squares_of(@now.board.value, other) { @now.letters.get(at) is some(some(_)) }
   }
 }
 
@@ -84,13 +88,15 @@ pub table Refusal | message: Str {
   block           | "that square is a block"
 }
 
+pub table WordRefusal | message: Str {
+  no_letters          | "that word has no letters"
+}
+
 // The grid's given letters are entered already. They can be erased, but not undone.
 pub fn Puzzle.new(take grid: Grid, words: WordList) -> Puzzle {
-  claim identical(result.board.grid, old grid) and result.earlier.is_empty()
-  claim every shelf in result.board.shelves {
-    every word: Word {
-      shelf.words.has(word) == (word.size == shelf.length and words.has(word))
-    }
+  claim identical(result.grid(), old grid) and result.earlier.is_empty()
+  claim every word: Word {
+    result.has_word(word) == words.has(word) and not result.is_banned(word)
   }
 
   claim result.letters().size == result.grid().squares.size
@@ -101,15 +107,15 @@ pub fn Puzzle.new(take grid: Grid, words: WordList) -> Puzzle {
     }
   }
 
-  claim result.now.candidates.names_first_afresh(result.board, result.now.letters)
+  claim result.now.candidates.names_first_afresh(result.now.board.value, result.now.letters)
 
   letters = grid.squares.map(square => if square is :given(letter) { some(letter) } else { none })
   board = Board.new(grid, words)
   candidates = Candidates.new(board, letters)
-  Puzzle { board, now: State { letters, candidates }, earlier: [] }
+  Puzzle { now: State { board: Frozen.of(board), letters, candidates }, earlier: [] }
 }
 
-pub fn Puzzle.grid(self) -> read Grid { @board.grid }
+pub fn Puzzle.grid(self) -> read Grid { @now.board.grid.value }
 
 // Returns what's entered in each square, in reading order.
 pub fn Puzzle.letters(self) -> [Letter?] {
@@ -127,13 +133,16 @@ pub fn Puzzle.candidates(self, slot: SlotId) -> List<Word> {
     if @is_valid_fill(answers) { result.has(answers[slot]) }
   }
 
+  // A banned word is never offered.
+  claim every word in result { @has_word(word) and not @is_banned(word) }
   claim every word: Word {
     result.has(word) == any id: Int {
-      rules.has(@now.candidates.sets, slot, id) and rules.word_of(@board, slot, id) == word
+      rules.has(@now.candidates.sets, slot, id)
+        and rules.word_of(@now.board.value, slot, id) == word
     }
   }
 
-  @now.candidates.sets[slot].list().map(id => @board.shelves[slot].words[id])
+  @now.candidates.sets[slot].list().map(id => @now.board.shelves[slot].word(id))
 }
 
 // Returns just the first few of them, which is far quicker than copying tens of thousands.
@@ -141,7 +150,7 @@ pub fn Puzzle.first_candidates(self, slot: SlotId, count: Size) -> List<Word> {
   require slot < @grid().slots.size
   claim result == @candidates(slot).first_items(count)
 
-  @now.candidates.sets[slot].list().first_items(count).map(id => @board.shelves[slot].words[id])
+  @now.candidates.sets[slot].list().first_items(count).map(id => @now.board.shelves[slot].word(id))
 }
 
 pub fn Puzzle.candidate_count(self, slot: SlotId) -> Size {
@@ -169,7 +178,7 @@ pub fn Puzzle.first_dead_end(self) -> SlotId? {
   claim result == @now.candidates.first_dead_end
   claim if result is some(slot) { @is_dead_end(slot) }
   claim if result is none {
-    every slot in 0..@board.grid.slots.size { not @is_dead_end(slot) }
+    every slot in 0..@grid().slots.size { not @is_dead_end(slot) }
   }
 
   // Nobody is told to give up on a grid that can still be filled.
@@ -182,34 +191,33 @@ pub fn Puzzle.first_dead_end(self) -> SlotId? {
 
 // Puts a letter in a square, in place of any that's there. Rows and columns count from 0.
 pub fn Puzzle.enter(edit self, row: Int, column: Int, letter: Letter) fails Refusal {
-  claim succeeds == is_open(@board.grid, row, column)
+  claim succeeds == is_open(@grid(), row, column)
   claim if succeeds {
-    @is_step_from(old self, row * @board.grid.width + column, letter)
+    @is_step_from(old self, row * @grid().width + column, letter)
   }
 
   claim if fails { identical(self, old self) }
 
-  @write(open_square(@board.grid, row, column), letter)
+  @write(open_square(@grid(), row, column), letter)
 }
 
 pub fn Puzzle.erase(edit self, row: Int, column: Int) fails Refusal {
-  claim succeeds == is_open(@board.grid, row, column)
-  claim if succeeds {
-    @is_step_from(old self, row * @board.grid.width + column, none)
-  }
+  claim succeeds == is_open(@grid(), row, column)
+  claim if succeeds { @is_step_from(old self, row * @grid().width + column, none) }
 
   claim if fails { identical(self, old self) }
 
-  @write(open_square(@board.grid, row, column), none)
+  @write(open_square(@grid(), row, column), none)
 }
 
 // Empties the slot's squares, except those of a crossing slot that has a letter in every square.
 pub fn Puzzle.clear(edit self, slot: SlotId) {
   require slot < @grid().slots.size
-  claim @is_whole_step_from(old self) and @letters().size == (old self).letters().size
+  claim @is_whole_step_from(old self) and @has_words_of(old self)
+  claim @letters().size == (old self).letters().size
   claim every square, content in (old self).letters() {
-    is_emptied =
-      squares_of(@board, slot).has(square) and not (old self).is_in_full_crossing(slot, square)
+    is_emptied = squares_of(@now.board.value, slot).has(square)
+      and not (old self).is_in_full_crossing(slot, square)
     @letters()[square] == if is_emptied { none } else { content }
   }
 
@@ -219,22 +227,40 @@ pub fn Puzzle.clear(edit self, slot: SlotId) {
 // Empties all of the slot's squares.
 pub fn Puzzle.clear_all(edit self, slot: SlotId) {
   require slot < @grid().slots.size
-  claim @is_whole_step_from(old self) and @letters().size == (old self).letters().size
+  claim @is_whole_step_from(old self) and @has_words_of(old self)
+  claim @letters().size == (old self).letters().size
   claim every square, content in (old self).letters() {
-    @letters()[square] == if squares_of(@board, slot).has(square) { none } else { content }
+    @letters()[square]
+      == if squares_of(@now.board.value, slot).has(square) { none } else { content }
   }
 
   @empty(@grid().slots[slot].squares)
 }
 
+// Takes the word out of the puzzle's words, even if it's in the grid. It needn't be one of them.
+pub fn Puzzle.ban(edit self, word: Word) fails WordRefusal {
+  claim fails == word.is_empty()
+  claim if fails { identical(self, old self) }
+  claim if succeeds {
+    @is_whole_step_from(old self) and @letters() == (old self).letters()
+  }
+
+  claim if succeeds { @has_words_of(old self) == (old self).is_banned(word) }
+  claim if succeeds {
+    every other: Word {
+      @has_word(other) == ((old self).has_word(other) and other != word)
+        and @is_banned(other) == ((old self).is_banned(other) or other == word)
+    }
+  }
+
+  if word.is_empty() { fail WordRefusal.no_letters }
+  @rewrite(@now.letters, if @is_banned(word) { none } else { @now.board.words.after_banning(word) })
+}
+
 // Takes back the latest edit that wasn't refused. Returns false if there's none.
 pub fn Puzzle.undo(edit self) -> Bool {
   claim result == not (old @earlier).is_empty()
-  claim if result {
-    identical(@board, old @board) and identical(@earlier + [@now], old @earlier)
-  } else {
-    identical(self, old self)
-  }
+  claim if result { identical(@earlier + [@now], old @earlier) } else { identical(self, old self) }
 
   @now = @earlier.pop() else return false
   true
@@ -256,27 +282,35 @@ fn Puzzle.has_full_crossing(self, slot: SlotId, square: SquareId) -> Bool {
 }
 
 fn Puzzle.empty(edit self, squares: [SquareId]) {
-  claim @is_whole_step_from(old self) and @letters().size == (old self).letters().size
+  claim @is_whole_step_from(old self) and @has_words_of(old self)
+  claim @letters().size == (old self).letters().size
   claim every square, content in (old self).letters() {
     @letters()[square] == if squares.has(square) { none } else { content }
   }
 
   var letters = @now.letters
   for square in squares { letters[square] = none }
-  @rewrite(letters)
+  @rewrite(letters, new_words: none)
 }
 
-// Writes any number of squares in one step.
-fn Puzzle.rewrite(edit self, take letters: List<Letter?>) {
+// Writes any number of squares, and changes the words unless `new_words` is none, in one step.
+fn Puzzle.rewrite(edit self, take letters: List<Letter?>, new_words: OwnWords?) {
   claim @is_whole_step_from(old self) and @now.letters == old letters
-
-  candidates = if letters == @now.letters {
-    @now.candidates
+  claim if new_words is some(words) {
+    identical(@now.board.words, words)
   } else {
-    @now.candidates.afresh(@board, letters)
+    @has_words_of(old self)
   }
 
-  @earlier.push(replace(edit @now, State { letters, candidates }))
+  var board = @now.board
+  if new_words is some(words) { board = Frozen.of(Board.of(board.grid, words)) }
+  candidates = if letters == @now.letters and new_words is none {
+    @now.candidates
+  } else {
+    @now.candidates.afresh(board.value, letters)
+  }
+
+  @earlier.push(replace(edit @now, State { board, letters, candidates }))
 }
 
 // An edit that changes nothing is still a step, so that a caller can pair each edit with an undo.
@@ -288,10 +322,10 @@ fn Puzzle.write(edit self, square: SquareId, content: Letter?) {
   candidates = if @now.letters[square] == content {
     @now.candidates
   } else if @now.letters[square] is none and content is some(letter) {
-    @now.candidates.after_entering(@board, square, letter, @now.letters)
+    @now.candidates.after_entering(@now.board.value, square, letter, @now.letters)
   } else {
-    @now.candidates.afresh(@board, letters)
+    @now.candidates.afresh(@now.board.value, letters)
   }
 
-  @earlier.push(replace(edit @now, State { letters, candidates }))
+  @earlier.push(replace(edit @now, State { board: @now.board, letters, candidates }))
 }

@@ -109,7 +109,7 @@ fn Ripple.keep_letter(edit self, board: Board, place: Place, entered: Letter) {
     target != place.slot or word.get(place.position) == entered
   })
 
-  column = board.shelves[place.slot].columns[place.position]
+  column = board.shelves[place.slot].listed.columns[place.position]
   for letter, words in column {
     invariant @keeps(old self, board, (target, word) => {
       target != place.slot
@@ -170,7 +170,7 @@ fn Ripple.match_crossing(edit self, board: Board, from: Place, source: BitSet, p
       or offers(board, from.slot, source, from.position, word.get(place.position))
   })
 
-  column = board.shelves[place.slot].columns[place.position]
+  column = board.shelves[place.slot].listed.columns[place.position]
   for letter, words in column {
     invariant @can_pass_on(board, from.slot, source)
     invariant @keeps(old self, board, (target, word) => {
@@ -186,7 +186,7 @@ fn Ripple.match_crossing(edit self, board: Board, from: Place, source: BitSet, p
 fn is_offered(board: Board, from: Place, source: BitSet, letter: Letter) -> Bool {
   claim result == offers(board, from.slot, source, from.position, letter)
 
-  board.shelves[from.slot].columns[from.position].get(letter) is some(words)
+  board.shelves[from.slot].listed.columns[from.position].get(letter) is some(words)
     and source.has_any(words)
 }
 
@@ -204,7 +204,7 @@ fn Ripple.remove_repeats(edit self, board: Board, slot: SlotId, source: BitSet) 
       target == slot or target >= other or word != word_of(board, slot, only)
     })
 
-    if other != slot and shelf.length == board.shelves[slot].length and @sets[other].has(only) {
+    if other != slot and shelf.length() == board.shelves[slot].length() and @sets[other].has(only) {
       @remove(other, source)
     }
   }

@@ -34,12 +34,17 @@ pub spec fn covers(other: Sets, sets: Sets) -> Bool {
   every slot in 0..sets.size { is_empty(sets, slot) or not is_empty(other, slot) }
 }
 
+pub spec fn is_id(board: Board, slot: Int, id: Int) -> Bool {
+  0 <= slot < board.shelves.size and 0 <= id < board.shelves[slot].size()
+}
+
+// The id is of one of the puzzle's words, and so not of a banned one.
 pub spec fn is_word(board: Board, slot: Int, id: Int) -> Bool {
-  0 <= slot < board.shelves.size and 0 <= id < board.shelves[slot].words.size
+  is_id(board, slot, id) and not board.shelves[slot].banned_ids.has(id)
 }
 
 pub spec fn word_of(board: Board, slot: Int, id: Int) -> [Letter] {
-  if is_word(board, slot, id) { board.shelves[slot].words[id] } else { [] }
+  if is_id(board, slot, id) { board.shelves[slot].word(id) } else { [] }
 }
 
 pub spec fn squares_of(board: Board, slot: Int) -> [Size] {
@@ -169,7 +174,7 @@ pub spec fn are_fitting(board: Board, letters: [Letter?], earlier: Sets, sets: S
   }
 }
 
-// `sets` has just those listed words that the first rule allows.
+// `sets` has just those of the puzzle's words that the first rule allows.
 pub spec fn are_all_fitting(board: Board, letters: [Letter?], sets: Sets) -> Bool {
   sets.size == board.shelves.size and every slot: Int {
     every id: Int {
@@ -204,11 +209,11 @@ pub spec fn is_viable(board: Board, sets: Sets) -> Bool {
     and every slot in 0..sets.size { not is_empty(sets, slot) and has_rippled(board, sets, slot) }
 }
 
-// What a complete fill is, in terms that don't depend on the three rules. Each slot has a listed
-// word, no word is used twice, and wherever two slots share a square, their words agree on it.
+// What a complete fill is, in terms that don't depend on the three rules. Each slot has one of the
+// puzzle's words, none is used twice, and wherever two slots share a square, their words agree.
 pub spec fn is_fill(board: Board, answers: [Word]) -> Bool {
   answers.size == board.shelves.size
-    and (every slot in 0..answers.size { board.shelves[slot].words.has(answers[slot]) })
+    and (every slot in 0..answers.size { board.shelves[slot].has(answers[slot]) })
     and every a in 0..answers.size {
       every b in 0..answers.size {
         a == b or (answers[a] != answers[b] and agree(board, a, answers[a], b, answers[b]))
@@ -320,7 +325,7 @@ pub spec fn ran_out_first(board: Board, start: Sets, left: Sets, first: Int) -> 
   }
 }
 
-// That's so for a ripple that starts from all the listed words that fit the letters.
+// That's so for a ripple that starts from all the puzzle's words that fit the letters.
 pub spec fn is_first_afresh(board: Board, letters: [Letter?], left: Sets, first: Int) -> Bool {
   any start: Sets {
     are_all_fitting(board, letters, start) and ran_out_first(board, start, left, first)

@@ -1,5 +1,5 @@
 // The commands that drive a puzzle, and their replies.
-import crossfill { Letter, Puzzle, SlotId, spell }
+import crossfill { Letter, Puzzle, SlotId, Word, parse_word, spell }
 import unicode
 
 pub type Command =
@@ -7,6 +7,7 @@ pub type Command =
   | erase(row: Int, column: Int)
   | clear(slot: Text)
   | clear_all(slot: Text)
+  | ban(Word)
   | undo
   | show_all
   | show_slot(Text)
@@ -20,6 +21,7 @@ const help = """
   erase ROW COLUMN         empty a square
   clear SLOT               empty a slot, but keep the letters of crossing slots that are full
   clear SLOT all           empty every square of a slot
+  ban WORD                 take a word out of the puzzle's words
   undo                     take back the last of the commands above
   show                     show the grid, and each slot's first few candidates
   show SLOT                list all the candidates of a slot, such as 1A or 2D
@@ -39,6 +41,7 @@ pub fn parse(line: [u8]) -> Command? {
     ["erase", row, column] => :erase(index_of(row), index_of(column))
     ["clear", name] => :clear(name)
     ["clear", name, "all"] => :clear_all(name)
+    ["ban", _, ..] => :ban(word_after(text, 1))
     ["undo"] => :undo
     ["show"] => :show_all
     ["show", name] => :show_slot(name)
@@ -58,6 +61,11 @@ fn letter_of(text: Str) -> Letter {
   Letter.parse(text) else fail Mistake { message: "'{text}' isn't a single letter" }
 }
 
+// Reads the rest of the line, after its first `count` fields.
+fn word_after(line: Str, count: Size) -> Word {
+  parse_word(line.words_n(count + 1)[count]) catch bad { fail Mistake { message: bad.reason() } }
+}
+
 // Carries out the command, and returns the lines to print.
 pub fn respond(edit puzzle: Puzzle, command: Command) -> Text {
   match command {
@@ -69,6 +77,7 @@ pub fn respond(edit puzzle: Puzzle, command: Command) -> Text {
     }
     :clear(name) => puzzle.clear(slot_named(puzzle, name))
     :clear_all(name) => puzzle.clear_all(slot_named(puzzle, name))
+    :ban(word) => puzzle.ban(word) catch refusal { fail Mistake { message: refusal.message } }
     :undo => if not puzzle.undo() { fail Mistake { message: "there's nothing to undo" } }
     :show_all => return picture(puzzle) + overview(puzzle) + status(puzzle)
     :show_slot(name) => return listing(puzzle, name)

@@ -62,6 +62,16 @@ fn index_column(words: [Word], position: Size) -> Map<Letter, BitSet> {
 // Returns the ids of all the words.
 pub fn Shelf.all(self) -> BitSet { BitSet.new().complement(@words.size) }
 
+// Returns the word's id, or none if it isn't here.
+pub fn Shelf.find(self, word: Word) -> Size? {
+  require word.size == @length
+  claim if result is some(id) { @words.get(id) == word } else { not @words.has(word) }
+
+  var ids = @all()
+  for position, letter in word { ids.retain_all(try @columns[position].get(letter)) }
+  ids.first_from(0)
+}
+
 // Any number of puzzles can share one of these, without copying its words.
 pub type WordList { shelves: Map<Size, Frozen<Shelf>> }
   claim every length, shelf in @shelves { shelf.length == length }
@@ -98,6 +108,9 @@ pub fn WordList.of(words: [Word]) -> WordList {
 
   WordList { shelves }
 }
+
+// Returns each length that a word has.
+internal fn WordList.lengths(self) -> List<Size> { @shelves.keys() }
 
 // Returns the words of this length, of which there may be none.
 internal fn WordList.shelf(self, length: Size) -> Frozen<Shelf> {

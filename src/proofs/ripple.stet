@@ -58,7 +58,7 @@ spec fn Ripple.work_left(self, board: Board, slots: Int) -> Int {
 
   if not (0 < slots <= board.shelves.size) { return 0 }
   slot = slots - 1
-  words = words_left(@sets, slot, board.shelves[slot].words.size)
+  words = words_left(@sets, slot, board.shelves[slot].size())
   @work_left(board, slot) + words + if @pending.has(slot) { 1 } else { 0 }
 }
 
@@ -80,7 +80,7 @@ proof fn less_work(board: Board, earlier: Ripple, later: Ripple, done: SlotId, s
 
   if slots > 0 {
     less_work(board, earlier, later, done, slots - 1)
-    fewer_words(earlier.sets, later.sets, slots - 1, board.shelves[slots - 1].words.size)
+    fewer_words(earlier.sets, later.sets, slots - 1, board.shelves[slots - 1].size())
   }
 }
 
