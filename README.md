@@ -26,6 +26,7 @@ input, and `help` lists them. Rows and columns count from 1.
 | `erase ROW COLUMN` | Empties a square |
 | `clear SLOT` | Empties a slot's squares, except those of a crossing slot that has all its letters |
 | `clear SLOT all` | Empties all of a slot's squares |
+| `add WORD` | Makes a word one of the puzzle's words, and lifts any ban on it |
 | `ban WORD` | Takes a word out of the puzzle's words, and leaves the letters as they are |
 | `undo` | Takes back the last of the commands above |
 | `show` | Shows the grid, and each slot's count and first few candidates |

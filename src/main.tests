@@ -69,6 +69,13 @@ test "a banned word is no candidate, until the ban is undone" with scenarios {
   })
 }
 
+test "added words take their usual places among the candidates" with scenarios {
+  with_tool(() => {
+    expect run_on("...\n", "cat\nemu\n", "add yak\nadd dog\nadd ant\nadd doe\nshow 1A").stdout
+      .ends_with("6 candidates in 1 slot\nANT\nCAT\nDOE\nDOG\nEMU\nYAK\n")
+  })
+}
+
 test "a mistaken command is reported, and the session goes on" with scenarios {
   (command, message) = each(
     ("undo", "there's nothing to undo"),
@@ -82,6 +89,10 @@ test "a mistaken command is reported, and the session goes on" with scenarios {
     ("clear 2A", "there's no slot '2A'"),
     ("clear 2A all", "there's no slot '2A'"),
     ("clear 1A some", "'clear 1A some' isn't a command; try help"),
+    ("add", "'add' isn't a command; try help"),
+    ("add ?!", "that word has no letters"),
+    ("add \u{fb01}n", "'\u{fb01}' can't be part of a word"),
+    ("add ox;5\rax", "lines have to end in LF or CR LF"),
     ("ban", "'ban' isn't a command; try help"),
     ("ban ---", "that word has no letters"),
     ("ban ;50", "that word has no letters"),

@@ -145,7 +145,7 @@ fn Model.each_fill(self, slots: [List<Int>], answers: List<Text>, edit fills: Li
 }
 
 // An edit that works in whole words.
-type Move = clear(slot: Size) | clear_all(slot: Size) | ban(Text)
+type Move = clear(slot: Size) | clear_all(slot: Size) | add(Text) | ban(Text)
 
 fn Model.after(self, move: Move) -> Model {
   var next = self
@@ -158,6 +158,10 @@ fn Model.after(self, move: Move) -> Model {
       }
     }
     :clear_all(slot) => for square in slots[slot] { next.squares[square] = '.' }
+    :add(word) => {
+      next.words.push_unique(word)
+      _ = next.banned.swap_remove(word)
+    }
     :ban(word) => {
       next.words.retain(other => other != word)
       next.banned.add(word)
@@ -200,14 +204,15 @@ fn World.move(self, edit rng: random.Rng, model: Model, candidates: [List<Text>]
 
   known = if rng.chance(0.7) { candidates[slot] } else { model.banned.keys() }
   word = if known.is_empty() or rng.chance(0.4) { made_up } else { known[rng.below(known.size)] }
-  match rng.below(4) {
+  match rng.below(7) {
     0 => :clear(slot)
     1 => :clear_all(slot)
+    2..=4 => :add(word)
     else => :ban(word)
   }
 }
 
-fn Model.refuses(self, move: Move) -> Bool { move is :ban(word) and word.is_empty() }
+fn Model.refuses(self, move: Move) -> Bool { move is :add(word) | :ban(word) and word.is_empty() }
 
 fn word_of(text: Str) -> Word { text.char_list().filter_map(char => Letter.of(char)) }
 
@@ -215,6 +220,7 @@ fn make(edit puzzle: Puzzle, move: Move) {
   match move {
     :clear(slot) => puzzle.clear(slot)
     :clear_all(slot) => puzzle.clear_all(slot)
+    :add(word) => puzzle.add(word_of(word))
     :ban(word) => puzzle.ban(word_of(word))
   }
 }

@@ -1,40 +1,82 @@
-// A puzzle's own words: the listed ones, less those banned.
+// A puzzle's own words: the listed ones, plus those added, less those banned.
 //
 // The list and its index are shared and never change, so a version of these is small.
 import bitset { BitSet }
 import ./letters { Word }
 import ./words { Shelf, WordList }
 
-// A puzzle's words of one length. A listed word keeps its id, even while it's banned.
+// A puzzle's words of one length. A listed word keeps its id, even while it's banned. The ids of
+// the added words follow those, and change as words come and go.
 pub type OwnShelf {
   pub readonly listed: Frozen<Shelf>,
+  // These are in order. They're few, and so they have no index.
+  pub readonly added: List<Word> = [],
   // These needn't be listed.
   pub readonly banned: List<Word> = [],
   pub readonly banned_ids: BitSet = BitSet.new(),
 }
+  claim @added.all_distinct(word => word)
+  claim every word in @added {
+    word.size == @listed.length and not @listed.words.has(word) and not @banned.has(word)
+  }
+
   claim every id: Int {
     @banned_ids.has(id) == (0 <= id < @listed.words.size and @banned.has(@listed.words[id]))
   }
 
 pub fn OwnShelf.length(self) -> Size { @listed.length }
 
+pub fn OwnShelf.first_added(self) -> Size { @listed.words.size }
+
 // The ids are below this.
-pub fn OwnShelf.size(self) -> Size { @listed.words.size }
+pub fn OwnShelf.size(self) -> Size { @first_added() + @added.size }
 
 pub fn OwnShelf.word(self, id: Size) -> read Word {
   require id < @size()
 
-  @listed.words[id]
+  if id < @first_added() { @listed.words[id] } else { @added[id - @first_added()] }
 }
 
 pub spec fn OwnShelf.has(self, word: Word) -> Bool {
-  @listed.words.has(word) and not @banned.has(word)
+  (@listed.words.has(word) or @added.has(word)) and not @banned.has(word)
 }
 
 // Returns the ids of all the words that aren't banned.
 pub fn OwnShelf.all(self) -> BitSet { @banned_ids.complement(@size()) }
 
+// Lists the ids in the order of their words.
+pub fn OwnShelf.in_order(self, ids: BitSet) -> List<Size> {
+  claim every id: Size { result.has(id) == ids.has(id) }
+  claim result.all_distinct(id => id)
+
+  all = ids.list()
+  listed_count = all.partition_point(id => id < @first_added())
+  if listed_count == all.size { return all }
+
+  // Both kinds are in order already, so they only need merging.
+  var merged = List<Size>(), done: Size = 0
+  for added in all[listed_count..] {
+    end = done + all[done..listed_count].partition_point(id => @word(id) < @word(added))
+    merged.extend(all[done..end])
+    merged.push(added)
+    done = end
+  }
+
+  merged.extend(all[done..listed_count])
+  merged
+}
+
+fn OwnShelf.add(edit self, word: Word) {
+  @banned.retain(other => other != word)
+  if @listed.find(word) is some(id) {
+    @banned_ids.remove(id)
+  } else if not @added.has(word) {
+    @added.insert(@added.partition_point(other => other < word), word)
+  }
+}
+
 fn OwnShelf.ban(edit self, word: Word) {
+  @added.retain(other => other != word)
   @banned.push_unique(word)
   if @listed.find(word) is some(id) { @banned_ids.add(id) }
 }
@@ -44,6 +86,13 @@ pub type OwnWords { shelves: Map<Size, Frozen<OwnShelf>> }
 
 pub spec fn OwnWords.has(self, word: Word) -> Bool {
   @shelves.get(word.size) is some(shelf) and shelf.has(word)
+}
+
+pub fn OwnWords.includes(self, word: Word) -> Bool {
+  claim result == @has(word)
+
+  shelf = @shelves.get(word.size) else return false
+  (shelf.listed.find(word) is not none or shelf.added.has(word)) and not shelf.banned.has(word)
 }
 
 pub fn OwnWords.is_banned(self, word: Word) -> Bool {
@@ -69,6 +118,18 @@ pub fn OwnWords.shelf(self, length: Size) -> Frozen<OwnShelf> {
   claim every word: Word { result.has(word) == (word.size == length and @has(word)) }
 
   @shelves.get(length) else Frozen.of(OwnShelf { listed: WordList.of([]).shelf(length) })
+}
+
+pub fn OwnWords.after_adding(self, word: Word) -> OwnWords {
+  claim every other: Word {
+    result.has(other) == (@has(other) or other == word)
+      and result.is_banned(other) == (@is_banned(other) and other != word)
+  }
+
+  var shelves = @shelves, shelf = @shelf(word.size).value
+  shelf.add(word)
+  shelves[word.size] = Frozen.of(shelf)
+  OwnWords { shelves }
 }
 
 pub fn OwnWords.after_banning(self, word: Word) -> OwnWords {

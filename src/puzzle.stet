@@ -16,8 +16,9 @@ pub type Puzzle { now: State, earlier: List<State> }
 
 spec fn State.is_right(self) -> Bool { rules.are_right(@board.value, @letters, @candidates.sets) }
 
-// The word is listed, and isn't banned.
-pub spec fn Puzzle.has_word(self, word: Word) -> Bool { @now.board.words.has(word) }
+// Returns true if it's one of the puzzle's words: the listed ones, plus those added, less those
+// banned.
+pub fn Puzzle.has_word(self, word: Word) -> Bool { @now.board.words.includes(word) }
 
 pub fn Puzzle.is_banned(self, word: Word) -> Bool { @now.board.words.is_banned(word) }
 
@@ -142,7 +143,8 @@ pub fn Puzzle.candidates(self, slot: SlotId) -> List<Word> {
     }
   }
 
-  @now.candidates.sets[slot].list().map(id => @now.board.shelves[slot].word(id))
+  shelf = @now.board.shelves[slot]
+  shelf.in_order(@now.candidates.sets[slot].value).map(id => shelf.word(id))
 }
 
 // Returns just the first few of them, which is far quicker than copying tens of thousands.
@@ -150,7 +152,8 @@ pub fn Puzzle.first_candidates(self, slot: SlotId, count: Size) -> List<Word> {
   require slot < @grid().slots.size
   claim result == @candidates(slot).first_items(count)
 
-  @now.candidates.sets[slot].list().first_items(count).map(id => @now.board.shelves[slot].word(id))
+  shelf = @now.board.shelves[slot]
+  shelf.in_order(@now.candidates.sets[slot].value).first_items(count).map(id => shelf.word(id))
 }
 
 pub fn Puzzle.candidate_count(self, slot: SlotId) -> Size {
@@ -235,6 +238,26 @@ pub fn Puzzle.clear_all(edit self, slot: SlotId) {
   }
 
   @empty(@grid().slots[slot].squares)
+}
+
+// Makes it one of the puzzle's words, and lifts any ban on it. No slot need have its length.
+pub fn Puzzle.add(edit self, word: Word) fails WordRefusal {
+  claim fails == word.is_empty()
+  claim if fails { identical(self, old self) }
+  claim if succeeds {
+    @is_whole_step_from(old self) and @letters() == (old self).letters()
+  }
+
+  claim if succeeds { @has_words_of(old self) == (old self).has_word(word) }
+  claim if succeeds {
+    every other: Word {
+      @has_word(other) == ((old self).has_word(other) or other == word)
+        and @is_banned(other) == ((old self).is_banned(other) and other != word)
+    }
+  }
+
+  if word.is_empty() { fail WordRefusal.no_letters }
+  @rewrite(@now.letters, if @has_word(word) { none } else { @now.board.words.after_adding(word) })
 }
 
 // Takes the word out of the puzzle's words, even if it's in the grid. It needn't be one of them.

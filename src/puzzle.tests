@@ -1,7 +1,10 @@
 import bitset { BitSet }
 import ./letters { spell }
+import ./words { read_word }
 
 fn letter_of(char: Char) -> Letter { Letter.of(char) else panic("it's a letter") }
+
+fn word_of(text: Str) -> Word { read_word(text, 1) }
 
 fn small_puzzle(rows: Str = "..\n..") -> Puzzle {
   Puzzle.new(Grid.parse(rows), WordList.parse("at\nam\nto\nme\nno\non\nan"))
@@ -111,4 +114,37 @@ test "a letter that Unicode has twice fits the word that it was copied from" {
   var puzzle = Puzzle.new(Grid.parse(".."), WordList.parse("{char}x"))
   puzzle.enter(0, 0, letter_of(char))
   expect puzzle.first_dead_end() is none and puzzle.candidate_count(0) == 1
+}
+
+test "adding and banning don't affect a copy, or another puzzle that shares the list" {
+  list = WordList.parse("cat\ndog")
+  var puzzle = Puzzle.new(Grid.parse("..."), list), other = Puzzle.new(Grid.parse("..."), list)
+  puzzle.add(word_of("emu"))
+  copied = puzzle
+  other.ban(word_of("dog"))
+  puzzle.ban(word_of("cat"))
+  other.add(word_of("ant"))
+  puzzle.add(word_of("yak"))
+  expect puzzle.spelled() == [["DOG", "EMU", "YAK"]] and other.spelled() == [["ANT", "CAT"]]
+  expect copied.spelled() == [["CAT", "DOG", "EMU"]]
+  expect Puzzle.new(Grid.parse("..."), list).spelled() == [["CAT", "DOG"]]
+}
+
+test "added words cross each other, with letters and lengths that the list doesn't have" {
+  var puzzle = Puzzle.new(Grid.parse("...\n##."), WordList.parse(each("", "cat", "bird")))
+  for word in ["ΦΩΣ", "ΣΕ", "ΝΑΙ"] { puzzle.add(word_of(word)) }
+  expect puzzle.spelled() == [["ΦΩΣ"], ["ΣΕ"]]
+}
+
+test "added and banned words work on both sides of a machine word's edge" {
+  listed = List.filled_by(each(63, 64, 65), n => (n * 2).zero_pad(3))
+  added = List.filled_by(70, n => (n * 2 + 1).zero_pad(3))
+  var puzzle = Puzzle.new(Grid.parse("..."), WordList.parse(listed.join("\n")))
+  for word in reverse added { puzzle.add(word_of(word)) }
+  banned = [listed[listed.size - 1], added[0]]
+  for word in banned { puzzle.ban(word_of(word)) }
+  expected = (listed + added).filter(word => not banned.has(word)).sorted()
+  expect puzzle.spelled() == [expected] and puzzle.candidate_count(0) == expected.size
+  puzzle.enter(0, 1, letter_of('2'))
+  expect puzzle.spelled() == [expected.filter(word => word[1] == '2')]
 }

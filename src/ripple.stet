@@ -109,15 +109,17 @@ fn Ripple.keep_letter(edit self, board: Board, place: Place, entered: Letter) {
     target != place.slot or word.get(place.position) == entered
   })
 
-  column = board.shelves[place.slot].listed.columns[place.position]
-  for letter, words in column {
-    invariant @keeps(old self, board, (target, word) => {
-      target != place.slot
-        or (word.get(place.position) is some(own) and (own == entered or _rest.has(own)))
-    })
-
+  shelf = board.shelves[place.slot]
+  for letter, words in shelf.listed.columns[place.position] {
     if letter != entered { @remove(place.slot, words) }
   }
+
+  var conflicting = BitSet.new()
+  for id in @sets[place.slot].iter_from(shelf.first_added()) {
+    if shelf.word(id)[place.position] != entered { conflicting.add(id) }
+  }
+
+  @remove(place.slot, conflicting)
 }
 
 // Removes the words that cross `slot` with a letter that none of its words, `source`, has there.
@@ -170,24 +172,27 @@ fn Ripple.match_crossing(edit self, board: Board, from: Place, source: BitSet, p
       or offers(board, from.slot, source, from.position, word.get(place.position))
   })
 
-  column = board.shelves[place.slot].listed.columns[place.position]
-  for letter, words in column {
+  shelf = board.shelves[place.slot]
+  for letter, words in shelf.listed.columns[place.position] {
     invariant @can_pass_on(board, from.slot, source)
-    invariant @keeps(old self, board, (target, word) => {
-      target != place.slot
-        or (word.get(place.position) is some(own)
-          and (_rest.has(own) or offers(board, from.slot, source, from.position, own)))
-    })
 
     if not is_offered(board, from, source, letter) { @remove(place.slot, words) }
   }
+
+  var unmatched = BitSet.new()
+  for id in @sets[place.slot].iter_from(shelf.first_added()) {
+    if not is_offered(board, from, source, shelf.word(id)[place.position]) { unmatched.add(id) }
+  }
+
+  @remove(place.slot, unmatched)
 }
 
 fn is_offered(board: Board, from: Place, source: BitSet, letter: Letter) -> Bool {
   claim result == offers(board, from.slot, source, from.position, letter)
 
-  board.shelves[from.slot].listed.columns[from.position].get(letter) is some(words)
-    and source.has_any(words)
+  shelf = board.shelves[from.slot]
+  (shelf.listed.columns[from.position].get(letter) is some(words) and source.has_any(words))
+    or source.iter_from(shelf.first_added()).any(id => shelf.word(id)[from.position] == letter)
 }
 
 // If `slot` has only one word in `source`, removes that word from the other slots.

@@ -7,6 +7,7 @@ pub type Command =
   | erase(row: Int, column: Int)
   | clear(slot: Text)
   | clear_all(slot: Text)
+  | add(Word)
   | ban(Word)
   | undo
   | show_all
@@ -21,6 +22,7 @@ const help = """
   erase ROW COLUMN         empty a square
   clear SLOT               empty a slot, but keep the letters of crossing slots that are full
   clear SLOT all           empty every square of a slot
+  add WORD                 make it one of the puzzle's words, and lift any ban on it
   ban WORD                 take a word out of the puzzle's words
   undo                     take back the last of the commands above
   show                     show the grid, and each slot's first few candidates
@@ -41,6 +43,7 @@ pub fn parse(line: [u8]) -> Command? {
     ["erase", row, column] => :erase(index_of(row), index_of(column))
     ["clear", name] => :clear(name)
     ["clear", name, "all"] => :clear_all(name)
+    ["add", _, ..] => :add(word_after(text, 1))
     ["ban", _, ..] => :ban(word_after(text, 1))
     ["undo"] => :undo
     ["show"] => :show_all
@@ -77,6 +80,7 @@ pub fn respond(edit puzzle: Puzzle, command: Command) -> Text {
     }
     :clear(name) => puzzle.clear(slot_named(puzzle, name))
     :clear_all(name) => puzzle.clear_all(slot_named(puzzle, name))
+    :add(word) => puzzle.add(word) catch refusal { fail Mistake { message: refusal.message } }
     :ban(word) => puzzle.ban(word) catch refusal { fail Mistake { message: refusal.message } }
     :undo => if not puzzle.undo() { fail Mistake { message: "there's nothing to undo" } }
     :show_all => return picture(puzzle) + overview(puzzle) + status(puzzle)
