@@ -31,6 +31,7 @@ input, and `help` lists them. Rows and columns count from 1.
 | `undo` | Takes back the last of the commands above |
 | `show` | Shows the grid, and each slot's count and first few candidates |
 | `show SLOT` | Lists all the candidates of a slot, such as `1A` or `2D` |
+| `changes` | Lists the puzzle's words that aren't in the list, and then the banned words |
 | `quit` | Stops. Nothing is saved |
 
 - **A grid** has a line for each row, with `#` for a block, `.` for an empty square, or a letter.

@@ -5,12 +5,14 @@ pub module
 
 import ./src/grid
 import ./src/letters
+import ./src/own_words
 import ./src/puzzle
 import ./src/words
 
 pub type Puzzle = puzzle.Puzzle
 pub type Refusal = puzzle.Refusal
 pub type WordRefusal = puzzle.WordRefusal
+pub type Changes = own_words.Changes
 
 pub type Grid = grid.Grid
 pub type GridError = grid.GridError

@@ -28,7 +28,9 @@ pub type Board {
 pub fn Board.new(take grid: Grid, list: WordList) -> Board {
   claim identical(result.grid.value, old grid)
   claim every word: Word {
-    result.words.has(word) == list.has(word) and not result.words.is_banned(word)
+    result.words.has(word) == list.has(word)
+      and result.words.is_listed(word) == list.has(word)
+      and not result.words.is_banned(word)
   }
 
   Board.of(Frozen.of(grid), OwnWords.new(list))

@@ -76,6 +76,17 @@ test "added words take their usual places among the candidates" with scenarios {
   })
 }
 
+test "changes sorts each group letter by letter, and isn't a step" with scenarios {
+  commands = "add emu\nban zz\nadd elks\nadd elk\nban yak\nadd gnu\nchanges\nundo\nchanges"
+  banned = "banned YAK\nbanned ZZ\n"
+  with_tool(() => {
+    expect replies("changes") == "(no changes)\n"
+    expect replies(commands).ends_with(
+      "added EMU\nadded GNU\n{banned}{opening}added ELK\nadded ELKS\nadded EMU\n{banned}"
+    )
+  })
+}
+
 test "a mistaken command is reported, and the session goes on" with scenarios {
   (command, message) = each(
     ("undo", "there's nothing to undo"),

@@ -7,7 +7,13 @@ import ./puzzle { Puzzle }
 import ./words { WordList }
 
 // `squares` has '#', '.' or a letter for each square. `words` has the puzzle's own words.
-data Model { width: Int, squares: List<u8>, words: List<Text>, banned: Set<Text> = Set() }
+data Model {
+  width: Int,
+  squares: List<u8>,
+  words: List<Text>,
+  listed: List<Text>,
+  banned: Set<Text> = Set(),
+}
 
 // The across runs and then the down runs, each in the order of their first squares.
 fn Model.slots(self) -> List<List<Int>> {
@@ -190,7 +196,7 @@ fn World.model(self, edit rng: random.Rng) -> Model {
     words.push(word)
   }
 
-  Model { width: @width, squares, words }
+  Model { width: @width, squares, words, listed: words }
 }
 
 // The word is a candidate, a banned word, or random letters, which may be of any length.
@@ -232,6 +238,12 @@ fn spelled(puzzle: Puzzle) -> List<List<Text>> {
 fn compare(puzzle: Puzzle, model: Model) {
   expect puzzle.letters().map(entered => entered?.char)
     == model.squares.map(square => if square.is_letter() { some(Char(square)) } else { none })
+
+  changes = puzzle.changes()
+  listed = Set.of(model.listed)
+  expect changes.added.map(word => spell(word))
+    == model.words.filter(word => not listed.has(word)).sorted()
+  expect changes.banned.map(word => spell(word)) == model.banned.keys().sorted()
 
   actual = spelled(puzzle)
   slots = model.slots()
@@ -385,7 +397,8 @@ test "a dead end in one part spares the others" {
 // It took a long search to find this grid.
 test "if every slot that ran out gets words back, the first dead end in the grid is named" {
   rows = ".#####.B#.###A" + ".##B.#..#.A###"
-  model = Model { width: 14, squares: rows.bytes, words: ["AB", "BA", "BB"] }
+  words: List<Text> = ["AB", "BA", "BB"]
+  model = Model { width: 14, squares: rows.bytes, words, listed: words }
   (puzzle, slots) = (puzzle_of(model), model.slots())
   dead = dead_ends_of(puzzle)
   compare(puzzle, model)

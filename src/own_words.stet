@@ -20,6 +20,7 @@ pub type OwnShelf {
     word.size == @listed.length and not @listed.words.has(word) and not @banned.has(word)
   }
 
+  claim every word in @banned { word.size == @listed.length }
   claim every id: Int {
     @banned_ids.has(id) == (0 <= id < @listed.words.size and @banned.has(@listed.words[id]))
   }
@@ -88,6 +89,10 @@ pub spec fn OwnWords.has(self, word: Word) -> Bool {
   @shelves.get(word.size) is some(shelf) and shelf.has(word)
 }
 
+pub spec fn OwnWords.is_listed(self, word: Word) -> Bool {
+  @shelves.get(word.size) is some(shelf) and shelf.listed.words.has(word)
+}
+
 pub fn OwnWords.includes(self, word: Word) -> Bool {
   claim result == @has(word)
 
@@ -101,7 +106,9 @@ pub fn OwnWords.is_banned(self, word: Word) -> Bool {
 
 pub fn OwnWords.new(list: WordList) -> OwnWords {
   claim every word: Word {
-    result.has(word) == list.has(word) and not result.is_banned(word)
+    result.has(word) == list.has(word)
+      and result.is_listed(word) == list.has(word)
+      and not result.is_banned(word)
   }
 
   var shelves = Map<Size, Frozen<OwnShelf>>()
@@ -120,10 +127,32 @@ pub fn OwnWords.shelf(self, length: Size) -> Frozen<OwnShelf> {
   @shelves.get(length) else Frozen.of(OwnShelf { listed: WordList.of([]).shelf(length) })
 }
 
+// How a puzzle's words differ from its list. Each of these is in order.
+pub data Changes {
+  added: List<Word>,   // the puzzle's words that aren't listed
+  banned: List<Word>,  // whether they were listed, added or neither
+}
+
+pub fn OwnWords.changes(self) -> Changes {
+  claim every word: Word {
+    result.added.has(word) == (@has(word) and not @is_listed(word))
+      and result.banned.has(word) == @is_banned(word)
+  }
+
+  var added = List<Word>(), banned = List<Word>()
+  for _, shelf in @shelves {
+    added.extend(shelf.added)
+    banned.extend(shelf.banned)
+  }
+
+  Changes { added: added.sorted(), banned: banned.sorted() }
+}
+
 pub fn OwnWords.after_adding(self, word: Word) -> OwnWords {
   claim every other: Word {
     result.has(other) == (@has(other) or other == word)
       and result.is_banned(other) == (@is_banned(other) and other != word)
+      and result.is_listed(other) == @is_listed(other)
   }
 
   var shelves = @shelves, shelf = @shelf(word.size).value
@@ -136,6 +165,7 @@ pub fn OwnWords.after_banning(self, word: Word) -> OwnWords {
   claim every other: Word {
     result.has(other) == (@has(other) and other != word)
       and result.is_banned(other) == (@is_banned(other) or other == word)
+      and result.is_listed(other) == @is_listed(other)
   }
 
   var shelves = @shelves, shelf = @shelf(word.size).value

@@ -3,7 +3,7 @@ import ./board { Board }
 import ./candidates { Candidates }
 import ./grid { Grid, SlotId, SquareId }
 import ./letters { Letter, Word }
-import ./own_words { OwnWords }
+import ./own_words { Changes, OwnWords }
 import ./rules { squares_of }
 import ./words { WordList }
 
@@ -22,6 +22,9 @@ pub fn Puzzle.has_word(self, word: Word) -> Bool { @now.board.words.includes(wor
 
 pub fn Puzzle.is_banned(self, word: Word) -> Bool { @now.board.words.is_banned(word) }
 
+// The word is in the list that the puzzle started with, whether or not it's banned.
+pub spec fn Puzzle.is_listed(self, word: Word) -> Bool { @now.board.words.is_listed(word) }
+
 // `answers` has a different one of the puzzle's words for each slot, which fits its crossings and
 // the letters.
 pub spec fn Puzzle.is_valid_fill(self, answers: [Word]) -> Bool {
@@ -30,7 +33,9 @@ pub spec fn Puzzle.is_valid_fill(self, answers: [Word]) -> Bool {
 
 // This has the history of `before`, and then all that `before` showed, saved for undo.
 spec fn Puzzle.follows(self, before: Puzzle) -> Bool {
-  identical(@grid(), before.grid()) and identical(@earlier, before.earlier + [before.now])
+  identical(@grid(), before.grid())
+    and (every word: Word { @is_listed(word) == before.is_listed(word) })
+    and identical(@earlier, before.earlier + [before.now])
 }
 
 spec fn Puzzle.has_words_of(self, before: Puzzle) -> Bool {
@@ -97,7 +102,9 @@ pub table WordRefusal | message: Str {
 pub fn Puzzle.new(take grid: Grid, words: WordList) -> Puzzle {
   claim identical(result.grid(), old grid) and result.earlier.is_empty()
   claim every word: Word {
-    result.has_word(word) == words.has(word) and not result.is_banned(word)
+    result.has_word(word) == words.has(word)
+      and result.is_listed(word) == words.has(word)
+      and not result.is_banned(word)
   }
 
   claim result.letters().size == result.grid().squares.size
@@ -123,6 +130,15 @@ pub fn Puzzle.letters(self) -> [Letter?] {
   claim result == @now.letters
 
   @now.letters
+}
+
+pub fn Puzzle.changes(self) -> Changes {
+  claim every word: Word {
+    result.added.has(word) == (@has_word(word) and not @is_listed(word))
+      and result.banned.has(word) == @is_banned(word)
+  }
+
+  @now.board.words.changes()
 }
 
 // Returns the words that can still go in the slot, in order.
@@ -318,6 +334,10 @@ fn Puzzle.empty(edit self, squares: [SquareId]) {
 
 // Writes any number of squares, and changes the words unless `new_words` is none, in one step.
 fn Puzzle.rewrite(edit self, take letters: List<Letter?>, new_words: OwnWords?) {
+  proved require if new_words is some(words) {
+    every word: Word { words.is_listed(word) == @is_listed(word) }
+  }
+
   claim @is_whole_step_from(old self) and @now.letters == old letters
   claim if new_words is some(words) {
     identical(@now.board.words, words)

@@ -1,5 +1,5 @@
 // The commands that drive a puzzle, and their replies.
-import crossfill { Letter, Puzzle, SlotId, Word, parse_word, spell }
+import crossfill { Changes, Letter, Puzzle, SlotId, Word, parse_word, spell }
 import unicode
 
 pub type Command =
@@ -12,6 +12,7 @@ pub type Command =
   | undo
   | show_all
   | show_slot(Text)
+  | changes
   | help
   | quit
 
@@ -27,6 +28,7 @@ const help = """
   undo                     take back the last of the commands above
   show                     show the grid, and each slot's first few candidates
   show SLOT                list all the candidates of a slot, such as 1A or 2D
+  changes                  list the words that were added, and those that are banned
   help                     show this list
   quit                     stop
 
@@ -48,6 +50,7 @@ pub fn parse(line: [u8]) -> Command? {
     ["undo"] => :undo
     ["show"] => :show_all
     ["show", name] => :show_slot(name)
+    ["changes"] => :changes
     ["help"] => :help
     ["quit"] => :quit
     else => fail Mistake { message: "'{text.trim()}' isn't a command; try help" }
@@ -85,6 +88,7 @@ pub fn respond(edit puzzle: Puzzle, command: Command) -> Text {
     :undo => if not puzzle.undo() { fail Mistake { message: "there's nothing to undo" } }
     :show_all => return picture(puzzle) + overview(puzzle) + status(puzzle)
     :show_slot(name) => return listing(puzzle, name)
+    :changes => return change_list(puzzle.changes())
     :help => return help
     :quit => return ""
   }
@@ -137,4 +141,11 @@ fn listing(puzzle: Puzzle, name: Str) -> Text {
   slot = slot_named(puzzle, name)
   if puzzle.is_dead_end(slot) { return "(dead end)\n" }
   puzzle.candidates(slot).map(word => "{spell(word)}\n").join("")
+}
+
+fn change_list(changes: Changes) -> Text {
+  var text = ""
+  for word in changes.added { text.add("added {spell(word)}\n") }
+  for word in changes.banned { text.add("banned {spell(word)}\n") }
+  if text.is_empty() { "(no changes)\n" } else { text }
 }
