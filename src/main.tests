@@ -100,6 +100,11 @@ test "a mistaken command is reported, and the session goes on" with scenarios {
     ("clear 2A", "there's no slot '2A'"),
     ("clear 2A all", "there's no slot '2A'"),
     ("clear 1A some", "'clear 1A some' isn't a command; try help"),
+    ("place 1A", "'place 1A' isn't a command; try help"),
+    ("place 2A at", "there's no slot '2A'"),
+    ("place 1A -", "that word has no letters"),
+    ("place 1A a", "that word is the wrong length for the slot"),
+    ("place 1A cat", "that word is the wrong length for the slot"),
     ("add", "'add' isn't a command; try help"),
     ("add ?!", "that word has no letters"),
     ("add \u{fb01}n", "'\u{fb01}' can't be part of a word"),
@@ -250,4 +255,253 @@ test "a character is the same letter to a caller, in either file and in a comman
     expect words == if letter is some(it) { [[it]] } else { [] }
     expect command == letter.map(it => session.Command.enter(0, 0, it))
   }
+}
+
+// Commands are separated by slashes, and words by spaces.
+fn check_session(grid: Str, words: Str, commands: Str, output: Str, mistakes: [Str] = []) {
+  with_tool(() => {
+    expect run_on(grid, words.replace(" ", "\n"), commands.replace("/", "\n")) == CommandResult {
+      exit_code: if mistakes.is_empty() { 0 } else { 1 },
+      stdout: output,
+      stderr: mistakes.map(mistake => "crossfill: {mistake}\n").join(""),
+    }
+  })
+}
+
+test "a word is placed over another, and a crossing isn't added" with scenarios {
+  commands = "place 1a cat/show/place 1A dog/show/undo/show 1D/undo/changes/"
+  output = """
+    24 candidates in 4 slots
+    4 candidates in 4 slots
+    CAT
+    .#.
+    ...
+    1A  CAT  1  CAT
+    3A  ...  1  WIN
+    1D  C..  1  COW
+    2D  T..  1  TEN
+    4 candidates in 4 slots
+    dead end at 3A: no candidates in 4 slots
+    DOG
+    .#.
+    ...
+    1A  DOG  0  (dead end)
+    3A  ...  0  (dead end)
+    1D  D..  0  (dead end)
+    2D  G..  0  (dead end)
+    dead end at 3A: no candidates in 4 slots
+    4 candidates in 4 slots
+    COW
+    24 candidates in 4 slots
+    (no changes)
+
+    """
+  check_session("...\n.#.\n...\n", "cat cow ten win dog den gun net", commands, output)
+}
+
+test "a placed phrase is added, and stays when its slot is cleared" with scenarios {
+  commands = "place 1A isn't it/show 2A/clear 1A/show 2A/changes/undo/undo/show 2A/changes/"
+  output = """
+    4 candidates in 2 slots
+    added ISNTIT
+    3 candidates in 2 slots
+    ANIMAL
+    ZEBRAS
+    6 candidates in 2 slots
+    ANIMAL
+    ISNTIT
+    ZEBRAS
+    added ISNTIT
+    3 candidates in 2 slots
+    4 candidates in 2 slots
+    ANIMAL
+    ZEBRAS
+    (no changes)
+
+    """
+  check_session("......#......\n", "animal zebras", commands, output)
+}
+
+test "lifting a ban brings a word back, and banning a placed word is a dead end" with scenarios {
+  commands = "ban cow/show 3A/add COW/show 3A/changes/place 1A cat/ban Cat/show/undo/show 1A/"
+  output = """
+    24 candidates in 4 slots
+    20 candidates in 4 slots
+    GUN
+    NET
+    TEN
+    24 candidates in 4 slots
+    GUN
+    NET
+    TEN
+    WIN
+    (no changes)
+    4 candidates in 4 slots
+    dead end at 1A: no candidates in 4 slots
+    CAT
+    .#.
+    ...
+    1A  CAT  0  (dead end)
+    3A  ...  0  (dead end)
+    1D  C..  0  (dead end)
+    2D  T..  0  (dead end)
+    dead end at 1A: no candidates in 4 slots
+    4 candidates in 4 slots
+    CAT
+
+    """
+  check_session("...\n.#.\n...\n", "cat cow ten win dog den gun net", commands, output)
+}
+
+test "a banned word can't be placed until it's added" with scenarios {
+  commands = "ban dog/ban yak/place 1A dog/place 1A yak/add yak/place 1A yak/changes/ban yak/"
+    + "changes/undo/undo/undo/changes/"
+  output = """
+    6 candidates in 2 slots
+    4 candidates in 2 slots
+    4 candidates in 2 slots
+    6 candidates in 2 slots
+    3 candidates in 2 slots
+    added YAK
+    banned DOG
+    dead end at 1A: no candidates in 1 slot
+    banned DOG
+    banned YAK
+    3 candidates in 2 slots
+    6 candidates in 2 slots
+    4 candidates in 2 slots
+    banned DOG
+    banned YAK
+
+    """
+  mistakes: List<Str> = [
+    "line 3: that word is banned; add it first to lift the ban",
+    "line 4: that word is banned; add it first to lift the ban",
+  ]
+  check_session("...#...\n", "cat dog emu", commands, output, mistakes)
+}
+
+test "clear spares a full crossing slot, but not a partly filled one" with scenarios {
+  commands =
+    "place 1A cat/place 1D cow/enter 2 3 e/clear 1A/show/clear 1A all/show/undo/undo/" + "show 1A/"
+  output = """
+    24 candidates in 4 slots
+    4 candidates in 4 slots
+    4 candidates in 4 slots
+    4 candidates in 4 slots
+    4 candidates in 4 slots
+    C..
+    O#E
+    W..
+    1A  C..  1  CAT
+    3A  W..  1  WIN
+    1D  COW  1  COW
+    2D  .E.  1  TEN
+    4 candidates in 4 slots
+    4 candidates in 4 slots
+    ...
+    O#E
+    W..
+    1A  ...  1  CAT
+    3A  W..  1  WIN
+    1D  .OW  1  COW
+    2D  .E.  1  TEN
+    4 candidates in 4 slots
+    4 candidates in 4 slots
+    4 candidates in 4 slots
+    CAT
+
+    """
+  check_session("...\n.#.\n...\n", "cat cow ten win dog den gun net", commands, output)
+}
+
+test "a mistake with a word or a slot isn't a step" with scenarios {
+  commands = "place 1A horse/place 3A cat/place 1A a&t/add ---/ban/add Catch 22/clear 1D/"
+    + "clear 1A some/undo/changes/add Catch 22;/show 2A/"
+  output = """
+    3 candidates in 2 slots
+    (no changes)
+    4 candidates in 2 slots
+    CATCH22
+    HOLIDAY
+
+    """
+  mistakes: List<Str> = [
+    "line 1: that word is the wrong length for the slot",
+    "line 2: there's no slot '3A'",
+    "line 3: '&' can't be part of a word",
+    "line 4: that word has no letters",
+    "line 5: 'ban' isn't a command; try help",
+    "line 6: a score goes after a ';', and a phrase that ends in a number needs a ';' after it",
+    "line 7: there's no slot '1D'",
+    "line 8: 'clear 1A some' isn't a command; try help",
+    "line 9: there's nothing to undo",
+  ]
+  check_session("...#.......\n", "cat dog holiday", commands, output, mistakes)
+}
+
+test "words are added and placed at a dead end" with scenarios {
+  commands = "add ox/place 1A at/place 3A to/place 3A no/show/place 3A xi/changes/show/undo/undo/"
+  output = """
+    dead end at 1A: no candidates in 4 slots
+    dead end at 2D: no candidates in 4 slots
+    4 candidates in 4 slots
+    dead end at 1D: no candidates in 4 slots
+    4 candidates in 4 slots
+    AT
+    NO
+    1A  AT  1  AT
+    3A  NO  1  NO
+    1D  AN  1  AN
+    2D  TO  1  TO
+    4 candidates in 4 slots
+    added XI
+    dead end at 1D: no candidates in 4 slots
+    added OX
+    added XI
+    AT
+    XI
+    1A  AT  0  (dead end)
+    3A  XI  0  (dead end)
+    1D  AX  0  (dead end)
+    2D  TI  0  (dead end)
+    dead end at 1D: no candidates in 4 slots
+    4 candidates in 4 slots
+    dead end at 1D: no candidates in 4 slots
+
+    """
+  check_session("ox\n..\n", "at an to no on", commands, output)
+}
+
+test "each command is one step, even if it changes nothing" with scenarios {
+  commands = "place 1A cat/place 2A cat/undo/add cat/add elks;50/add elk/add a/ban zebra/ban dog/"
+    + "show 2A/changes/undo/undo/undo/undo/undo/undo/show 1A/"
+  output = """
+    6 candidates in 2 slots
+    3 candidates in 2 slots
+    dead end at 2A: no candidates in 1 slot
+    3 candidates in 2 slots
+    3 candidates in 2 slots
+    3 candidates in 2 slots
+    4 candidates in 2 slots
+    4 candidates in 2 slots
+    4 candidates in 2 slots
+    3 candidates in 2 slots
+    ELK
+    EMU
+    added A
+    added ELK
+    added ELKS
+    banned DOG
+    banned ZEBRA
+    4 candidates in 2 slots
+    4 candidates in 2 slots
+    4 candidates in 2 slots
+    3 candidates in 2 slots
+    3 candidates in 2 slots
+    3 candidates in 2 slots
+    CAT
+
+    """
+  check_session("...#...\n", "cat dog emu", commands, output)
 }

@@ -151,12 +151,21 @@ fn Model.each_fill(self, slots: [List<Int>], answers: List<Text>, edit fills: Li
 }
 
 // An edit that works in whole words.
-type Move = clear(slot: Size) | clear_all(slot: Size) | add(Text) | ban(Text)
+type Move =
+  | place(slot: Size, word: Text)
+  | clear(slot: Size)
+  | clear_all(slot: Size)
+  | add(Text)
+  | ban(Text)
 
 fn Model.after(self, move: Move) -> Model {
   var next = self
   slots = @slots()
   match move {
+    :place(slot, word) => {
+      for position, square in slots[slot] { next.squares[square] = word[position] }
+      next.words.push_unique(word)
+    }
     :clear(slot) => for square in slots[slot] {
       crossings = slots.filter(other => other != slots[slot] and other.has(square))
       if not crossings.any(other => other.all(at => @squares[at] != '.')) {
@@ -210,20 +219,28 @@ fn World.move(self, edit rng: random.Rng, model: Model, candidates: [List<Text>]
 
   known = if rng.chance(0.7) { candidates[slot] } else { model.banned.keys() }
   word = if known.is_empty() or rng.chance(0.4) { made_up } else { known[rng.below(known.size)] }
-  match rng.below(7) {
+  match rng.below(10) {
     0 => :clear(slot)
     1 => :clear_all(slot)
     2..=4 => :add(word)
-    else => :ban(word)
+    5 | 6 => :ban(word)
+    else => :place(slot, word)
   }
 }
 
-fn Model.refuses(self, move: Move) -> Bool { move is :add(word) | :ban(word) and word.is_empty() }
+fn Model.refuses(self, move: Move) -> Bool {
+  match move {
+    :place(slot, word) => word.size != @slots()[slot].size or @banned.has(word)
+    :add(word) | :ban(word) => word.is_empty()
+    :clear(_) | :clear_all(_) => false
+  }
+}
 
 fn word_of(text: Str) -> Word { text.char_list().filter_map(char => Letter.of(char)) }
 
 fn make(edit puzzle: Puzzle, move: Move) {
   match move {
+    :place(slot, word) => puzzle.place(slot, word_of(word))
     :clear(slot) => puzzle.clear(slot)
     :clear_all(slot) => puzzle.clear_all(slot)
     :add(word) => puzzle.add(word_of(word))

@@ -95,6 +95,8 @@ pub table Refusal | message: Str {
 }
 
 pub table WordRefusal | message: Str {
+  wrong_length        | "that word is the wrong length for the slot"
+  banned              | "that word is banned; add it first to lift the ban"
   no_letters          | "that word has no letters"
 }
 
@@ -227,6 +229,48 @@ pub fn Puzzle.erase(edit self, row: Int, column: Int) fails Refusal {
   claim if fails { identical(self, old self) }
 
   @write(open_square(@grid(), row, column), none)
+}
+
+// Writes the word in the slot, over any letters that are there. Returns true if it wasn't one of
+// the puzzle's words, and so has been added.
+pub fn Puzzle.place(edit self, slot: SlotId, word: Word) -> ignorable Bool fails WordRefusal {
+  require slot < @grid().slots.size
+  spec squares = (old @grid()).slots[slot].squares
+  claim fails == (word.size != squares.size or (old self).is_banned(word))
+  claim if fails { identical(self, old self) }
+  claim if succeeds {
+    @is_whole_step_from(old self) and @letters().size == (old self).letters().size
+  }
+
+  claim if succeeds {
+    every position, square in squares { @letters().get(square) == some(word.get(position)) }
+  }
+
+  claim if succeeds {
+    every square, content in (old self).letters() {
+      squares.has(square) or @letters()[square] == content
+    }
+  }
+
+  // Nothing else is added, even if a crossing slot is completed.
+  claim if succeeds {
+    result == not (old self).has_word(word)
+      and result == not @has_words_of(old self)
+      and every other: Word {
+        @has_word(other) == ((old self).has_word(other) or other == word)
+          and @is_banned(other) == (old self).is_banned(other)
+      }
+  }
+
+  if word.is_empty() { fail WordRefusal.no_letters }
+  if word.size != @grid().slots[slot].squares.size { fail WordRefusal.wrong_length }
+  if @is_banned(word) { fail WordRefusal.banned }
+
+  var letters = @now.letters
+  for position, square in @grid().slots[slot].squares { letters[square] = word[position] }
+  is_new = not @has_word(word)
+  @rewrite(letters, if is_new { @now.board.words.after_adding(word) } else { none })
+  is_new
 }
 
 // Empties the slot's squares, except those of a crossing slot that has a letter in every square.

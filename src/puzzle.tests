@@ -148,3 +148,27 @@ test "added and banned words work on both sides of a machine word's edge" {
   puzzle.enter(0, 1, letter_of('2'))
   expect puzzle.spelled() == [expected.filter(word => word[1] == '2')]
 }
+
+test "a step that changes nothing keeps the dead end, and any other names it afresh" {
+  var puzzle = Puzzle.new(Grid.parse("...#...#CAT#..."), WordList.parse("cat\ndog\nemu"))
+  puzzle.ban(word_of("yak"))
+  puzzle.enter(0, 4, letter_of('q'))
+  puzzle.enter(0, 0, letter_of('q'))
+  puzzle.add(word_of("dog"))
+  puzzle.ban(word_of("yak"))
+  puzzle.place(2, word_of("cat"))
+  puzzle.clear(3)
+  puzzle.clear_all(3)
+  expect puzzle.first_dead_end() == 1
+
+  match each(0..5) {
+    0 => puzzle.add(word_of("a"))
+    1 => puzzle.ban(word_of("gnu"))
+    2 => puzzle.place(3, word_of("dog"))
+    3 => puzzle.place(3, word_of("gnu"))
+    else => puzzle.clear(2)
+  }
+
+  expect puzzle.first_dead_end() == 0
+  expect puzzle.undo() and puzzle.first_dead_end() == 1
+}

@@ -5,6 +5,7 @@ import unicode
 pub type Command =
   | enter(row: Int, column: Int, letter: Letter)
   | erase(row: Int, column: Int)
+  | place(slot: Text, word: Word)
   | clear(slot: Text)
   | clear_all(slot: Text)
   | add(Word)
@@ -21,6 +22,7 @@ pub data Mistake { message: Text }
 const help = """
   enter ROW COLUMN LETTER  put a letter in a square, counting from 1 at the top left
   erase ROW COLUMN         empty a square
+  place SLOT WORD          write a word in a slot, and add it if it's new
   clear SLOT               empty a slot, but keep the letters of crossing slots that are full
   clear SLOT all           empty every square of a slot
   add WORD                 make it one of the puzzle's words, and lift any ban on it
@@ -43,6 +45,7 @@ pub fn parse(line: [u8]) -> Command? {
     [] => none
     ["enter", row, column, letter] => :enter(index_of(row), index_of(column), letter_of(letter))
     ["erase", row, column] => :erase(index_of(row), index_of(column))
+    ["place", name, _, ..] => :place(name, word_after(text, 2))
     ["clear", name] => :clear(name)
     ["clear", name, "all"] => :clear_all(name)
     ["add", _, ..] => :add(word_after(text, 1))
@@ -80,6 +83,11 @@ pub fn respond(edit puzzle: Puzzle, command: Command) -> Text {
     }
     :erase(row, column) => {
       puzzle.erase(row, column) catch refusal { fail Mistake { message: refusal.message } }
+    }
+    :place(name, word) => {
+      slot = slot_named(puzzle, name)
+      is_new = puzzle.place(slot, word) catch refusal { fail Mistake { message: refusal.message } }
+      if is_new { return "added {spell(word)}\n{status(puzzle)}" }
     }
     :clear(name) => puzzle.clear(slot_named(puzzle, name))
     :clear_all(name) => puzzle.clear_all(slot_named(puzzle, name))
