@@ -48,6 +48,17 @@ pub spec fn Candidates.names_first_after(
   is_first_after(board, letters, earlier.sets, @sets, first)
 }
 
+// These are the words that `Candidates.new` gives, however they were arrived at.
+pub spec fn Candidates.are_as_new(self, board: Board, letters: [Letter?]) -> Bool {
+  opaque
+  if Candidates.new(board, letters) returns fresh { return have_same_words(fresh.sets, @sets) }
+  true
+}
+
+pub spec fn Candidates.is_same_as(self, other: Candidates) -> Bool {
+  have_same_words(@sets, other.sets) and @first_dead_end == other.first_dead_end
+}
+
 // `emptied` has slots in the order that they ran out. Some may have got words back since, and if
 // all have, any dead end that's left is found in the order of the slots.
 fn Candidates.of(take sets: Sets, emptied: [SlotId]) -> Candidates {
@@ -111,6 +122,7 @@ internal fn Candidates.after_entering(
 ) -> Candidates {
   proved require square < before.size and before[square] is none and are_right(board, before, @sets)
   claim are_right(board, before.with_item_at(square, letter), result.sets)
+  claim result.are_as_new(board, before.with_item_at(square, letter))
   claim result.names_first_after(self, board, before.with_item_at(square, letter))
 
   var letters = copy before
@@ -149,6 +161,7 @@ internal fn Candidates.after_entering(
 // was erased or written over calls for that, since it may have ruled out words anywhere.
 pub fn Candidates.afresh(self, board: Board, letters: [Letter?]) -> Candidates {
   claim are_right(board, letters, result.sets) and result.names_first_afresh(board, letters)
+  claim result.are_as_new(board, letters)
 
   var fresh = Candidates.new(board, letters)
   spec unshared = fresh
@@ -163,4 +176,20 @@ pub fn Candidates.afresh(self, board: Board, letters: [Letter?]) -> Candidates {
   proof same_words_are_right(board, letters, unshared.sets, fresh.sets)
   proof same_words_name_same_slot(board, letters, unshared, fresh)
   fresh
+}
+
+// Works out the `former` candidates again. Which dead end came first depends on the edits that led
+// to it, so that has to have been kept.
+internal fn Candidates.again(
+  self,
+  board: Board,
+  letters: [Letter?],
+  first_dead_end: SlotId?,
+  former: ProofOnly<Candidates>,
+) -> Candidates {
+  proved require former.are_as_new(board, letters) and former.first_dead_end == first_dead_end
+  claim are_right(board, letters, result.sets) and result.are_as_new(board, letters)
+  claim result.is_same_as(former)
+
+  Candidates { sets: @afresh(board, letters).sets, first_dead_end }
 }

@@ -10,11 +10,42 @@ import ./words { WordList }
 // All that an edit changes, and so all that undo has to put back.
 type State { board: Frozen<Board>, letters: List<Letter?>, candidates: Candidates }
 
-pub type Puzzle { now: State, earlier: List<State> }
-  claim @now.is_right()
-  claim every state in @earlier { state.is_right() }
+// What the history keeps of a State.
+type Saved {
+  board: Frozen<Board>,
+  letters: List<Letter?>,
+  // A step that changes the words may change the set of every slot, and those can take megabytes.
+  // So it saves none of them, and undo works them out again.
+  candidates: Candidates?,
+  first_dead_end: SlotId?,
+  state: ProofOnly<State>,
+}
 
-spec fn State.is_right(self) -> Bool { rules.are_right(@board.value, @letters, @candidates.sets) }
+pub type Puzzle { now: State, earlier: List<Saved> }
+  claim @now.is_right()
+  claim every saved in @earlier { saved.is_right() }
+
+spec fn State.is_right(self) -> Bool {
+  rules.are_right(@board.value, @letters, @candidates.sets)
+    and @candidates.are_as_new(@board.value, @letters)
+}
+
+spec fn Saved.is_right(self) -> Bool {
+  @state.is_right()
+    and identical(@board, @state.board)
+    and identical(@letters, @state.letters)
+    and @first_dead_end == @state.candidates.first_dead_end
+    and if @candidates is some(kept) { identical(kept, @state.candidates) } else { true }
+}
+
+// The states that undo can return to, with the latest last.
+spec fn Puzzle.history(self) -> [State] { @earlier.map(saved => saved.state) }
+
+spec fn State.is_same_as(self, other: State) -> Bool {
+  identical(@board, other.board)
+    and @letters == other.letters
+    and @candidates.is_same_as(other.candidates)
+}
 
 // Returns true if it's one of the puzzle's words: the listed ones, plus those added, less those
 // banned.
@@ -35,7 +66,7 @@ pub spec fn Puzzle.is_valid_fill(self, answers: [Word]) -> Bool {
 spec fn Puzzle.follows(self, before: Puzzle) -> Bool {
   identical(@grid(), before.grid())
     and (every word: Word { @is_listed(word) == before.is_listed(word) })
-    and identical(@earlier, before.earlier + [before.now])
+    and identical(@history(), before.history() + [before.now])
 }
 
 spec fn Puzzle.has_words_of(self, before: Puzzle) -> Bool {
@@ -343,9 +374,21 @@ pub fn Puzzle.ban(edit self, word: Word) fails WordRefusal {
 // Takes back the latest edit that wasn't refused. Returns false if there's none.
 pub fn Puzzle.undo(edit self) -> Bool {
   claim result == not (old @earlier).is_empty()
-  claim if result { identical(@earlier + [@now], old @earlier) } else { identical(self, old self) }
+  claim if result {
+    latest = (old self).history()[@earlier.size]
+    identical(@history() + [latest], (old self).history()) and @now.is_same_as(latest)
+  } else {
+    identical(self, old self)
+  }
 
-  @now = @earlier.pop() else return false
+  saved = @earlier.pop() else return false
+  candidates = saved.candidates else @now.candidates.again(
+    saved.board.value,
+    saved.letters,
+    saved.first_dead_end,
+    proof_only(saved.state.candidates),
+  )
+  @now = State { board: saved.board, letters: saved.letters, candidates }
   true
 }
 
@@ -397,7 +440,8 @@ fn Puzzle.rewrite(edit self, take letters: List<Letter?>, new_words: OwnWords?) 
     @now.candidates.afresh(board.value, letters)
   }
 
-  @earlier.push(replace(edit @now, State { board, letters, candidates }))
+  before = replace(edit @now, State { board, letters, candidates })
+  @earlier.push(before.saved(keeps_sets: new_words is none))
 }
 
 // An edit that changes nothing is still a step, so that a caller can pair each edit with an undo.
@@ -414,5 +458,16 @@ fn Puzzle.write(edit self, square: SquareId, content: Letter?) {
     @now.candidates.afresh(@now.board.value, letters)
   }
 
-  @earlier.push(replace(edit @now, State { board: @now.board, letters, candidates }))
+  before = replace(edit @now, State { board: @now.board, letters, candidates })
+  @earlier.push(before.saved(keeps_sets: true))
+}
+
+fn State.saved(take self, keeps_sets: Bool) -> Saved {
+  Saved {
+    state: proof_only(self),
+    board: @board,
+    letters: @letters,
+    first_dead_end: @candidates.first_dead_end,
+    candidates: if keeps_sets { @candidates } else { none },
+  }
 }

@@ -80,6 +80,12 @@ assert peak < loaded * 1.25, "the history doesn't share the sets that stayed the
 
 squares = [(r + 1, c + 1, x) for r, row in enumerate(fill) for c, x in enumerate(row) if x != "#"]
 rng.shuffle(squares)
+
+# These leave the letters and the words as they were.
+edit("ban and add", [f"{verb} {word}" for word in answers[:50] for verb in ["ban", "add"]])
+edit("place and clear", [f"place 1A {answers[0]}", "clear 1A"] * 10)
+assert show() == opening
+
 edit("enter", [f"enter {row} {column} {letter}" for row, column, letter in squares])
 assert not any("dead end" in status for [status] in statuses)
 assert sorted(line.split()[3] for line in show()[len(SHAPE):-1]) == sorted(answers)
