@@ -21,7 +21,9 @@ pub type Board {
   // An id means the same word in all the slots of one length.
   claim every a in @shelves {
     every b in @shelves {
-      if a.length() == b.length() { a.listed.words == b.listed.words and a.added == b.added }
+      if a.length() == b.length() {
+        a.listed.words == b.listed.words and a.added.words == b.added.words
+      }
     }
   }
 

@@ -5,45 +5,61 @@ import bitset { BitSet }
 import ./letters { Word }
 import ./words { Shelf, WordList }
 
-// A puzzle's words of one length. A listed word keeps its id, even while it's banned. The ids of
-// the added words follow those, and change as words come and go.
+// A puzzle's words of one length. A listed word keeps its id, even while it's banned. An added
+// word's id is `first_added` more than it is on its own shelf, and changes as words come and go.
 pub type OwnShelf {
   pub readonly listed: Frozen<Shelf>,
-  // These are in order. They're few, and so they have no index.
-  pub readonly added: List<Word> = [],
+  pub readonly added: Frozen<Shelf>,
   // These needn't be listed.
   pub readonly banned: List<Word> = [],
   pub readonly banned_ids: BitSet = BitSet.new(),
 }
-  claim @added.all_distinct(word => word)
-  claim every word in @added {
-    word.size == @listed.length and not @listed.words.has(word) and not @banned.has(word)
-  }
-
+  claim @added.length == @listed.length
+  claim every word in @added.words { not @listed.words.has(word) and not @banned.has(word) }
   claim every word in @banned { word.size == @listed.length }
   claim every id: Int {
     @banned_ids.has(id) == (0 <= id < @listed.words.size and @banned.has(@listed.words[id]))
   }
+
+fn OwnShelf.new(take listed: Frozen<Shelf>) -> OwnShelf {
+  OwnShelf { added: Frozen.of(Shelf.new(listed.length, [])), listed }
+}
 
 pub fn OwnShelf.length(self) -> Size { @listed.length }
 
 pub fn OwnShelf.first_added(self) -> Size { @listed.words.size }
 
 // The ids are below this.
-pub fn OwnShelf.size(self) -> Size { @first_added() + @added.size }
+pub fn OwnShelf.size(self) -> Size { @first_added() + @added.words.size }
 
 pub fn OwnShelf.word(self, id: Size) -> read Word {
   require id < @size()
 
-  if id < @first_added() { @listed.words[id] } else { @added[id - @first_added()] }
+  if id < @first_added() { @listed.words[id] } else { @added.words[id - @first_added()] }
 }
 
 pub spec fn OwnShelf.has(self, word: Word) -> Bool {
-  (@listed.words.has(word) or @added.has(word)) and not @banned.has(word)
+  (@listed.words.has(word) or @added.words.has(word)) and not @banned.has(word)
 }
 
 // Returns the ids of all the words that aren't banned.
 pub fn OwnShelf.all(self) -> BitSet { @banned_ids.complement(@size()) }
+
+// Turns a set from the index of the added words into ids of this shelf.
+pub fn OwnShelf.ids_of_added(self, words: BitSet) -> BitSet {
+  claim every id: Int { result.has(id) == words.has(id - @first_added()) }
+
+  var ids = BitSet.new()
+  for id in words.iter() { ids.add(@first_added() + id) }
+  ids
+}
+
+// This is far quicker than making those ids, since their set is as large as the list's.
+pub fn OwnShelf.has_any_added(self, ids: BitSet, words: BitSet) -> Bool {
+  claim result == any id: Int { ids.has(id) and words.has(id - @first_added()) }
+
+  words.iter().any(id => ids.has(@first_added() + id))
+}
 
 // Lists the ids in the order of their words.
 pub fn OwnShelf.in_order(self, ids: BitSet) -> List<Size> {
@@ -56,6 +72,7 @@ pub fn OwnShelf.in_order(self, ids: BitSet) -> List<Size> {
 
   // Both kinds are in order already, so they only need merging.
   var merged = List<Size>(), done: Size = 0
+  merged.reserve(all.size)
   for added in all[listed_count..] {
     end = done + all[done..listed_count].partition_point(id => @word(id) < @word(added))
     merged.extend(all[done..end])
@@ -71,13 +88,17 @@ fn OwnShelf.add(edit self, word: Word) {
   @banned.retain(other => other != word)
   if @listed.find(word) is some(id) {
     @banned_ids.remove(id)
-  } else if not @added.has(word) {
-    @added.insert(@added.partition_point(other => other < word), word)
+  } else {
+    words = copy @added.words + [word]
+    @added = Frozen.of(Shelf.new(@length(), words))
   }
 }
 
 fn OwnShelf.ban(edit self, word: Word) {
-  @added.retain(other => other != word)
+  if @added.words.has(word) {
+    @added = Frozen.of(Shelf.new(@length(), @added.words.filter(other => other != word)))
+  }
+
   @banned.push_unique(word)
   if @listed.find(word) is some(id) { @banned_ids.add(id) }
 }
@@ -97,7 +118,8 @@ pub fn OwnWords.includes(self, word: Word) -> Bool {
   claim result == @has(word)
 
   shelf = @shelves.get(word.size) else return false
-  (shelf.listed.find(word) is not none or shelf.added.has(word)) and not shelf.banned.has(word)
+  (shelf.listed.find(word) is not none or shelf.added.words.has(word))
+    and not shelf.banned.has(word)
 }
 
 pub fn OwnWords.is_banned(self, word: Word) -> Bool {
@@ -113,7 +135,7 @@ pub fn OwnWords.new(list: WordList) -> OwnWords {
 
   var shelves = Map<Size, Frozen<OwnShelf>>()
   for length in list.lengths() {
-    shelves[length] = Frozen.of(OwnShelf { listed: list.shelf(length) })
+    shelves[length] = Frozen.of(OwnShelf.new(list.shelf(length)))
   }
 
   OwnWords { shelves }
@@ -124,7 +146,7 @@ pub fn OwnWords.shelf(self, length: Size) -> Frozen<OwnShelf> {
   claim result.length() == length
   claim every word: Word { result.has(word) == (word.size == length and @has(word)) }
 
-  @shelves.get(length) else Frozen.of(OwnShelf { listed: WordList.of([]).shelf(length) })
+  @shelves.get(length) else Frozen.of(OwnShelf.new(Frozen.of(Shelf.new(length, []))))
 }
 
 // How a puzzle's words differ from its list. Each of these is in order.
@@ -141,7 +163,7 @@ pub fn OwnWords.changes(self) -> Changes {
 
   var added = List<Word>(), banned = List<Word>()
   for _, shelf in @shelves {
-    added.extend(shelf.added)
+    added.extend(shelf.added.words)
     banned.extend(shelf.banned)
   }
 

@@ -114,12 +114,9 @@ fn Ripple.keep_letter(edit self, board: Board, place: Place, entered: Letter) {
     if letter != entered { @remove(place.slot, words) }
   }
 
-  var conflicting = BitSet.new()
-  for id in @sets[place.slot].iter_from(shelf.first_added()) {
-    if shelf.word(id)[place.position] != entered { conflicting.add(id) }
+  for letter, words in shelf.added.columns[place.position] {
+    if letter != entered { @remove(place.slot, shelf.ids_of_added(words)) }
   }
-
-  @remove(place.slot, conflicting)
 }
 
 // Removes the words that cross `slot` with a letter that none of its words, `source`, has there.
@@ -179,12 +176,12 @@ fn Ripple.match_crossing(edit self, board: Board, from: Place, source: BitSet, p
     if not is_offered(board, from, source, letter) { @remove(place.slot, words) }
   }
 
-  var unmatched = BitSet.new()
-  for id in @sets[place.slot].iter_from(shelf.first_added()) {
-    if not is_offered(board, from, source, shelf.word(id)[place.position]) { unmatched.add(id) }
+  for letter, words in shelf.added.columns[place.position] {
+    if shelf.has_any_added(@sets[place.slot].value, words)
+        and not is_offered(board, from, source, letter) {
+      @remove(place.slot, shelf.ids_of_added(words))
+    }
   }
-
-  @remove(place.slot, unmatched)
 }
 
 fn is_offered(board: Board, from: Place, source: BitSet, letter: Letter) -> Bool {
@@ -192,7 +189,8 @@ fn is_offered(board: Board, from: Place, source: BitSet, letter: Letter) -> Bool
 
   shelf = board.shelves[from.slot]
   (shelf.listed.columns[from.position].get(letter) is some(words) and source.has_any(words))
-    or source.iter_from(shelf.first_added()).any(id => shelf.word(id)[from.position] == letter)
+    or (shelf.added.columns[from.position].get(letter) is some(added)
+      and shelf.has_any_added(source, added))
 }
 
 // If `slot` has only one word in `source`, removes that word from the other slots.

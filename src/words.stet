@@ -27,7 +27,7 @@ pub spec fn is_index(column: Map<Letter, BitSet>, words: [Word], position: Int) 
     }
 }
 
-fn Shelf.new(length: Size, listed: [Word]) -> Shelf {
+pub fn Shelf.new(length: Size, listed: [Word]) -> Shelf {
   proved require every word in listed { word.size == length }
   claim result.length == length
   claim every word: Word { result.words.has(word) == listed.has(word) }
