@@ -49,9 +49,9 @@ pub spec fn Candidates.names_first_after(
 }
 
 // These are the words that `Candidates.new` gives, however they were arrived at.
-pub spec fn Candidates.are_as_new(self, board: Board, letters: [Letter?]) -> Bool {
+pub spec fn are_as_new(board: Board, letters: [Letter?], sets: Sets) -> Bool {
   opaque
-  if Candidates.new(board, letters) returns fresh { return have_same_words(fresh.sets, @sets) }
+  if Candidates.new(board, letters) returns fresh { return have_same_words(fresh.sets, sets) }
   true
 }
 
@@ -122,7 +122,7 @@ internal fn Candidates.after_entering(
 ) -> Candidates {
   proved require square < before.size and before[square] is none and are_right(board, before, @sets)
   claim are_right(board, before.with_item_at(square, letter), result.sets)
-  claim result.are_as_new(board, before.with_item_at(square, letter))
+  claim are_as_new(board, before.with_item_at(square, letter), result.sets)
   claim result.names_first_after(self, board, before.with_item_at(square, letter))
 
   var letters = copy before
@@ -146,6 +146,7 @@ internal fn Candidates.after_entering(
     left = fresh.sets
   } else {
     proof plain_ripple_is_right(board, letters, @sets, fitting, left)
+    proof plain_ripple_is_as_new(board, letters, left)
   }
 
   if @first_dead_end is some(first) and not has_words(left[first].value) {
@@ -161,7 +162,7 @@ internal fn Candidates.after_entering(
 // was erased or written over calls for that, since it may have ruled out words anywhere.
 pub fn Candidates.afresh(self, board: Board, letters: [Letter?]) -> Candidates {
   claim are_right(board, letters, result.sets) and result.names_first_afresh(board, letters)
-  claim result.are_as_new(board, letters)
+  claim are_as_new(board, letters, result.sets)
 
   var fresh = Candidates.new(board, letters)
   spec unshared = fresh
@@ -187,8 +188,8 @@ internal fn Candidates.again(
   first_dead_end: SlotId?,
   former: ProofOnly<Candidates>,
 ) -> Candidates {
-  proved require former.are_as_new(board, letters) and former.first_dead_end == first_dead_end
-  claim are_right(board, letters, result.sets) and result.are_as_new(board, letters)
+  proved require are_as_new(board, letters, former.sets) and former.first_dead_end == first_dead_end
+  claim are_right(board, letters, result.sets) and are_as_new(board, letters, result.sets)
   claim result.is_same_as(former)
 
   Candidates { sets: @afresh(board, letters).sets, first_dead_end }

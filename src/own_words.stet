@@ -22,6 +22,9 @@ pub type OwnShelf {
   }
 
 fn OwnShelf.new(take listed: Frozen<Shelf>) -> OwnShelf {
+  claim identical(result.listed, old listed)
+  claim result.added.words.is_empty() and result.banned.is_empty()
+
   OwnShelf { added: Frozen.of(Shelf.new(listed.length, [])), listed }
 }
 
@@ -47,24 +50,56 @@ pub fn OwnShelf.all(self) -> BitSet { @banned_ids.complement(@size()) }
 
 // Turns a set from the index of the added words into ids of this shelf.
 pub fn OwnShelf.ids_of_added(self, words: BitSet) -> BitSet {
-  claim every id: Int { result.has(id) == words.has(id - @first_added()) }
+  claim every id: Int {
+    result.has(id) == (id >= @first_added() and words.has(id - @first_added()))
+  }
 
   var ids = BitSet.new()
-  for id in words.iter() { ids.add(@first_added() + id) }
+  for id in words.iter() {
+    invariant every other: Size {
+      ids.has(other)
+        == (other >= @first_added()
+          and words.has(other - @first_added())
+          and not _rest.has(other - @first_added()))
+    }
+
+    invariant every other: Int {
+      if _rest.has(other) { words.has(other) }
+    }
+
+    ids.add(@first_added() + id)
+  }
+
   ids
 }
 
 // This is far quicker than making those ids, since their set is as large as the list's.
 pub fn OwnShelf.has_any_added(self, ids: BitSet, words: BitSet) -> Bool {
-  claim result == any id: Int { ids.has(id) and words.has(id - @first_added()) }
+  claim result == any id: Int {
+    ids.has(id) and id >= @first_added() and words.has(id - @first_added())
+  }
 
-  words.iter().any(id => ids.has(@first_added() + id))
+  for id in words.iter() {
+    invariant every other: Size {
+      if other >= @first_added() and ids.has(other) and words.has(other - @first_added()) {
+        _rest.has(other - @first_added())
+      }
+    }
+
+    invariant every other: Int {
+      if _rest.has(other) { words.has(other) }
+    }
+
+    if ids.has(@first_added() + id) { return true }
+  }
+
+  false
 }
 
 // Lists the ids in the order of their words.
 pub fn OwnShelf.in_order(self, ids: BitSet) -> List<Size> {
   claim every id: Size { result.has(id) == ids.has(id) }
-  claim result.all_distinct(id => id)
+  claim result.all_distinct(id => id) and result.size == ids.list().size
 
   all = ids.list()
   listed_count = all.partition_point(id => id < @first_added())
@@ -73,7 +108,11 @@ pub fn OwnShelf.in_order(self, ids: BitSet) -> List<Size> {
   // Both kinds are in order already, so they only need merging.
   var merged = List<Size>(), done: Size = 0
   merged.reserve(all.size)
-  for added in all[listed_count..] {
+  for at in listed_count..all.size {
+    invariant done <= listed_count
+    invariant is_permutation(merged, all[..done] + all[listed_count..at])
+
+    added = all[at]
     end = done + all[done..listed_count].partition_point(id => @word(id) < @word(added))
     merged.extend(all[done..end])
     merged.push(added)
@@ -81,6 +120,8 @@ pub fn OwnShelf.in_order(self, ids: BitSet) -> List<Size> {
   }
 
   merged.extend(all[done..listed_count])
+  prove is_permutation(merged, all)
+  proof permutation_distinct(all, merged, id => id)
   merged
 }
 
@@ -134,7 +175,17 @@ pub fn OwnWords.new(list: WordList) -> OwnWords {
   }
 
   var shelves = Map<Size, Frozen<OwnShelf>>()
-  for length in list.lengths() {
+  lengths = list.lengths()
+  for at, length in lengths {
+    invariant every size, shelf in shelves {
+      shelf.length() == size and shelf.banned.is_empty() and shelf.added.words.is_empty()
+    }
+
+    invariant every word: Word {
+      (shelves.get(word.size) is some(shelf) and shelf.listed.words.has(word))
+        == (list.has(word) and lengths[..at].has(word.size))
+    }
+
     shelves[length] = Frozen.of(OwnShelf.new(list.shelf(length)))
   }
 
@@ -163,6 +214,12 @@ pub fn OwnWords.changes(self) -> Changes {
 
   var added = List<Word>(), banned = List<Word>()
   for _, shelf in @shelves {
+    invariant every word: Word {
+      is_done = not _rest.has(word.size)
+      added.has(word) == (is_done and @has(word) and not @is_listed(word))
+        and banned.has(word) == (is_done and @is_banned(word))
+    }
+
     added.extend(shelf.added.words)
     banned.extend(shelf.banned)
   }

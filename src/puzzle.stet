@@ -1,7 +1,7 @@
 // A grid that's being filled, with its candidates kept current.
 import ./board { Board }
-import ./candidates { Candidates }
-import ./grid { Grid, SlotId, SquareId }
+import ./candidates { Candidates, are_as_new }
+import ./grid { Grid, SlotId, SquareId, squares_differ }
 import ./letters { Letter, Word }
 import ./own_words { Changes, OwnWords }
 import ./rules { squares_of }
@@ -27,7 +27,7 @@ pub type Puzzle { now: State, earlier: List<Saved> }
 
 spec fn State.is_right(self) -> Bool {
   rules.are_right(@board.value, @letters, @candidates.sets)
-    and @candidates.are_as_new(@board.value, @letters)
+    and are_as_new(@board.value, @letters, @candidates.sets)
 }
 
 spec fn Saved.is_right(self) -> Bool {
@@ -192,8 +192,18 @@ pub fn Puzzle.candidates(self, slot: SlotId) -> List<Word> {
     }
   }
 
-  shelf = @now.board.shelves[slot]
-  shelf.in_order(@now.candidates.sets[slot].value).map(id => shelf.word(id))
+  words: List<Word> = @ordered_ids(slot).map(id => @now.board.shelves[slot].word(id))
+  spec board = @now.board.value
+  proof rules.ids_are_own_words(board, slot)
+  prove every id: Int {
+    if rules.has(@now.candidates.sets, slot, id) {
+      any word in words { word == rules.word_of(board, slot, id) }
+    }
+  }
+
+  prove every word in words { board.shelves[slot].has(word) }
+  prove every word in words { board.words.has(word) and not board.words.is_banned(word) }
+  words
 }
 
 // Returns just the first few of them, which is far quicker than copying tens of thousands.
@@ -201,8 +211,17 @@ pub fn Puzzle.first_candidates(self, slot: SlotId, count: Size) -> List<Word> {
   require slot < @grid().slots.size
   claim result == @candidates(slot).first_items(count)
 
-  shelf = @now.board.shelves[slot]
-  shelf.in_order(@now.candidates.sets[slot].value).first_items(count).map(id => shelf.word(id))
+  @ordered_ids(slot).first_items(count).map(id => @now.board.shelves[slot].word(id))
+}
+
+fn Puzzle.ordered_ids(self, slot: SlotId) -> List<Size> {
+  require slot < @grid().slots.size
+  claim every id in result { id < @now.board.shelves[slot].size() }
+  claim every id: Int {
+    rules.has(@now.candidates.sets, slot, id) == any listed in result { listed == id }
+  }
+
+  @now.board.shelves[slot].in_order(@now.candidates.sets[slot].value)
 }
 
 pub fn Puzzle.candidate_count(self, slot: SlotId) -> Size {
@@ -236,6 +255,10 @@ pub fn Puzzle.first_dead_end(self) -> SlotId? {
   // Nobody is told to give up on a grid that can still be filled.
   claim if result is not none {
     every answers: List<Word> { not @is_valid_fill(answers) }
+  }
+
+  if @now.candidates.first_dead_end is some(slot) {
+    proof rules.ids_are_own_words(@now.board.value, slot)
   }
 
   @now.candidates.first_dead_end
@@ -298,7 +321,13 @@ pub fn Puzzle.place(edit self, slot: SlotId, word: Word) -> ignorable Bool fails
   if @is_banned(word) { fail WordRefusal.banned }
 
   var letters = @now.letters
-  for position, square in @grid().slots[slot].squares { letters[square] = word[position] }
+  proof squares_differ(@grid(), slot)
+  for position, square in @grid().slots[slot].squares {
+    invariant every done in 0..position { letters.get(squares[done]) == some(word.get(done)) }
+
+    letters[square] = word[position]
+  }
+
   is_new = not @has_word(word)
   @rewrite(letters, if is_new { @now.board.words.after_adding(word) } else { none })
   is_new
@@ -422,7 +451,8 @@ fn Puzzle.empty(edit self, squares: [SquareId]) {
 // Writes any number of squares, and changes the words unless `new_words` is none, in one step.
 fn Puzzle.rewrite(edit self, take letters: List<Letter?>, new_words: OwnWords?) {
   proved require if new_words is some(words) {
-    every word: Word { words.is_listed(word) == @is_listed(word) }
+    not identical(words, @now.board.words)
+      and every word: Word { words.is_listed(word) == @is_listed(word) }
   }
 
   claim @is_whole_step_from(old self) and @now.letters == old letters

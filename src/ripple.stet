@@ -110,11 +110,25 @@ fn Ripple.keep_letter(edit self, board: Board, place: Place, entered: Letter) {
   })
 
   shelf = board.shelves[place.slot]
-  for letter, words in shelf.listed.columns[place.position] {
+  listed_column = shelf.listed.columns[place.position]
+  for letter, words in listed_column {
+    invariant @keeps(old self, board, (target, word) => {
+      target != place.slot
+        or not shelf.listed.words.has(word)
+        or (word.get(place.position) is some(own) and (own == entered or _rest.has(own)))
+    })
+
     if letter != entered { @remove(place.slot, words) }
   }
 
-  for letter, words in shelf.added.columns[place.position] {
+  added_column = shelf.added.columns[place.position]
+  for letter, words in added_column {
+    invariant @keeps(old self, board, (target, word) => {
+      target != place.slot
+        or (word.get(place.position) is some(own)
+          and (own == entered or (shelf.added.words.has(word) and _rest.has(own))))
+    })
+
     if letter != entered { @remove(place.slot, shelf.ids_of_added(words)) }
   }
 }
@@ -170,13 +184,29 @@ fn Ripple.match_crossing(edit self, board: Board, from: Place, source: BitSet, p
   })
 
   shelf = board.shelves[place.slot]
-  for letter, words in shelf.listed.columns[place.position] {
+  listed_column = shelf.listed.columns[place.position]
+  for letter, words in listed_column {
     invariant @can_pass_on(board, from.slot, source)
+    invariant @keeps(old self, board, (target, word) => {
+      target != place.slot
+        or not shelf.listed.words.has(word)
+        or (word.get(place.position) is some(own)
+          and (_rest.has(own) or offers(board, from.slot, source, from.position, own)))
+    })
 
     if not is_offered(board, from, source, letter) { @remove(place.slot, words) }
   }
 
-  for letter, words in shelf.added.columns[place.position] {
+  added_column = shelf.added.columns[place.position]
+  for letter, words in added_column {
+    invariant @can_pass_on(board, from.slot, source)
+    invariant @keeps(old self, board, (target, word) => {
+      target != place.slot
+        or (word.get(place.position) is some(own)
+          and ((shelf.added.words.has(word) and _rest.has(own))
+            or offers(board, from.slot, source, from.position, own)))
+    })
+
     if shelf.has_any_added(@sets[place.slot].value, words)
         and not is_offered(board, from, source, letter) {
       @remove(place.slot, shelf.ids_of_added(words))

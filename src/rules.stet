@@ -47,6 +47,32 @@ pub spec fn word_of(board: Board, slot: Int, id: Int) -> [Letter] {
   if is_id(board, slot, id) { board.shelves[slot].word(id) } else { [] }
 }
 
+// A slot's ids stand for just the puzzle's words of its length.
+pub proof fn ids_are_own_words(board: Board, slot: Size) {
+  require slot < board.shelves.size
+  claim every id: Size {
+    if is_word(board, slot, id) { board.shelves[slot].has(board.shelves[slot].word(id)) }
+  }
+
+  claim every word: Word {
+    if board.shelves[slot].has(word) {
+      any id: Int {
+        is_word(board, slot, id) and word_of(board, slot, id) == word
+      }
+    }
+  }
+
+  shelf = board.shelves[slot]
+  prove every at, word in shelf.added.words {
+    is_word(board, slot, shelf.first_added() + at)
+      and word_of(board, slot, shelf.first_added() + at) == word
+  }
+
+  prove every at, word in shelf.listed.words {
+    shelf.banned.has(word) or (is_word(board, slot, at) and word_of(board, slot, at) == word)
+  }
+}
+
 pub spec fn squares_of(board: Board, slot: Int) -> [Size] {
   if 0 <= slot < board.grid.slots.size { board.grid.slots[slot].squares } else { [] }
 }

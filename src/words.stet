@@ -68,7 +68,15 @@ pub fn Shelf.find(self, word: Word) -> Size? {
   claim if result is some(id) { @words.get(id) == word } else { not @words.has(word) }
 
   var ids = @all()
-  for position, letter in word { ids.retain_all(try @columns[position].get(letter)) }
+  for position, letter in word {
+    invariant every id: Int {
+      ids.has(id)
+        == (0 <= id < @words.size and every done in 0..position { @words[id][done] == word[done] })
+    }
+
+    ids.retain_all(try @columns[position].get(letter))
+  }
+
   ids.first_from(0)
 }
 
@@ -110,7 +118,13 @@ pub fn WordList.of(words: [Word]) -> WordList {
 }
 
 // Returns each length that a word has.
-internal fn WordList.lengths(self) -> List<Size> { @shelves.keys() }
+internal fn WordList.lengths(self) -> List<Size> {
+  claim every word: Word {
+    if @has(word) { result.has(word.size) }
+  }
+
+  @shelves.keys()
+}
 
 // Returns the words of this length, of which there may be none.
 internal fn WordList.shelf(self, length: Size) -> Frozen<Shelf> {

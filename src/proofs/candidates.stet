@@ -90,6 +90,32 @@ proof fn total_collapse_is_right(board: Board, letters: [Letter?], sets: Sets, d
   }
 }
 
+// Unless parts compete for a word, the rules leave no choice of candidates.
+proof fn right_sets_agree(board: Board, letters: [Letter?], sets: Sets, other: Sets) {
+  require are_right(board, letters, sets) and are_right(board, letters, other)
+  require is_all_or_nothing(board, sets)
+  claim have_same_words(other, sets)
+
+  if every slot in 0..sets.size { not is_empty(sets, slot) } {
+    prove is_viable(board, sets) and is_within(sets, other)
+    prove is_viable(board, other)
+  } else {
+    prove every slot in 0..sets.size { is_empty(sets, slot) }
+    prove covers(other, sets) and is_within(other, sets)
+  }
+}
+
+proof fn plain_ripple_is_as_new(board: Board, letters: [Letter?], sets: Sets) {
+  require are_right(board, letters, sets) and is_all_or_nothing(board, sets)
+  claim are_as_new(board, letters, sets)
+
+  prove every other: Sets {
+    if are_right(board, letters, other) { have_same_words(other, sets) }
+  } by {
+    right_sets_agree(board, letters, sets, other)
+  }
+}
+
 // Once a ripple has reached a dead end, there are no fills to lose.
 proof fn dead_end_has_no_fills(
   board: Board,
