@@ -130,11 +130,9 @@ internal fn Candidates.after_entering(
   var ripple = Ripple.new(@sets, pending: BitSet.new())
   ripple.remove_conflicts(board, square, letter)
   prove keeps_fills(board, letters, ripple.sets)
-  prove keeps_viable(board, letters, ripple.sets)
   spec fitting = ripple.sets
   prove are_fitting(board, letters, @sets, fitting) and has_reasons(board, letters, @sets)
   ripple.settle(board)
-  prove keeps_fills(board, letters, ripple.sets) and keeps_viable(board, letters, ripple.sets)
 
   var emptied = copy ripple.emptied
   var left = ripple.sets

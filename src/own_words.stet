@@ -63,10 +63,6 @@ pub fn OwnShelf.ids_of_added(self, words: BitSet) -> BitSet {
           and not _rest.has(other - @first_added()))
     }
 
-    invariant every other: Int {
-      if _rest.has(other) { words.has(other) }
-    }
-
     ids.add(@first_added() + id)
   }
 
@@ -84,10 +80,6 @@ pub fn OwnShelf.has_any_added(self, ids: BitSet, words: BitSet) -> Bool {
       if other >= @first_added() and ids.has(other) and words.has(other - @first_added()) {
         _rest.has(other - @first_added())
       }
-    }
-
-    invariant every other: Int {
-      if _rest.has(other) { words.has(other) }
     }
 
     if ids.has(@first_added() + id) { return true }

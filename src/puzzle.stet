@@ -322,11 +322,7 @@ pub fn Puzzle.place(edit self, slot: SlotId, word: Word) -> ignorable Bool fails
 
   var letters = @now.letters
   proof squares_differ(@grid(), slot)
-  for position, square in @grid().slots[slot].squares {
-    invariant every done in 0..position { letters.get(squares[done]) == some(word.get(done)) }
-
-    letters[square] = word[position]
-  }
+  for position, square in @grid().slots[slot].squares { letters[square] = word[position] }
 
   is_new = not @has_word(word)
   @rewrite(letters, if is_new { @now.board.words.after_adding(word) } else { none })

@@ -29,10 +29,6 @@ pub type Ripple {
 pub fn Ripple.new(take sets: Sets, take pending: BitSet) -> Ripple {
   var emptied = List<SlotId>()
   for slot, set in sets {
-    invariant every other: SlotId {
-      emptied.has(other) == (other < slot and is_empty(sets, other))
-    }
-
     if not has_words(set.value) { emptied.push(slot) }
   }
 

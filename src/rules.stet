@@ -61,16 +61,6 @@ pub proof fn ids_are_own_words(board: Board, slot: Size) {
       }
     }
   }
-
-  shelf = board.shelves[slot]
-  prove every at, word in shelf.added.words {
-    is_word(board, slot, shelf.first_added() + at)
-      and word_of(board, slot, shelf.first_added() + at) == word
-  }
-
-  prove every at, word in shelf.listed.words {
-    shelf.banned.has(word) or (is_word(board, slot, at) and word_of(board, slot, at) == word)
-  }
 }
 
 pub spec fn squares_of(board: Board, slot: Int) -> [Size] {

@@ -90,9 +90,4 @@ spec fn has_runs(
 pub proof fn squares_differ(grid: Grid, slot: SlotId) {
   require slot < grid.slots.size
   claim grid.slots[slot].squares.all_distinct(square => square)
-
-  prove grid.slots[slot].is_right(grid.squares, grid.width)
-  prove every k in 1..grid.slots[slot].squares.size {
-    grid.slots[slot].squares[k - 1] < grid.slots[slot].squares[k]
-  }
 }

@@ -98,7 +98,6 @@ proof fn right_sets_agree(board: Board, letters: [Letter?], sets: Sets, other: S
 
   if every slot in 0..sets.size { not is_empty(sets, slot) } {
     prove is_viable(board, sets) and is_within(sets, other)
-    prove is_viable(board, other)
   } else {
     prove every slot in 0..sets.size { is_empty(sets, slot) }
     prove covers(other, sets) and is_within(other, sets)
