@@ -38,6 +38,17 @@ input, and `help` lists them. Rows and columns count from 1.
 - **A grid** has a line for each row, with `#` for a block, `.` for an empty square, or a letter.
 - **A word list** has a word or a phrase on each line. A `;` and a score may follow, and are ignored.
 
+A puzzle has its own words: the listed ones, plus those added, less those banned. Its candidates
+come from those. The list itself never changes, and no file is written.
+- WORD is the rest of the line, and is read as a line of a word list is. So `place 1A isn't it`
+  writes ISNTIT, and `add Catch 22;` needs its `;`. It has to have a letter.
+- `place` prints `added WORD` if the word is new. It adds no other word, even if it completes a
+  crossing slot. It refuses a word that's the wrong length or banned, but not one that leads to a
+  dead end or is in another slot already.
+- An added word stays when its slot is cleared, and can be a candidate in any slot of its length.
+- `add` and `ban` take a word of any length, listed or not. Banning a word that's in the grid makes
+  a dead end.
+
 Nothing can tell `cat 50` from `Catch 22`. So a list is refused if a line has no `;` and, with its
 margins trimmed, all that follows its last comma, space or tab is a number. A number has at least
 one digit 0 to 9, and nothing but those digits, `-` and `.`. Write `cat;50` and `Catch 22;` instead.
@@ -62,10 +73,11 @@ wrong, a file can't be read or understood, or standard input or output fails.
 ## The library
 Add it to a project with `stet add DIR scope/crossfill`, and there write `import scope/crossfill`.
 crossfill.stet lists what callers get, and src/puzzle.stet is the place to start reading. The library
-does no input or output, and its rows and columns count from 0.
+does no input or output, and its rows and columns count from 0. A Puzzle has a method for each
+command that edits it, with `clear_all` for `clear SLOT all`, and `parse_word` reads a WORD.
 
 ```stet
-import crossfill { Grid, Letter, Puzzle, WordList, spell }
+import crossfill { Grid, Letter, Puzzle, WordList, parse_word, spell }
 
 test "the README's example" {
   var puzzle = Puzzle.new(Grid.parse("..\n.."), WordList.parse("at\nan\nto\nno\non"))
@@ -79,6 +91,18 @@ test "the README's example" {
 
   expect puzzle.undo() and puzzle.candidate_count(slot) == 1
 }
+
+test "the README's example of whole words" {
+  var puzzle = Puzzle.new(Grid.parse("......#......"), WordList.parse("animal\nzebras"))
+  expect puzzle.place(0, parse_word("isn't it"))  // It's true because the word was added.
+  puzzle.clear(0)
+  puzzle.ban(parse_word("zebras"))
+  expect puzzle.candidates(1).map(word => spell(word)) == ["ANIMAL", "ISNTIT"]
+  expect puzzle.changes().banned == [parse_word("ZEBRAS")]
+
+  puzzle.add(parse_word("zebras"))
+  expect puzzle.has_word(parse_word("zebras")) and puzzle.candidate_count(1) == 3
+}
 ```
 
 On a 21×21 grid with 500,000 words, loading takes about 0.3 s and 130 MB, entering a letter about
@@ -87,6 +111,10 @@ pointer for each slot, and the candidate sets that changed. If the grid has part
 then while it has a dead end, every edit starts again from the whole list, and takes 20 to 45 ms.
 The index grows with the number of words times the size of their alphabet, so 50,000 four-letter
 words over 6,000 Chinese characters take about 180 MB, and 500,000 take 1.9 GB.
+
+`place`, `clear`, `add` and `ban` take about as long as an erase. A step that changes the words
+keeps no candidate sets, so undoing it takes that long too. It does keep a copy of the added or
+banned words of that length. 200 such steps add next to no memory, and 3,000 add about 200 MB.
 
 ## What's proved
 These hold for every grid, word list and series of edits, unless a call panics or runs out of
@@ -99,14 +127,17 @@ memory. src/rules.stet and src/slot_rules.stet define most of the terms.
 - A grid is accepted exactly when it has a row, its rows are equally long, and each character
   stands for a square. It then has the squares of its lines. Its slots are exactly its runs of two
   or more open squares, numbered as in a newspaper.
-- A puzzle starts with just the letters that its grid gives, and the words of its list.
+- A puzzle starts with just the letters that its grid gives and the words of its list, and no bans.
 
 **Candidates**
 - A word that belongs to some valid complete fill is always a candidate, so a dead end is never
   reported for a grid that can still be filled.
 - No candidate is left that one of the three rules would remove, and the ripple always ends.
-- For each listed word of a slot's length that's missing, one of the three rules still applies, even
-  after an erase or at a dead end.
+- Every candidate is one of the puzzle's words, and a banned word is never offered.
+- For each of the puzzle's words of a slot's length that's missing, one of the three rules still
+  applies, even after an erase, after a ban is lifted or at a dead end.
+- The candidates are those that working them out from scratch gives, for the present letters and
+  the puzzle's list, added words and bans. So the order in which the letters came doesn't matter.
 - The rules would allow no more words, unless a slot that has some were emptied for them. So a part
   of the grid is emptied only if it can't keep words along with the parts that do.
 - `candidates` lists each word once, and `first_candidates` is the start of that list.
@@ -115,26 +146,35 @@ memory. src/rules.stet and src/slot_rules.stet define most of the terms.
 **Dead ends**
 - A slot is a dead end exactly when it has no candidates, and `first_dead_end` names such a slot
   whenever there is one.
-- A letter that's entered in an empty square keeps the first dead end, if that slot stays empty, and
-  so does an edit that changes nothing.
+- `enter` in an empty square keeps the first dead end, if that slot stays empty, and so does an edit
+  that changes nothing.
 - At the start and after any other edit, there's an order for the slots to pass on their removals in
   which no dead end runs out before the named one. That says nothing if none of them runs out in
   that ripple, which can happen when separate parts compete for a word.
 
 **Edits**
-- Each edit writes just its square, and adds the previous letters and candidates to the history.
-  Each undo restores precisely the latest of those, and keeps the rest.
-- An edit is refused only for a block or a square that's off the grid, and then changes nothing.
+- `enter` and `erase` write just their square. `place` writes just its slot, and adds its word and
+  no other. `clear` empties just the slot's squares that are in no full crossing slot, and
+  `clear_all` all of them. Neither changes the words.
+- `add` and `ban` change no letter, and no word but their own. `changes` gives exactly the puzzle's
+  words that aren't listed, and the banned words.
+- Each edit is one step of the history. Each undo restores precisely the letters, words, bans,
+  candidates and first dead end from before the latest step, and keeps the rest of the history.
+- `enter` and `erase` are refused exactly for a block or a square that's off the grid, `place` for a
+  word that's the wrong length or banned, and `add` and `ban` for a word with no letters. A refused
+  edit changes nothing.
 
 ## What's only tested
 - What each character means: which are letters, blocks, line breaks or left out, and how case,
   accents and full-width forms are treated. The claims about reading share those helpers with the
   code, and the others take each `Letter` as given. The tests try every assigned character.
 - Which reason and line number an error gives, and finding a slot by its name.
-- The order of the candidates.
+- The order of the candidates and of the changes, and that `changes` lists no word twice.
 - The order in which slots pass on their removals, and which dead end is named when parts compete.
-- That at a dead end, the same letters give the same candidates in whatever order they came.
-- The command, including opening the files and the text of the status line and `show`.
+- That a puzzle with added and banned words has the same candidates, and names the same dead end, as
+  a new one whose list has just its words.
+- That puzzles which share a list don't affect each other. In Stet, a shared value can't change.
+- The command, including opening the files, finding the WORD in a line, and the text that it prints.
 - That another project can add the library, and prove a claim that relies on it.
 - That nothing panics. A slot's id is checked on every call that takes one.
 
@@ -142,5 +182,5 @@ The tests also compare random play with a plain model, at dead ends and on grids
 too, and with every complete fill of small grids. They read generated word lists and grids, number
 every 3×4 and 4×3 grid, read 100,000 lines back through the command, and fill, erase and undo the
 large puzzle above. On that puzzle, 1,000 small edits may add no more than a quarter to the peak
-memory, which checks that the history shares its sets. Nothing checks the times, or the memory that
-loading takes.
+memory, which checks that the history shares its sets. With 500,000 words of one length, 200 adds
+and bans may not double it. Nothing checks the times, or the memory that loading takes.

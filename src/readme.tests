@@ -1,5 +1,5 @@
-// Keep this the same as the example in README.md.
-import crossfill { Grid, Letter, Puzzle, WordList, spell }
+// Keep this the same as the examples in README.md.
+import crossfill { Grid, Letter, Puzzle, WordList, parse_word, spell }
 
 test "the README's example" {
   var puzzle = Puzzle.new(Grid.parse("..\n.."), WordList.parse("at\nan\nto\nno\non"))
@@ -12,4 +12,16 @@ test "the README's example" {
   expect puzzle.first_dead_end() is not none and puzzle.is_dead_end(slot)
 
   expect puzzle.undo() and puzzle.candidate_count(slot) == 1
+}
+
+test "the README's example of whole words" {
+  var puzzle = Puzzle.new(Grid.parse("......#......"), WordList.parse("animal\nzebras"))
+  expect puzzle.place(0, parse_word("isn't it"))  // It's true because the word was added.
+  puzzle.clear(0)
+  puzzle.ban(parse_word("zebras"))
+  expect puzzle.candidates(1).map(word => spell(word)) == ["ANIMAL", "ISNTIT"]
+  expect puzzle.changes().banned == [parse_word("ZEBRAS")]
+
+  puzzle.add(parse_word("zebras"))
+  expect puzzle.has_word(parse_word("zebras")) and puzzle.candidate_count(1) == 3
 }

@@ -8,7 +8,7 @@ cd app
 stet add "$library" puzzles/crossfill
 
 cat > src/main.stet <<'END'
-import puzzles/crossfill { Grid, Letter, Puzzle, SlotId, WordList, spell }
+import puzzles/crossfill { Grid, Letter, Puzzle, SlotId, WordList, parse_word, spell }
 
 // The release has to prove this, and so the library's claims that it depends on.
 fn first_word(puzzle: Puzzle, slot: SlotId) -> Text? {
@@ -24,6 +24,14 @@ fn main() {
   for id, slot in puzzle.grid().slots {
     Console.print("{slot.name()} {first_word(puzzle, id) else "none"}")
   }
+
+  if puzzle.place(0, parse_word("it")) { Console.print("placed a new word") }
+  puzzle.clear(0)
+  puzzle.clear_all(1)
+  puzzle.add(parse_word("o.k."))
+  puzzle.ban(parse_word("on;50"))
+  for word in puzzle.changes().added { Console.print("added {spell(word)}") }
+  for word in puzzle.changes().banned { Console.print("banned {spell(word)}") }
 }
 END
 
@@ -34,4 +42,8 @@ diff - shown <<'END'
 3A NO
 1D AN
 2D TO
+placed a new word
+added IT
+added OK
+banned ON
 END
