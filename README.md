@@ -25,7 +25,7 @@ input, and `help` lists them. Rows and columns count from 1.
 | `enter ROW COLUMN LETTER` | Puts a letter in a square, in place of any that's there |
 | `erase ROW COLUMN` | Empties a square |
 | `place SLOT WORD` | Writes a word in a slot, over any letters there, and adds it if it's new |
-| `clear SLOT` | Empties a slot's squares, except those of a crossing slot that has all its letters |
+| `clear SLOT` | Empties a slot's squares, except those of a crossing slot that's full |
 | `clear SLOT all` | Empties all of a slot's squares |
 | `add WORD` | Makes a word one of the puzzle's words, and lifts any ban on it |
 | `ban WORD` | Takes a word out of the puzzle's words, and leaves the letters as they are |
