@@ -1,8 +1,9 @@
 # Notes
 
 ## Open questions about the spec
-- Does banning a word that was neither listed, added nor banned count as changing nothing? It's
-  taken to be a change, since `changes` shows it, so the dead end is then named afresh.
+- May `undo` take a letter from a locked slot, as after `place 1A cat` and `lock 1A`? It's taken to
+  be a mistake, like any other command that would, since there's no redo to bring the letter back.
+  The step stays in the history, so after `unlock 1A`, undo goes back as far and as exactly as ever.
 
 ## Rules that must always hold
 A puzzle's words are the listed ones, plus those added, less those banned. Fills and candidates are
@@ -16,8 +17,10 @@ made of those.
    can't keep words along with the parts that do.
 4. A slot is reported as a dead end exactly when it has no candidates.
 5. One undo takes back one whole command. It restores precisely the previous letters, words, bans
-   and candidates, however many steps back it goes, even from a dead end.
-6. An edit that's refused changes none of those.
+   and candidates, however many steps back it goes, even from a dead end. A lock can hold an undo up
+   until it's lifted, but never makes it skip a step or restore part of one.
+6. A command that's refused changes none of those, nor the locks or the history. So a `place` that's
+   refused for a lock adds no word.
 7. A line without `;` that ends in a comma or space and a number never becomes a word, whether it's
    in a list or is a command's WORD.
 8. A character is the same letter, or is no letter, whether it's listed, given in the grid, entered
@@ -33,6 +36,9 @@ made of those.
     and the puzzle's words. So a banned word is never offered, and lifting its ban brings back all
     that the ban ruled out.
 13. Adding or banning in one puzzle never affects another that shares its list.
+14. No command empties or replaces a letter of a locked slot, whether by its square, its slot, a
+    crossing slot or undo.
+15. Locks never affect which words are candidates, or which dead end is named.
 
 ## Other rules
 - A slot is a run of two or more open squares. A square in no slot can hold a letter, to no effect.
@@ -52,6 +58,12 @@ made of those.
   changed nothing. There's no limit on the history, and no redo.
 - A word that's both banned and the wrong length for its slot is refused for its length, since `add`
   wouldn't help.
+- A `place` whose word is banned or the wrong length is refused for that, even if a lock is in the
+  way too.
+- A plain `clear` is refused only for a letter that it would empty. So a locked crossing slot stops
+  it if that slot is partly filled and has a letter in the shared square, but not if it's full.
+- A lock keeps the letters that are given in the grid too, and those entered after it was set.
+- Undo never locks or unlocks a slot.
 - A word that was added and then banned shows in `changes` only as banned.
 - The dead end that's called the first is the one that ran out first, of those that stay empty.
   Letters are applied first, and then the slots take turns in the order that `show` lists them.
@@ -62,6 +74,7 @@ made of those.
   out afresh, so the first may then change.
 - `place`, `clear`, `add` and `ban` work at a dead end too. One that changes no letter, word or ban
   keeps the first dead end. After any other, it's named as a new session would name it, even if
-  `place` only filled empty squares.
+  `place` only filled empty squares. Banning a word that was neither listed, added nor banned counts
+  as a change.
 - In a grid of several parts, entering a letter can give words back: if it kills one part, the
   others regain that part's only choices.
