@@ -118,6 +118,11 @@ test "a mistaken command is reported, and the session goes on" with scenarios {
       "ban at 50",
       "a score goes after a ';', and a phrase that ends in a number needs a ';' after it",
     ),
+    ("lock", "'lock' isn't a command; try help"),
+    ("lock 2A", "there's no slot '2A'"),
+    ("lock 1A 1D", "'lock 1A 1D' isn't a command; try help"),
+    ("unlock 2A", "there's no slot '2A'"),
+    ("locks 1A", "'locks 1A' isn't a command; try help"),
     ("enter 1 1", "'enter 1 1' isn't a command; try help"),
   )
   with_tool(() => {
@@ -504,4 +509,57 @@ test "each command is one step, even if it changes nothing" with scenarios {
 
     """
   check_session("...#...\n", "cat dog emu", commands, output)
+}
+
+test "locks are listed in the order that show lists the slots" with scenarios {
+  commands =
+    "locks/lock 2d/lock 3A/lock 1A/lock 1a/unlock 1D/unlock 3A/locks/unlock 1A/" + "unlock 2D/"
+  output = """
+    16 candidates in 4 slots
+    (no locks)
+    locked 2D
+    locked 3A 2D
+    locked 1A 3A 2D
+    locked 1A 3A 2D
+    locked 1A 3A 2D
+    locked 1A 2D
+    locked 1A 2D
+    locked 2D
+    (no locks)
+
+    """
+  check_session("...\n.#.\n...\n", "cat cow ten win tan won cub bun", commands, output)
+}
+
+test "locking isn't a step, and undo leaves the locks alone" with scenarios {
+  commands = "place 1A cat/place 1D cow/lock 1A/undo/show 1D/locks/"
+  output = """
+    12 candidates in 2 slots
+    3 candidates in 2 slots
+    2 candidates in 2 slots
+    locked 1A
+    3 candidates in 2 slots
+    COW
+    CUB
+    locked 1A
+
+    """
+  check_session("...\n.##\n.##\n", "cat cow cub dog den dry", commands, output)
+}
+
+test "a locked slot's word can be banned and added, and locks work at a dead end" with scenarios {
+  commands = "place 1A cat/lock 1A/ban cat/lock 1D/unlock 1D/add cat/show 1A/locks/"
+  output = """
+    12 candidates in 2 slots
+    3 candidates in 2 slots
+    locked 1A
+    dead end at 1A: no candidates in 2 slots
+    locked 1A 1D
+    locked 1A
+    3 candidates in 2 slots
+    CAT
+    locked 1A
+
+    """
+  check_session("...\n.##\n.##\n", "cat cow cub dog den dry", commands, output)
 }

@@ -1,4 +1,5 @@
 // A grid that's being filled, with its candidates kept current.
+import bitset { BitSet }
 import ./board { Board }
 import ./candidates { Candidates, are_as_new }
 import ./grid { Grid, SlotId, SquareId, squares_differ }
@@ -21,7 +22,8 @@ type Saved {
   state: ProofOnly<State>,
 }
 
-pub type Puzzle { now: State, earlier: List<Saved> }
+// The locks aren't in the State, since undo leaves them alone and no candidate depends on them.
+pub type Puzzle { now: State, earlier: List<Saved>, locked: BitSet }
   claim @now.is_right()
   claim every saved in @earlier { saved.is_right() }
 
@@ -153,7 +155,11 @@ pub fn Puzzle.new(take grid: Grid, words: WordList) -> Puzzle {
   letters = grid.squares.map(square => if square is :given(letter) { some(letter) } else { none })
   board = Board.new(grid, words)
   candidates = Candidates.new(board, letters)
-  Puzzle { now: State { board: Frozen.of(board), letters, candidates }, earlier: [] }
+  Puzzle {
+    now: State { board: Frozen.of(board), letters, candidates },
+    earlier: [],
+    locked: BitSet(),
+  }
 }
 
 pub fn Puzzle.grid(self) -> read Grid { @now.board.grid.value }
@@ -173,6 +179,9 @@ pub fn Puzzle.changes(self) -> Changes {
 
   @now.board.words.changes()
 }
+
+// Returns the locked slots, in the grid's order.
+pub fn Puzzle.locks(self) -> List<SlotId> { @locked.list() }
 
 // Returns the words that can still go in the slot, in order.
 pub fn Puzzle.candidates(self, slot: SlotId) -> List<Word> {
@@ -415,6 +424,29 @@ pub fn Puzzle.undo(edit self) -> Bool {
   )
   @now = State { board: saved.board, letters: saved.letters, candidates }
   true
+}
+
+// Makes the slot keep its letters, whether or not it's full. This isn't a step for undo.
+pub fn Puzzle.lock(edit self, slot: SlotId) {
+  require slot < @grid().slots.size
+  claim every other: Int {
+    @locked.has(other) == ((old @locked).has(other) or other == slot)
+  }
+
+  claim identical(self, Puzzle { ..old self, locked: @locked })
+
+  @locked.add(slot)
+}
+
+pub fn Puzzle.unlock(edit self, slot: SlotId) {
+  require slot < @grid().slots.size
+  claim every other: Int {
+    @locked.has(other) == ((old @locked).has(other) and other != slot)
+  }
+
+  claim identical(self, Puzzle { ..old self, locked: @locked })
+
+  @locked.remove(slot)
 }
 
 fn open_square(grid: Grid, row: Int, column: Int) -> SquareId {

@@ -11,6 +11,9 @@ pub type Command =
   | add(Word)
   | ban(Word)
   | undo
+  | lock(slot: Text)
+  | unlock(slot: Text)
+  | locks
   | show_all
   | show_slot(Text)
   | changes
@@ -28,6 +31,9 @@ const help = """
   add WORD                 make it one of the puzzle's words, and lift any ban on it
   ban WORD                 take a word out of the puzzle's words
   undo                     take back the last of the commands above
+  lock SLOT                refuse any command, even undo, that would take a letter from a slot
+  unlock SLOT              let a slot's letters change again
+  locks                    list the locked slots
   show                     show the grid, and each slot's first few candidates
   show SLOT                list all the candidates of a slot, such as 1A or 2D
   changes                  list the words that were added, and those that are banned
@@ -51,6 +57,9 @@ pub fn parse(line: [u8]) -> Command? {
     ["add", _, ..] => :add(word_after(text, 1))
     ["ban", _, ..] => :ban(word_after(text, 1))
     ["undo"] => :undo
+    ["lock", name] => :lock(name)
+    ["unlock", name] => :unlock(name)
+    ["locks"] => :locks
     ["show"] => :show_all
     ["show", name] => :show_slot(name)
     ["changes"] => :changes
@@ -94,6 +103,15 @@ pub fn respond(edit puzzle: Puzzle, command: Command) -> Text {
     :add(word) => puzzle.add(word) catch refusal { fail Mistake { message: refusal.message } }
     :ban(word) => puzzle.ban(word) catch refusal { fail Mistake { message: refusal.message } }
     :undo => if not puzzle.undo() { fail Mistake { message: "there's nothing to undo" } }
+    :lock(name) => {
+      puzzle.lock(slot_named(puzzle, name))
+      return lock_list(puzzle)
+    }
+    :unlock(name) => {
+      puzzle.unlock(slot_named(puzzle, name))
+      return lock_list(puzzle)
+    }
+    :locks => return lock_list(puzzle)
     :show_all => return picture(puzzle) + overview(puzzle) + status(puzzle)
     :show_slot(name) => return listing(puzzle, name)
     :changes => return change_list(puzzle.changes())
@@ -156,4 +174,9 @@ fn change_list(changes: Changes) -> Text {
   for word in changes.added { text.add("added {spell(word)}\n") }
   for word in changes.banned { text.add("banned {spell(word)}\n") }
   if text.is_empty() { "(no changes)\n" } else { text }
+}
+
+fn lock_list(puzzle: Puzzle) -> Text {
+  names = puzzle.locks().map(slot => puzzle.grid().slots[slot].name())
+  if names.is_empty() { "(no locks)\n" } else { "locked {names.join(" ")}\n" }
 }
