@@ -12,6 +12,7 @@ import ./src/words
 pub type Puzzle = puzzle.Puzzle
 pub type Refusal = puzzle.Refusal
 pub type WordRefusal = puzzle.WordRefusal
+pub type Locked = puzzle.Locked
 pub type Changes = own_words.Changes
 
 pub type Grid = grid.Grid

@@ -563,3 +563,97 @@ test "a locked slot's word can be banned and added, and locks work at a dead end
     """
   check_session("...\n.##\n.##\n", "cat cow cub dog den dry", commands, output)
 }
+
+test "a locked slot keeps its letters until it's unlocked" with scenarios {
+  commands = "place 1A cat/lock 1A/erase 1 2/enter 1 2 o/place 1A cow/clear 1A/clear 1A all/"
+    + "show 1A/unlock 1A/place 1A cow/show 1A/"
+  output = """
+    12 candidates in 2 slots
+    3 candidates in 2 slots
+    locked 1A
+    CAT
+    (no locks)
+    3 candidates in 2 slots
+    COW
+
+    """
+  mistakes: List<Str> = [
+    "line 3: 1A is locked",
+    "line 4: 1A is locked",
+    "line 5: 1A is locked",
+    "line 6: 1A is locked",
+    "line 7: 1A is locked",
+  ]
+  check_session("...\n.##\n.##\n", "cat cow cub dog den dry", commands, output, mistakes)
+}
+
+test "a crossing slot can't take a locked letter, and its word isn't added" with scenarios {
+  commands = "place 1A cat/lock 1A/place 1D emu/changes/place 1D cow/clear 1D all/show 1D/"
+    + "clear 1D/show 1D/"
+  output = """
+    12 candidates in 2 slots
+    3 candidates in 2 slots
+    locked 1A
+    (no changes)
+    2 candidates in 2 slots
+    COW
+    3 candidates in 2 slots
+    COW
+    CUB
+
+    """
+  mistakes: List<Str> = ["line 3: 1A is locked", "line 6: 1A is locked"]
+  check_session("...\n.##\n.##\n", "cat cow cub dog den dry", commands, output, mistakes)
+}
+
+test "a locked slot can be filled, and its letters written again" with scenarios {
+  commands = "lock 1D/erase 2 1/clear 1D all/enter 1 1 d/enter 1 1 D/place 1D den/place 1D den/"
+    + "place 1A dog/show 1D/"
+  output = """
+    12 candidates in 2 slots
+    locked 1D
+    12 candidates in 2 slots
+    12 candidates in 2 slots
+    6 candidates in 2 slots
+    6 candidates in 2 slots
+    3 candidates in 2 slots
+    3 candidates in 2 slots
+    2 candidates in 2 slots
+    DEN
+
+    """
+  check_session("...\n.##\n.##\n", "cat cow cub dog den dry", commands, output)
+}
+
+test "unlocking a slot leaves a crossing slot's lock on their square" with scenarios {
+  commands = "place 1A cat/place 2D ten/lock 2D/lock 1A/unlock 1A/erase 1 3/erase 1 2/show 2D/"
+  output = """
+    16 candidates in 4 slots
+    8 candidates in 4 slots
+    7 candidates in 4 slots
+    locked 2D
+    locked 1A 2D
+    locked 2D
+    7 candidates in 4 slots
+    TEN
+
+    """
+  mistakes: List<Str> = ["line 6: 2D is locked"]
+  check_session("...\n.#.\n...\n", "cat cow ten win tan won cub bun", commands, output, mistakes)
+}
+
+test "the first locked slot is named, whichever was locked first" with scenarios {
+  commands = "place 1A cat/place 1D cow/lock 1D/lock 1A/lock 9A/enter 1 1 d/locks/show 1A/"
+  output = """
+    12 candidates in 2 slots
+    3 candidates in 2 slots
+    2 candidates in 2 slots
+    locked 1D
+    locked 1A 1D
+    locked 1A 1D
+    CAT
+
+    """
+  mistakes: List<Str> = ["line 5: there's no slot '9A'", "line 6: 1A is locked"]
+  check_session("...\n.##\n.##\n", "cat cow cub dog den dry", commands, output, mistakes)
+}

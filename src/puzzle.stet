@@ -133,6 +133,14 @@ pub table WordRefusal | message: Str {
   no_letters          | "that word has no letters"
 }
 
+// The call would have emptied or replaced a letter of this locked slot. If several would lose one,
+// it's the first in the grid's order.
+pub data Locked { slot: SlotId, name: Text }
+
+pub Locked is Shown {
+  fn text(self) -> Text { "{@name} is locked" }
+}
+
 // The grid's given letters are entered already. They can be erased, but not undone.
 pub fn Puzzle.new(take grid: Grid, words: WordList) -> Puzzle {
   claim identical(result.grid(), old grid) and result.earlier.is_empty()
@@ -274,7 +282,7 @@ pub fn Puzzle.first_dead_end(self) -> SlotId? {
 }
 
 // Puts a letter in a square, in place of any that's there. Rows and columns count from 0.
-pub fn Puzzle.enter(edit self, row: Int, column: Int, letter: Letter) fails Refusal {
+pub fn Puzzle.enter(edit self, row: Int, column: Int, letter: Letter) fails Refusal | Locked {
   claim succeeds == is_open(@grid(), row, column)
   claim if succeeds {
     @is_step_from(old self, row * @grid().width + column, letter)
@@ -285,7 +293,7 @@ pub fn Puzzle.enter(edit self, row: Int, column: Int, letter: Letter) fails Refu
   @write(open_square(@grid(), row, column), letter)
 }
 
-pub fn Puzzle.erase(edit self, row: Int, column: Int) fails Refusal {
+pub fn Puzzle.erase(edit self, row: Int, column: Int) fails Refusal | Locked {
   claim succeeds == is_open(@grid(), row, column)
   claim if succeeds { @is_step_from(old self, row * @grid().width + column, none) }
 
@@ -296,7 +304,8 @@ pub fn Puzzle.erase(edit self, row: Int, column: Int) fails Refusal {
 
 // Writes the word in the slot, over any letters that are there. Returns true if it wasn't one of
 // the puzzle's words, and so has been added.
-pub fn Puzzle.place(edit self, slot: SlotId, word: Word) -> ignorable Bool fails WordRefusal {
+pub fn Puzzle.place(edit self, slot: SlotId, word: Word) -> ignorable Bool
+    fails WordRefusal | Locked {
   require slot < @grid().slots.size
   spec squares = (old @grid()).slots[slot].squares
   claim fails == (word.size != squares.size or (old self).is_banned(word))
@@ -332,6 +341,7 @@ pub fn Puzzle.place(edit self, slot: SlotId, word: Word) -> ignorable Bool fails
   var letters = @now.letters
   proof squares_differ(@grid(), slot)
   for position, square in @grid().slots[slot].squares { letters[square] = word[position] }
+  @check_locks(letters)
 
   is_new = not @has_word(word)
   @rewrite(letters, if is_new { @now.board.words.after_adding(word) } else { none })
@@ -339,7 +349,7 @@ pub fn Puzzle.place(edit self, slot: SlotId, word: Word) -> ignorable Bool fails
 }
 
 // Empties the slot's squares, except those of a crossing slot that has a letter in every square.
-pub fn Puzzle.clear(edit self, slot: SlotId) {
+pub fn Puzzle.clear(edit self, slot: SlotId) fails Locked {
   require slot < @grid().slots.size
   claim @is_whole_step_from(old self) and @has_words_of(old self)
   claim @letters().size == (old self).letters().size
@@ -353,7 +363,7 @@ pub fn Puzzle.clear(edit self, slot: SlotId) {
 }
 
 // Empties all of the slot's squares.
-pub fn Puzzle.clear_all(edit self, slot: SlotId) {
+pub fn Puzzle.clear_all(edit self, slot: SlotId) fails Locked {
   require slot < @grid().slots.size
   claim @is_whole_step_from(old self) and @has_words_of(old self)
   claim @letters().size == (old self).letters().size
@@ -455,6 +465,16 @@ fn open_square(grid: Grid, row: Int, column: Int) -> SquareId {
   square
 }
 
+// Fails if having these letters in place of the present ones would cost a locked slot a letter.
+fn Puzzle.check_locks(self, letters: [Letter?]) {
+  slots = @grid().slots
+  for slot in @locks() {
+    if slots[slot].squares.any(at => @now.letters[at] is some(kept) and letters[at] != kept) {
+      fail Locked { slot, name: slots[slot].name() }
+    }
+  }
+}
+
 fn Puzzle.has_full_crossing(self, slot: SlotId, square: SquareId) -> Bool {
   claim result == @is_in_full_crossing(slot, square)
 
@@ -473,6 +493,7 @@ fn Puzzle.empty(edit self, squares: [SquareId]) {
 
   var letters = @now.letters
   for square in squares { letters[square] = none }
+  @check_locks(letters)
   @rewrite(letters, new_words: none)
 }
 
@@ -508,6 +529,7 @@ fn Puzzle.write(edit self, square: SquareId, content: Letter?) {
 
   var letters = @now.letters
   letters[square] = content
+  @check_locks(letters)
   candidates = if @now.letters[square] == content {
     @now.candidates
   } else if @now.letters[square] is none and content is some(letter) {

@@ -172,3 +172,38 @@ test "a step that changes nothing keeps the dead end, and any other names it afr
   expect puzzle.first_dead_end() == 0
   expect puzzle.undo() and puzzle.first_dead_end() == 1
 }
+
+test "a refusal names the first locked slot that would lose a letter" {
+  var puzzle = small_puzzle("AT\nNO")
+  for slot in [3, 2, 1] { puzzle.lock(slot) }
+  expect puzzle.place(0, word_of("am")) fails Locked { slot: 3, name: "2D" }
+  expect puzzle.place(0, word_of("me")) fails Locked { slot: 2, name: "1D" }
+
+  // 1D would lose the earlier square, but 3A is the earlier slot.
+  expect puzzle.clear_all(2) fails Locked { slot: 1, name: "3A" }
+  expect puzzle.letters() == small_puzzle("AT\nNO").letters() and not puzzle.undo()
+}
+
+test "a plain clear is refused only for a locked letter that it would empty" {
+  var puzzle = small_puzzle("A.\nN.")
+  puzzle.lock(0)
+  expect puzzle.clear(2) fails Locked { slot: 0, .. }
+
+  // Now 1A is full, so clearing 1D spares it.
+  puzzle.enter(0, 1, letter_of('t'))
+  puzzle.clear(2)
+  expect puzzle.letters() == small_puzzle("AT\n..").letters()
+
+  // Now both its crossings are full, so clearing 1A empties nothing.
+  puzzle.place(1, word_of("no"))
+  puzzle.clear(0)
+  expect puzzle.letters() == small_puzzle("AT\nNO").letters()
+}
+
+test "a word that couldn't be placed anyway isn't refused for a lock" {
+  var puzzle = small_puzzle("AT\n..")
+  puzzle.lock(0)
+  puzzle.ban(word_of("me"))
+  expect puzzle.place(0, word_of("me")) fails WordRefusal.banned
+  expect puzzle.place(0, word_of("emu")) fails WordRefusal.wrong_length
+}

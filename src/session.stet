@@ -1,5 +1,7 @@
 // The commands that drive a puzzle, and their replies.
-import crossfill { Changes, Letter, Puzzle, SlotId, Word, parse_word, spell }
+import crossfill {
+  Changes, Letter, Locked, Puzzle, Refusal, SlotId, Word, WordRefusal, parse_word, spell,
+}
 import unicode
 
 pub type Command =
@@ -87,21 +89,17 @@ fn word_after(line: Str, count: Size) -> Word {
 // Carries out the command, and returns the lines to print.
 pub fn respond(edit puzzle: Puzzle, command: Command) -> Text {
   match command {
-    :enter(row, column, letter) => {
-      puzzle.enter(row, column, letter) catch refusal { fail Mistake { message: refusal.message } }
-    }
-    :erase(row, column) => {
-      puzzle.erase(row, column) catch refusal { fail Mistake { message: refusal.message } }
-    }
+    :enter(row, column, letter) => puzzle.enter(row, column, letter)
+    :erase(row, column) => puzzle.erase(row, column)
     :place(name, word) => {
       slot = slot_named(puzzle, name)
-      is_new = puzzle.place(slot, word) catch refusal { fail Mistake { message: refusal.message } }
+      is_new = puzzle.place(slot, word)
       if is_new { return "added {spell(word)}\n{status(puzzle)}" }
     }
     :clear(name) => puzzle.clear(slot_named(puzzle, name))
     :clear_all(name) => puzzle.clear_all(slot_named(puzzle, name))
-    :add(word) => puzzle.add(word) catch refusal { fail Mistake { message: refusal.message } }
-    :ban(word) => puzzle.ban(word) catch refusal { fail Mistake { message: refusal.message } }
+    :add(word) => puzzle.add(word)
+    :ban(word) => puzzle.ban(word)
     :undo => if not puzzle.undo() { fail Mistake { message: "there's nothing to undo" } }
     :lock(name) => {
       puzzle.lock(slot_named(puzzle, name))
@@ -117,6 +115,13 @@ pub fn respond(edit puzzle: Puzzle, command: Command) -> Text {
     :changes => return change_list(puzzle.changes())
     :help => return help
     :quit => return ""
+  } catch failure {
+    fail match failure {
+      Refusal(refusal) => Mistake { message: refusal.message }
+      WordRefusal(refusal) => Mistake { message: refusal.message }
+      Locked(locked) => Mistake { message: locked.text() }
+      Mistake(mistake) => mistake
+    }
   }
 
   status(puzzle)
