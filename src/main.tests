@@ -657,3 +657,21 @@ test "the first locked slot is named, whichever was locked first" with scenarios
   mistakes: List<Str> = ["line 5: there's no slot '9A'", "line 6: 1A is locked"]
   check_session("...\n.##\n.##\n", "cat cow cub dog den dry", commands, output, mistakes)
 }
+
+test "undo can't take a locked letter, and goes on once the slot is unlocked" with scenarios {
+  commands = "place 1A cub/lock 1D/undo/changes/show 1A/unlock 1D/undo/changes/undo/"
+  output = """
+    4 candidates in 2 slots
+    added CUB
+    3 candidates in 2 slots
+    locked 1D
+    added CUB
+    CUB
+    (no locks)
+    4 candidates in 2 slots
+    (no changes)
+
+    """
+  mistakes: List<Str> = ["line 3: 1D is locked", "line 9: there's nothing to undo"]
+  check_session("...\n.##\n.##\n", "cat cow", commands, output, mistakes)
+}

@@ -415,16 +415,18 @@ pub fn Puzzle.ban(edit self, word: Word) fails WordRefusal {
   @rewrite(@now.letters, if @is_banned(word) { none } else { @now.board.words.after_banning(word) })
 }
 
-// Takes back the latest edit that wasn't refused. Returns false if there's none.
-pub fn Puzzle.undo(edit self) -> Bool {
-  claim result == not (old @earlier).is_empty()
-  claim if result {
+// Takes back the latest edit that wasn't refused. Returns false if there's none. If a lock refuses
+// it, the step stays in the history.
+pub fn Puzzle.undo(edit self) -> Bool fails Locked {
+  claim if succeeds { result == not (old @earlier).is_empty() }
+  claim if succeeds and result {
     latest = (old self).history()[@earlier.size]
     identical(@history() + [latest], (old self).history()) and @now.is_same_as(latest)
   } else {
     identical(self, old self)
   }
 
+  if @earlier.last() is some(last) { @check_locks(last.letters) }
   saved = @earlier.pop() else return false
   candidates = saved.candidates else @now.candidates.again(
     saved.board.value,
