@@ -3,7 +3,7 @@
 import random
 import ./grid { Grid }
 import ./letters { Letter, Word, spell }
-import ./puzzle { Puzzle }
+import ./puzzle { Locked, Puzzle }
 import ./words { WordList }
 
 // `squares` has '#', '.' or a letter for each square. `words` has the puzzle's own words.
@@ -441,4 +441,101 @@ test "every word of every valid fill is a candidate" {
 
   // The random puzzles have to reach both kinds of state, or these tests would show little.
   expect fill_count > 1000 and dead_end_count > 100
+}
+
+// Any command that changes a puzzle, apart from locking and unlocking.
+type Step = write(row: Int, column: Int, content: Letter?) | move(Move) | undo
+
+fn take_step(edit puzzle: Puzzle, step: Step) {
+  match step {
+    :write(row, column, some(letter)) => puzzle.enter(row, column, letter)
+    :write(row, column, none) => puzzle.erase(row, column)
+    :move(move) => make(edit puzzle, move)
+    :undo => _ = puzzle.undo()
+  }
+}
+
+fn World.step(self, edit rng: random.Rng, model: Model, candidates: [List<Text>]) -> Step {
+  (row, column) = (rng.below(@height), rng.below(@width))
+  match rng.below(10) {
+    0..=2 => :undo
+    3 | 4 => :write(row, column, Letter.of(Char(@letter(edit rng))))
+    5 => :write(row, column, none)
+    else => :move(@move(edit rng, model, candidates))
+  }
+}
+
+fn expect_alike(puzzle: Puzzle, other: Puzzle) {
+  expect puzzle.letters() == other.letters() and puzzle.changes() == other.changes()
+  expect spelled(puzzle) == spelled(other) and puzzle.first_dead_end() == other.first_dead_end()
+}
+
+// Plays beside a twin that's never locked, which shows what each step would do. The tests above
+// compare such a twin with the model. Returns the steps that were refused for a lock.
+fn play_with_locks(world: World, seed: Int) -> List<Step> {
+  var rng = random.new(seed), refused = List<Step>(), locked = Set<Size>()
+  model = world.model(edit rng)
+  slots = model.slots()
+  if slots.is_empty() { return [] }
+
+  var puzzle = puzzle_of(model), twin = puzzle_of(model)
+  for _ in 0..40 {
+    chosen = rng.below(slots.size)
+    if rng.chance(0.4) {
+      puzzle.lock(chosen)
+      locked.add(chosen)
+    } else {
+      puzzle.unlock(chosen)
+      _ = locked.swap_remove(chosen)
+    }
+
+    step = world.step(edit rng, model, spelled(twin))
+    var next = copy twin
+    take_step(edit next, step) catch _ {
+      expect take_step(edit puzzle, step) fails _
+      continue
+    }
+
+    losers = locked.keys().filter(slot => slots[slot].any(at => {
+      twin.letters()[at] is not none and twin.letters()[at] != next.letters()[at]
+    }))
+
+    if losers.min() is some(first) {
+      var named: Size? = none
+      take_step(edit puzzle, step) catch Locked(refusal) { named = refusal.slot }
+      expect named == first
+      refused.push(step)
+    } else {
+      take_step(edit puzzle, step)
+      twin = next
+    }
+
+    expect_alike(puzzle, twin)
+    expect puzzle.locks() == locked.keys().sorted()
+  }
+
+  // No step was lost or gained.
+  for slot in locked { puzzle.unlock(slot) }
+  while twin.undo() {
+    expect puzzle.undo()
+    expect_alike(puzzle, twin)
+  }
+
+  expect not puzzle.undo()
+  refused
+}
+
+test "locks refuse just the steps that would take a letter, and change nothing else" (seed: Int) {
+  _ = play_with_locks(each(tiny, strip, islands), seed)
+}
+
+test "random play meets a lock with each kind of step that can take a letter" {
+  var refused = List<Step>()
+  for seed in 0..30 { refused.append(play_with_locks(tiny, seed)) }
+  expect refused.any(step => step is :write(_, _, some(_)))
+  expect refused.any(step => step is :write(_, _, none))
+  expect refused.any(step => step is :move(:place(_, _)))
+  expect refused.any(step => step is :move(:clear(_)))
+  expect refused.any(step => step is :move(:clear_all(_)))
+  expect refused.any(step => step is :undo)
 }
