@@ -2,7 +2,8 @@
 """Fills a Sunday-size grid from 500,000 words with the built program, then undoes every step.
 
 The word list is random, apart from the answers of one hidden fill, which has to survive. First,
-a long history of small edits has to take next to no memory.
+a long history of small edits has to take next to no memory. The grid is filled with every slot
+locked.
 """
 import os
 import random
@@ -86,9 +87,19 @@ edit("ban and add", [f"{verb} {word}" for word in answers[:50] for verb in ["ban
 edit("place and clear", [f"place 1A {answers[0]}", "clear 1A"] * 10)
 assert show() == opening
 
+# Locking isn't a step, so these replies aren't kept for undo.
+names = [line.split()[0] for line in opening[len(SHAPE):-1]]
+for count, name in enumerate(reversed(names), 1):
+    assert ask(f"lock {name}") == [f"locked {' '.join(names[-count:])}\n"]
+assert show() == opening
+
 edit("enter", [f"enter {row} {column} {letter}" for row, column, letter in squares])
 assert not any("dead end" in status for [status] in statuses)
 assert sorted(line.split()[3] for line in show()[len(SHAPE):-1]) == sorted(answers)
+
+for name in names:
+    assert ask(f"unlock {name}") == ask("locks")
+assert ask("locks") == ["(no locks)\n"]
 
 # No word has a digit, so this is a dead end.
 statuses.append(ask("enter 1 1 7"))
