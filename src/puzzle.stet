@@ -27,6 +27,10 @@ pub type Puzzle { now: State, earlier: List<Saved>, locked: BitSet }
   claim @now.is_right()
   claim every saved in @earlier { saved.is_right() }
 
+  // Nothing that a caller does takes a letter from a locked slot, or lifts its lock unasked.
+  claim every pub method { (old self).keeps_locked_letters(@now.letters) }
+  claim every pub method except [lock, unlock] { identical(@locked, old @locked) }
+
 spec fn State.is_right(self) -> Bool {
   rules.are_right(@board.value, @letters, @candidates.sets)
     and are_as_new(@board.value, @letters, @candidates.sets)
@@ -64,9 +68,10 @@ pub spec fn Puzzle.is_valid_fill(self, answers: [Word]) -> Bool {
   rules.is_valid_fill(@now.board.value, @now.letters, answers)
 }
 
-// This has the history of `before`, and then all that `before` showed, saved for undo.
+// This has the locks and history of `before`, and then all that `before` showed, saved for undo.
 spec fn Puzzle.follows(self, before: Puzzle) -> Bool {
   identical(@grid(), before.grid())
+    and identical(@locked, before.locked)
     and (every word: Word { @is_listed(word) == before.is_listed(word) })
     and identical(@history(), before.history() + [before.now])
 }
@@ -115,6 +120,26 @@ spec fn Puzzle.is_in_full_crossing(self, slot: Int, square: Int) -> Bool {
   }
 }
 
+// The slot has a letter that `letters` doesn't have in that square.
+spec fn Puzzle.would_lose_letter(self, slot: Int, letters: [Letter?]) -> Bool {
+  any square in squares_of(@now.board.value, slot) {
+    @now.letters.get(square) is some(some(_)) and letters.get(square) != @now.letters.get(square)
+  }
+}
+
+spec fn Puzzle.keeps_locked_letters(self, letters: [Letter?]) -> Bool {
+  every slot: Int {
+    if @locked.has(slot) { not @would_lose_letter(slot, letters) }
+  }
+}
+
+// The square is in a locked slot, and has a letter other than `content`.
+spec fn Puzzle.is_locked_against(self, square: Int, content: Letter?) -> Bool {
+  @now.letters.get(square) is some(some(letter)) and content != letter and any slot: Int {
+    @locked.has(slot) and squares_of(@now.board.value, slot).has(square)
+  }
+}
+
 spec fn is_open(grid: Grid, row: Int, column: Int) -> Bool {
   0 <= row < grid.height
     and 0 <= column < grid.width
@@ -144,6 +169,7 @@ pub Locked is Shown {
 // The grid's given letters are entered already. They can be erased, but not undone.
 pub fn Puzzle.new(take grid: Grid, words: WordList) -> Puzzle {
   claim identical(result.grid(), old grid) and result.earlier.is_empty()
+  claim every slot: Int { not result.locked.has(slot) }
   claim every word: Word {
     result.has_word(word) == words.has(word)
       and result.is_listed(word) == words.has(word)
@@ -189,7 +215,15 @@ pub fn Puzzle.changes(self) -> Changes {
 }
 
 // Returns the locked slots, in the grid's order.
-pub fn Puzzle.locks(self) -> List<SlotId> { @locked.list() }
+pub fn Puzzle.locks(self) -> List<SlotId> {
+  claim every slot: Int {
+    @locked.has(slot) == any listed in result { listed == slot }
+  }
+
+  claim every k in 1..result.size { result[k - 1] < result[k] }
+
+  @locked.list()
+}
 
 // Returns the words that can still go in the slot, in order.
 pub fn Puzzle.candidates(self, slot: SlotId) -> List<Word> {
@@ -283,20 +317,20 @@ pub fn Puzzle.first_dead_end(self) -> SlotId? {
 
 // Puts a letter in a square, in place of any that's there. Rows and columns count from 0.
 pub fn Puzzle.enter(edit self, row: Int, column: Int, letter: Letter) fails Refusal | Locked {
-  claim succeeds == is_open(@grid(), row, column)
-  claim if succeeds {
-    @is_step_from(old self, row * @grid().width + column, letter)
-  }
-
+  spec square = row * (old @grid()).width + column
+  claim succeeds
+    == (is_open(@grid(), row, column) and not (old self).is_locked_against(square, letter))
+  claim if succeeds { @is_step_from(old self, square, letter) }
   claim if fails { identical(self, old self) }
 
   @write(open_square(@grid(), row, column), letter)
 }
 
 pub fn Puzzle.erase(edit self, row: Int, column: Int) fails Refusal | Locked {
-  claim succeeds == is_open(@grid(), row, column)
-  claim if succeeds { @is_step_from(old self, row * @grid().width + column, none) }
-
+  spec square = row * (old @grid()).width + column
+  claim succeeds
+    == (is_open(@grid(), row, column) and not (old self).is_locked_against(square, none))
+  claim if succeeds { @is_step_from(old self, square, none) }
   claim if fails { identical(self, old self) }
 
   @write(open_square(@grid(), row, column), none)
@@ -308,7 +342,11 @@ pub fn Puzzle.place(edit self, slot: SlotId, word: Word) -> ignorable Bool
     fails WordRefusal | Locked {
   require slot < @grid().slots.size
   spec squares = (old @grid()).slots[slot].squares
-  claim fails == (word.size != squares.size or (old self).is_banned(word))
+  claim fails
+    == (word.size != squares.size or (old self).is_banned(word) or any position, square in squares {
+      (old self).is_locked_against(square, word.get(position))
+    })
+
   claim if fails { identical(self, old self) }
   claim if succeeds {
     @is_whole_step_from(old self) and @letters().size == (old self).letters().size
@@ -351,12 +389,19 @@ pub fn Puzzle.place(edit self, slot: SlotId, word: Word) -> ignorable Bool
 // Empties the slot's squares, except those of a crossing slot that has a letter in every square.
 pub fn Puzzle.clear(edit self, slot: SlotId) fails Locked {
   require slot < @grid().slots.size
-  claim @is_whole_step_from(old self) and @has_words_of(old self)
+  claim fails == any square in squares_of(@now.board.value, slot) {
+    (old self).is_locked_against(square, none) and not (old self).is_in_full_crossing(slot, square)
+  }
+
+  claim if fails { identical(self, old self) }
+  claim if succeeds { @is_whole_step_from(old self) and @has_words_of(old self) }
   claim @letters().size == (old self).letters().size
-  claim every square, content in (old self).letters() {
-    is_emptied = squares_of(@now.board.value, slot).has(square)
-      and not (old self).is_in_full_crossing(slot, square)
-    @letters()[square] == if is_emptied { none } else { content }
+  claim if succeeds {
+    every square, content in (old self).letters() {
+      is_emptied = squares_of(@now.board.value, slot).has(square)
+        and not (old self).is_in_full_crossing(slot, square)
+      @letters()[square] == if is_emptied { none } else { content }
+    }
   }
 
   @empty(@grid().slots[slot].squares.filter(square => not @has_full_crossing(slot, square)))
@@ -365,11 +410,18 @@ pub fn Puzzle.clear(edit self, slot: SlotId) fails Locked {
 // Empties all of the slot's squares.
 pub fn Puzzle.clear_all(edit self, slot: SlotId) fails Locked {
   require slot < @grid().slots.size
-  claim @is_whole_step_from(old self) and @has_words_of(old self)
+  claim fails == any square in squares_of(@now.board.value, slot) {
+    (old self).is_locked_against(square, none)
+  }
+
+  claim if fails { identical(self, old self) }
+  claim if succeeds { @is_whole_step_from(old self) and @has_words_of(old self) }
   claim @letters().size == (old self).letters().size
-  claim every square, content in (old self).letters() {
-    @letters()[square]
-      == if squares_of(@now.board.value, slot).has(square) { none } else { content }
+  claim if succeeds {
+    every square, content in (old self).letters() {
+      @letters()[square]
+        == if squares_of(@now.board.value, slot).has(square) { none } else { content }
+    }
   }
 
   @empty(@grid().slots[slot].squares)
@@ -418,6 +470,8 @@ pub fn Puzzle.ban(edit self, word: Word) fails WordRefusal {
 // Takes back the latest edit that wasn't refused. Returns false if there's none. If a lock refuses
 // it, the step stays in the history.
 pub fn Puzzle.undo(edit self) -> Bool fails Locked {
+  claim fails
+    == ((old @earlier).last() is some(last) and not (old self).keeps_locked_letters(last.letters))
   claim if succeeds { result == not (old @earlier).is_empty() }
   claim if succeeds and result {
     latest = (old self).history()[@earlier.size]
@@ -469,6 +523,13 @@ fn open_square(grid: Grid, row: Int, column: Int) -> SquareId {
 
 // Fails if having these letters in place of the present ones would cost a locked slot a letter.
 fn Puzzle.check_locks(self, letters: [Letter?]) {
+  claim succeeds == @keeps_locked_letters(letters)
+  claim if fails Locked { slot, .. } {
+    @locked.has(slot) and @would_lose_letter(slot, letters) and every earlier in 0..slot {
+      not (@locked.has(earlier) and @would_lose_letter(earlier, letters))
+    }
+  }
+
   slots = @grid().slots
   for slot in @locks() {
     if slots[slot].squares.any(at => @now.letters[at] is some(kept) and letters[at] != kept) {
@@ -487,10 +548,14 @@ fn Puzzle.has_full_crossing(self, slot: SlotId, square: SquareId) -> Bool {
 }
 
 fn Puzzle.empty(edit self, squares: [SquareId]) {
-  claim @is_whole_step_from(old self) and @has_words_of(old self)
+  claim fails == any square in squares { (old self).is_locked_against(square, none) }
+  claim if fails { identical(self, old self) }
+  claim if succeeds { @is_whole_step_from(old self) and @has_words_of(old self) }
   claim @letters().size == (old self).letters().size
-  claim every square, content in (old self).letters() {
-    @letters()[square] == if squares.has(square) { none } else { content }
+  claim if succeeds {
+    every square, content in (old self).letters() {
+      @letters()[square] == if squares.has(square) { none } else { content }
+    }
   }
 
   var letters = @now.letters
@@ -527,7 +592,8 @@ fn Puzzle.rewrite(edit self, take letters: List<Letter?>, new_words: OwnWords?) 
 
 // An edit that changes nothing is still a step, so that a caller can pair each edit with an undo.
 fn Puzzle.write(edit self, square: SquareId, content: Letter?) {
-  claim @is_step_from(old self, square, content)
+  claim fails == (old self).is_locked_against(square, content)
+  claim if succeeds { @is_step_from(old self, square, content) } else { identical(self, old self) }
 
   var letters = @now.letters
   letters[square] = content
