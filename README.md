@@ -30,6 +30,9 @@ input, and `help` lists them. Rows and columns count from 1.
 | `add WORD` | Makes a word one of the puzzle's words, and lifts any ban on it |
 | `ban WORD` | Takes a word out of the puzzle's words, and leaves the letters as they are |
 | `undo` | Takes back the last of the commands above |
+| `lock SLOT` | Locks a slot, full or not, so that it keeps its letters |
+| `unlock SLOT` | Unlocks a slot |
+| `locks` | Lists the locked slots, as `locked 1A 4A 2D` or `(no locks)` |
 | `show` | Shows the grid, and each slot's count and first few candidates |
 | `show SLOT` | Lists all the candidates of a slot, such as `1A` or `2D` |
 | `changes` | Lists the puzzle's words that aren't in the list, and then the banned words |
@@ -48,6 +51,15 @@ come from those. The list itself never changes, and no file is written.
 - An added word stays when its slot is cleared, and can be a candidate in any slot of its length.
 - `add` and `ban` take a word of any length, listed or not. Banning a word that's in the grid makes
   a dead end.
+
+A locked slot keeps its letters. A command that would empty or replace one is a mistake, and is
+skipped whole. Its message, such as `1A is locked`, names the first locked slot that would lose a
+letter, in the order that `show` lists them.
+- That goes for `undo` too. The step stays in the history, so unlock the slot to go further back.
+- Writing the same letter again is fine, and so is filling or erasing an empty square. Words can
+  still be added and banned, even a locked slot's own.
+- `lock` and `unlock` print what `locks` does, and are accepted when they change nothing, and at a
+  dead end. They aren't steps for undo, and don't affect the candidates.
 
 Nothing can tell `cat 50` from `Catch 22`. So a list is refused if a line has no `;` and, with its
 margins trimmed, all that follows its last comma, space or tab is a number. A number has at least
@@ -75,9 +87,12 @@ Add it to a project with `stet add DIR scope/crossfill`, and there write `import
 crossfill.stet lists what callers get, and src/puzzle.stet is the place to start reading. The library
 does no input or output, and its rows and columns count from 0. A Puzzle has a method for each
 command that edits it, with `clear_all` for `clear SLOT all`, and `parse_word` reads a WORD.
+`enter`, `erase`, `place`, `clear`, `clear_all` and `undo` fail with `Locked` if a lock refuses
+them. That's a type of its own, beside `Refusal` and `WordRefusal`, so a `catch` has to tell them
+apart before it reads a field. `locks` gives the locked slots' ids.
 
 ```stet
-import crossfill { Grid, Letter, Puzzle, WordList, parse_word, spell }
+import crossfill { Grid, Letter, Locked, Puzzle, WordList, parse_word, spell }
 
 test "the README's example" {
   var puzzle = Puzzle.new(Grid.parse("..\n.."), WordList.parse("at\nan\nto\nno\non"))
@@ -103,6 +118,16 @@ test "the README's example of whole words" {
   puzzle.add(parse_word("zebras"))
   expect puzzle.has_word(parse_word("zebras")) and puzzle.candidate_count(1) == 3
 }
+
+test "the README's example of a lock" {
+  var puzzle = Puzzle.new(Grid.parse("...\n.##\n.##"), WordList.parse("cat\ncow"))
+  puzzle.place(0, parse_word("cat"))
+  puzzle.lock(0)
+  expect puzzle.clear_all(1) fails Locked { slot: 0, name: "1A" }
+
+  puzzle.unlock(0)
+  expect puzzle.locks().is_empty() and puzzle.undo()
+}
 ```
 
 On a 21×21 grid with 500,000 words, loading takes about 0.3 s and 130 MB, entering a letter about
@@ -127,7 +152,8 @@ memory. src/rules.stet and src/slot_rules.stet define most of the terms.
 - A grid is accepted exactly when it has a row, its rows are equally long, and each character
   stands for a square. It then has the squares of its lines. Its slots are exactly its runs of two
   or more open squares, numbered as in a newspaper.
-- A puzzle starts with just the letters that its grid gives and the words of its list, and no bans.
+- A puzzle starts with just the letters that its grid gives and the words of its list, and no bans
+  or locks.
 
 **Candidates**
 - A word that belongs to some valid complete fill is always a candidate, so a dead end is never
@@ -160,15 +186,23 @@ memory. src/rules.stet and src/slot_rules.stet define most of the terms.
   words that aren't listed, and the banned words.
 - Each edit is one step of the history. Each undo restores precisely the letters, words, bans,
   candidates and first dead end from before the latest step, and keeps the rest of the history.
-- `enter` and `erase` are refused exactly for a block or a square that's off the grid, `place` for a
-  word that's the wrong length or banned, and `add` and `ban` for a word with no letters. A refused
-  edit changes nothing.
+- Locks aside, `enter` and `erase` are refused exactly for a block or a square that's off the grid,
+  `place` for a word that's the wrong length or banned, and `add` and `ban` for a word with no
+  letters. A refused edit changes nothing.
+
+**Locks**
+- No method of a Puzzle empties or replaces a letter of a locked slot.
+- Those other reasons aside, an edit or an undo is refused exactly when it would. It then changes
+  nothing, so it adds no word and leaves the history whole.
+- `lock` and `unlock` change their own slot's lock and nothing else, and no other method changes a
+  lock. `locks` gives exactly the locked slots, in the grid's order.
+- Locks never affect the candidates, which are always those worked out from scratch without them.
 
 ## What's only tested
 - What each character means: which are letters, blocks, line breaks or left out, and how case,
   accents and full-width forms are treated. The claims about reading share those helpers with the
   code, and the others take each `Letter` as given. The tests try every assigned character.
-- Which reason and line number an error gives, and finding a slot by its name.
+- Which reason, line number and locked slot an error gives, and finding a slot by its name.
 - The order of the candidates and of the changes, and that `changes` lists no word twice.
 - The order in which slots pass on their removals, and which dead end is named when parts compete.
 - That a puzzle with added and banned words has the same candidates, and names the same dead end, as
@@ -179,8 +213,9 @@ memory. src/rules.stet and src/slot_rules.stet define most of the terms.
 - That nothing panics. A slot's id is checked on every call that takes one.
 
 The tests also compare random play with a plain model, at dead ends and on grids of several parts
-too, and with every complete fill of small grids. They read generated word lists and grids, number
-every 3×4 and 4×3 grid, read 100,000 lines back through the command, and fill, erase and undo the
-large puzzle above. On that puzzle, 1,000 small edits may add no more than a quarter to the peak
-memory, which checks that the history shares its sets. With 500,000 words of one length, 200 adds
-and bans may not double it. Nothing checks the times, or the memory that loading takes.
+too, and with every complete fill of small grids. Random play with locks is compared with a puzzle
+that has none. The tests read generated word lists and grids, number every 3×4 and 4×3 grid, read
+100,000 lines back through the command, and fill, erase and undo the large puzzle above. On that
+puzzle, 1,000 small edits may add no more than a quarter to the peak memory, which checks that the
+history shares its sets. With 500,000 words of one length, 200 adds and bans may not double it.
+Nothing checks the times, or the memory that loading takes.

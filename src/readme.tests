@@ -1,5 +1,5 @@
 // Keep this the same as the examples in README.md.
-import crossfill { Grid, Letter, Puzzle, WordList, parse_word, spell }
+import crossfill { Grid, Letter, Locked, Puzzle, WordList, parse_word, spell }
 
 test "the README's example" {
   var puzzle = Puzzle.new(Grid.parse("..\n.."), WordList.parse("at\nan\nto\nno\non"))
@@ -24,4 +24,14 @@ test "the README's example of whole words" {
 
   puzzle.add(parse_word("zebras"))
   expect puzzle.has_word(parse_word("zebras")) and puzzle.candidate_count(1) == 3
+}
+
+test "the README's example of a lock" {
+  var puzzle = Puzzle.new(Grid.parse("...\n.##\n.##"), WordList.parse("cat\ncow"))
+  puzzle.place(0, parse_word("cat"))
+  puzzle.lock(0)
+  expect puzzle.clear_all(1) fails Locked { slot: 0, name: "1A" }
+
+  puzzle.unlock(0)
+  expect puzzle.locks().is_empty() and puzzle.undo()
 }

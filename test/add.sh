@@ -8,7 +8,7 @@ cd app
 stet add "$library" puzzles/crossfill
 
 cat > src/main.stet <<'END'
-import puzzles/crossfill { Grid, Letter, Puzzle, SlotId, WordList, parse_word, spell }
+import puzzles/crossfill { Grid, Letter, Locked, Puzzle, SlotId, WordList, parse_word, spell }
 
 // The release has to prove this, and so the library's claims that it depends on.
 fn first_word(puzzle: Puzzle, slot: SlotId) -> Text? {
@@ -32,6 +32,12 @@ fn main() {
   puzzle.ban(parse_word("on;50"))
   for word in puzzle.changes().added { Console.print("added {spell(word)}") }
   for word in puzzle.changes().banned { Console.print("banned {spell(word)}") }
+
+  puzzle.place(0, parse_word("at"))
+  puzzle.lock(0)
+  puzzle.clear_all(2) catch Locked(locked) { Console.print("{locked}") }
+  for slot in puzzle.locks() { puzzle.unlock(slot) }
+  puzzle.clear_all(2)
 }
 END
 
@@ -46,4 +52,5 @@ placed a new word
 added IT
 added OK
 banned ON
+1A is locked
 END
