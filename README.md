@@ -142,30 +142,36 @@ keeps no candidate sets, so undoing it takes that long too. It does keep a copy 
 banned words of that length. 200 such steps add next to no memory, and 3,000 add about 200 MB.
 
 ## What's proved
-These hold for every grid, word list and series of edits, unless a call panics or runs out of
-memory. src/rules.stet and src/slot_rules.stet define most of the terms.
+These hold in the library for every grid, word list and series of edits, unless a call panics or
+runs out of memory. src/rules.stet and src/slot_rules.stet define most of the terms.
+
+The *three rules* are the ways that a word drops out, at the top of this page. An *edit* is an
+`enter`, `erase`, `place`, `clear`, `clear_all`, `add` or `ban`. A *part* of a grid is a group of
+slots that crossings connect. Most grids have just one. Separate parts can *compete* for a word,
+since no answer may appear twice.
 
 **Reading**
 - A word list has the word of each line, and no others. It's refused exactly when an entry has a
   character that can't be kept or left out, a score has a line break inside it, or a line with no
   `;` ends in a comma, a space or a tab and then a number.
-- A grid is accepted exactly when it has a row, its rows are equally long, and each character
-  stands for a square. It then has the squares of its lines. Its slots are exactly its runs of two
-  or more open squares, numbered as in a newspaper.
+- A grid's rows are its lines that aren't blank, less any spaces or tabs at either end. So a space
+  never stands for a square or a block. The grid is accepted exactly when it has a row, its rows are
+  equally long, and they hold only `#`, `.` and letters. It then has just those squares.
+- A grid's slots are exactly its runs of two or more open squares, numbered as in a newspaper.
 - A puzzle starts with just the letters that its grid gives and the words of its list, and no bans
   or locks.
 
 **Candidates**
-- A word that belongs to some valid complete fill is always a candidate, so a dead end is never
-  reported for a grid that can still be filled.
+- If the grid can be completed from the puzzle's words, keeping its letters and repeating no word,
+  then each word of that fill is a candidate in its slot, and no dead end is reported.
 - No candidate is left that one of the three rules would remove, and the ripple always ends.
 - Every candidate is one of the puzzle's words, and a banned word is never offered.
-- For each of the puzzle's words of a slot's length that's missing, one of the three rules still
-  applies, even after an erase, after a ban is lifted or at a dead end.
+- If one of the puzzle's words has a slot's length but isn't a candidate there, one of the three
+  rules still applies to it. That holds after an erase, after a ban is lifted and at a dead end.
 - The candidates are those that working them out from scratch gives, for the present letters and
   the puzzle's list, added words and bans. So the order in which the letters came doesn't matter.
-- The rules would allow no more words, unless a slot that has some were emptied for them. So a part
-  of the grid is emptied only if it can't keep words along with the parts that do.
+- No more words could be kept under the three rules, except by emptying a slot that has some. So a
+  part is emptied only if it can't have candidates while the surviving parts have them too.
 - `candidates` lists each word once, and `first_candidates` is the start of that list.
   `candidate_count` is its size, provided that Stet's `BitSet.count` is right, which is only tested.
 
@@ -174,43 +180,44 @@ memory. src/rules.stet and src/slot_rules.stet define most of the terms.
   whenever there is one.
 - `enter` in an empty square keeps the first dead end, if that slot stays empty, and so does an edit
   that changes nothing.
-- At the start and after any other edit, there's an order for the slots to pass on their removals in
-  which no dead end runs out before the named one. That says nothing if none of them runs out in
-  that ripple, which can happen when separate parts compete for a word.
+- At the start and after any other edit, unless parts compete, the named dead end is one that runs
+  out first for some order in which the ripple could visit the slots. The order that it really uses
+  is only tested, and so is which dead end is named when parts compete.
 
 **Edits**
 - `enter` and `erase` write just their square. `place` writes just its slot, and adds its word and
   no other. `clear` empties just the slot's squares that are in no full crossing slot, and
-  `clear_all` all of them. Neither changes the words.
+  `clear_all` all of them. Of these, only `place` can change the puzzle's words.
 - `add` and `ban` change no letter, and no word but their own. `changes` gives exactly the puzzle's
   words that aren't listed, and the banned words.
-- Each edit is one step of the history. Each undo restores precisely the letters, words, bans,
-  candidates and first dead end from before the latest step, and keeps the rest of the history.
+- Each accepted edit is one step of the history. Each accepted undo restores precisely the letters,
+  words, bans, candidates and first dead end from before the latest step. The earlier steps stay.
 - Locks aside, `enter` and `erase` are refused exactly for a block or a square that's off the grid,
   `place` for a word that's the wrong length or banned, and `add` and `ban` for a word with no
-  letters. A refused edit changes nothing.
+  letters.
+- A refused edit or undo changes nothing, so it adds no word and leaves the history whole.
 
 **Locks**
 - No method of a Puzzle empties or replaces a letter of a locked slot.
-- Those other reasons aside, an edit or an undo is refused exactly when it would. It then changes
-  nothing, so it adds no word and leaves the history whole.
+- A lock refuses an edit or an undo only if that would empty or replace such a letter.
 - `lock` and `unlock` change their own slot's lock and nothing else, and no other method changes a
-  lock. `locks` gives exactly the locked slots, in the grid's order.
-- Locks never affect the candidates, which are always those worked out from scratch without them.
+  lock. `locks` gives exactly the locked slots, in the order that `show` lists them.
+- Locks never affect the candidates.
 
 ## What's only tested
 - What each character means: which are letters, blocks, line breaks or left out, and how case,
-  accents and full-width forms are treated. The claims about reading share those helpers with the
-  code, and the others take each `Letter` as given. The tests try every assigned character.
-- Which reason, line number and locked slot an error gives, and finding a slot by its name.
+  accents and full-width forms are treated. The proofs take all that from the code, so they wouldn't
+  catch a mistake in it. The tests try every assigned character.
+- Turning a word back into text with `spell`, writing a slot's name, and finding a slot by its name.
+- Which reason, line number and locked slot an error gives.
 - The order of the candidates and of the changes, and that `changes` lists no word twice.
-- The order in which slots pass on their removals, and which dead end is named when parts compete.
 - That a puzzle with added and banned words has the same candidates, and names the same dead end, as
   a new one whose list has just its words.
 - That puzzles which share a list don't affect each other. In Stet, a shared value can't change.
-- The command, including opening the files, finding the WORD in a line, and the text that it prints.
+- All of the command: opening the files, reading a line's row, column, slot and WORD, calling the
+  right method, and the text that it prints.
 - That another project can add the library, and prove a claim that relies on it.
-- That nothing panics. A slot's id is checked on every call that takes one.
+- That nothing panics. A slot's id is checked on every call that takes one, and a bad one panics.
 
 The tests also compare random play with a plain model, at dead ends and on grids of several parts
 too, and with every complete fill of small grids. Random play with locks is compared with a puzzle
