@@ -43,3 +43,45 @@ These are deliberate, or README.md or NOTES.md names them, but each could hurt a
    With 350,000 words, it took 5 to 6 s.
 7. **A Turkish list in lower case loses words.** `kır` and `kir` become the one word KIR, and
    `ban kır` takes both.
+
+## 2027-01-06, second review, at f5bad45
+No bug was found. This review looked where the one above didn't, and its seven points are still open.
+
+### What was tried
+- Every way to put A, B or nothing in the squares of six tiny grids, with 12 lists each, partly made
+  by `add` and `ban`: 149,688 states. No word of a complete fill was lost. On the five grids of one
+  part, the candidates and the named dead end matched a model of the order that NOTES.md gives.
+- A search that drove the command with English words, through about 300,000 uses of `place`, `lock`,
+  `unlock` and `undo`. It found the same 8,300 fills of two grids as an independent search.
+- The ticket's "as before, and as quickly": against the build from before locks (1411933), 41,500
+  commands on test/large.py's puzzle gave the same output and peak memory, and times within 3%.
+- Long sessions: 20,000 letters entered and undone, with no growth in memory, and a history of a
+  million steps. Sorted, reversed and repeated lists, and 1,600 parts that are nearly all dead ends.
+- About 33,000 letters and digits, each entered as it's shown, in the other case and decomposed.
+- Other common layouts of lists and grids, files joined together, a terminal, closed or full
+  standard streams, and odd file names and arguments.
+
+### For the owner to decide
+Each of these follows README.md or NOTES.md, but could hurt a user.
+
+8. **Leaving a dead end by `erase`, and not by `undo`, keeps about 2 MB each time.** On
+   test/large.py's puzzle, which loads in 125 MB, enter Q at 1 1 and 1 2, and then repeat
+   `enter 1 3 q` and `erase 1 3`. 200 rounds peaked at 490 MB and 1,000 at 2.2 GB. With `undo` in
+   place of `erase`, it stayed at 125 MB. README.md says that a step keeps the sets that changed, but
+   its figure for 1,000 small edits, a quarter more memory, comes from edits that meet no dead end.
+   A program that tries letters and erases them would run out. Should such steps be made smaller?
+9. **A command drops all that follows a `;` without warning, even another command.**
+   `place 1A emu; lock 1A` places EMU and locks nothing, so a later `clear 1A all` takes the entry.
+   `ban cat; ban dog` leaves DOG on offer. The exit code is 0. Should a WORD's score have to be
+   empty or a number?
+10. **In a list, that rule can hide words.** `cat;dog;emu` gives only CAT, and `50;cat` gives only
+    the word 50. Joining two scored lists, when the first has no final line break, makes a line like
+    `dog;25emu;30`, and EMU is lost. Any `;` also turns off the check for scores, so `cat,50;pet`
+    gives CAT50. Should a list be refused if what follows a line's first `;` has a letter, up to any
+    second `;`?
+11. **Two grids in one file load as one tall grid,** if they're equally wide, since the blank line
+    between them is skipped. Their down slots are joined. A size line is a row too, if it fits, as
+    `3x3` does above a 3×3 grid. Should a blank line between rows be refused?
+12. **A few characters take a square that a user wouldn't expect.** `Qurʾan`, with U+02BE, is the
+    six-letter QURʾAN, though `'`, `’` and `ʼ` are left out. The Greek `καΐκι` becomes ΚΑΐΚΙ, and no
+    capital matches its ΐ: Ϊ makes a dead end, and Ϊ with an accent is refused.
