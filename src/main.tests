@@ -658,20 +658,61 @@ test "the first locked slot is named, whichever was locked first" with scenarios
   check_session("...\n.##\n.##\n", "cat cow cub dog den dry", commands, output, mistakes)
 }
 
-test "undo can't take a locked letter, and goes on once the slot is unlocked" with scenarios {
-  commands = "place 1A cub/lock 1D/undo/changes/show 1A/unlock 1D/undo/changes/undo/"
+test "undo takes back a letter of a locked slot, and the lock stays on" with scenarios {
+  commands = "lock 1A/enter 1 1 q/undo/locks/place 1D dog/undo/show 1A/"
+  output = """
+    12 candidates in 2 slots
+    locked 1A
+    dead end at 1A: no candidates in 2 slots
+    12 candidates in 2 slots
+    locked 1A
+    3 candidates in 2 slots
+    12 candidates in 2 slots
+    CAT
+    COW
+    CUB
+    DEN
+    DOG
+    DRY
+
+    """
+  check_session("...\n.##\n.##\n", "cat cow cub dog den dry", commands, output)
+}
+
+test "a lock guards the letters that undo puts back" with scenarios {
+  commands = "place 1A cat/place 1A cod/lock 1A/undo/changes/erase 1 2/show 1A/undo/locks/"
+  output = """
+    12 candidates in 2 slots
+    3 candidates in 2 slots
+    added COD
+    4 candidates in 2 slots
+    locked 1A
+    3 candidates in 2 slots
+    (no changes)
+    CAT
+    12 candidates in 2 slots
+    locked 1A
+
+    """
+  mistakes: List<Str> = ["line 6: 1A is locked"]
+  check_session("...\n.##\n.##\n", "cat cow cub dog den dry", commands, output, mistakes)
+}
+
+test "undo takes back a word that crosses a locked slot, and unlocking isn't a step"
+    with scenarios {
+  commands = "place 1A cub/lock 1D/undo/changes/show 1A/unlock 1D/undo/"
   output = """
     4 candidates in 2 slots
     added CUB
     3 candidates in 2 slots
     locked 1D
-    added CUB
-    CUB
-    (no locks)
     4 candidates in 2 slots
     (no changes)
+    CAT
+    COW
+    (no locks)
 
     """
-  mistakes: List<Str> = ["line 3: 1D is locked", "line 9: there's nothing to undo"]
+  mistakes: List<Str> = ["line 7: there's nothing to undo"]
   check_session("...\n.##\n.##\n", "cat cow", commands, output, mistakes)
 }

@@ -208,12 +208,13 @@ test "a word that couldn't be placed anyway isn't refused for a lock" {
   expect puzzle.place(0, word_of("emu")) fails WordRefusal.wrong_length
 }
 
-test "undo can fill a locked slot's empty square, but can't replace its letter" {
+test "undo can fill a locked slot's empty square, and can replace its letter" {
   var puzzle = small_puzzle("AT\n..")
   puzzle.enter(0, 1, letter_of('m'))
   puzzle.erase(0, 1)
   puzzle.lock(0)
-  expect puzzle.undo()
-  expect puzzle.undo() fails Locked { slot: 0, .. }
-  expect puzzle.letters() == small_puzzle("AM\n..").letters() and puzzle.locks() == [0]
+  expect puzzle.undo() and puzzle.letters() == small_puzzle("AM\n..").letters()
+  expect puzzle.undo() and puzzle.letters() == small_puzzle("AT\n..").letters()
+  expect puzzle.locks() == [0]
+  expect puzzle.erase(0, 1) fails Locked { slot: 0, .. }
 }
