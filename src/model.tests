@@ -500,7 +500,7 @@ fn play_with_locks(world: World, seed: Int) -> List<Step> {
       twin.letters()[at] is not none and twin.letters()[at] != next.letters()[at]
     }))
 
-    if losers.min() is some(first) {
+    if step is not :undo and losers.min() is some(first) {
       var named: Size? = none
       take_step(edit puzzle, step) catch Locked(refusal) { named = refusal.slot }
       expect named == first
@@ -514,22 +514,22 @@ fn play_with_locks(world: World, seed: Int) -> List<Step> {
     expect puzzle.locks() == locked.keys().sorted()
   }
 
-  // No step was lost or gained.
-  for slot in locked { puzzle.unlock(slot) }
+  // No step was lost or gained, and no lock is in the way of one.
+  for slot in 0..slots.size { puzzle.lock(slot) }
   while twin.undo() {
     expect puzzle.undo()
     expect_alike(puzzle, twin)
   }
 
-  expect not puzzle.undo()
+  expect not puzzle.undo() and puzzle.locks().size == slots.size
   refused
 }
 
-test "locks refuse just the steps that would take a letter, and change nothing else" (seed: Int) {
+test "locks refuse just the edits that would take a letter, and change nothing else" (seed: Int) {
   _ = play_with_locks(each(tiny, strip, islands), seed)
 }
 
-test "random play meets a lock with each kind of step that can take a letter" {
+test "random play meets a lock with each kind of edit that can take a letter" {
   var refused = List<Step>()
   for seed in 0..30 { refused.append(play_with_locks(tiny, seed)) }
   expect refused.any(step => step is :write(_, _, some(_)))
@@ -537,5 +537,4 @@ test "random play meets a lock with each kind of step that can take a letter" {
   expect refused.any(step => step is :move(:place(_, _)))
   expect refused.any(step => step is :move(:clear(_)))
   expect refused.any(step => step is :move(:clear_all(_)))
-  expect refused.any(step => step is :undo)
 }

@@ -470,9 +470,7 @@ pub fn Puzzle.ban(edit self, word: Word) fails WordRefusal {
 // Takes back the latest edit that wasn't refused. Returns false if there's none. If a lock refuses
 // it, the step stays in the history.
 pub fn Puzzle.undo(edit self) -> Bool fails Locked {
-  claim fails
-    == ((old @earlier).last() is some(last) and not (old self).keeps_locked_letters(last.letters))
-  claim if succeeds { result == not (old @earlier).is_empty() }
+  claim succeeds and result == not (old @earlier).is_empty()
   claim if succeeds and result {
     latest = (old self).history()[@earlier.size]
     identical(@history() + [latest], (old self).history()) and @now.is_same_as(latest)
