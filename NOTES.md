@@ -1,9 +1,7 @@
 # Notes
 
 ## Open questions about the spec
-- May `undo` take a letter from a locked slot, as after `place 1A cat` and `lock 1A`? It's taken to
-  be a mistake, like any other command that would, since there's no redo to bring the letter back.
-  The step stays in the history, so after `unlock 1A`, undo goes back as far and as exactly as ever.
+None.
 
 ## Rules that must always hold
 A puzzle's words are the listed ones, plus those added, less those banned. Fills and candidates are
@@ -17,8 +15,8 @@ made of those.
    can't keep words along with the parts that do.
 4. A slot is reported as a dead end exactly when it has no candidates.
 5. One undo takes back one whole command. It restores precisely the previous letters, words, bans
-   and candidates, however many steps back it goes, even from a dead end. A lock can hold an undo up
-   until it's lifted, but never makes it skip a step or restore part of one.
+   and candidates, however many steps back it goes, even from a dead end, and whatever is
+   locked.
 6. A command that's refused changes none of those, nor the locks or the history. So a `place` that's
    refused for a lock adds no word.
 7. A line without `;` that ends in a comma or space and a number never becomes a word, whether it's
@@ -36,8 +34,8 @@ made of those.
     and the puzzle's words. So a banned word is never offered, and lifting its ban brings back all
     that the ban ruled out.
 13. Adding or banning in one puzzle never affects another that shares its list.
-14. No command empties or replaces a letter of a locked slot, whether by its square, its slot, a
-    crossing slot or undo.
+14. No command but `undo` empties or replaces a letter of a locked slot, whether by its square, its
+    slot or a crossing slot.
 15. Locks never affect which words are candidates, or which dead end is named.
 
 ## Other rules

@@ -52,10 +52,10 @@ come from those. The list itself never changes, and no file is written.
 - `add` and `ban` take a word of any length, listed or not. Banning a word that's in the grid makes
   a dead end.
 
-A locked slot keeps its letters. A command that would empty or replace one is a mistake, and is
+A locked slot keeps its letters. An edit that would empty or replace one is a mistake, and is
 skipped whole. Its message, such as `1A is locked`, names the first locked slot that would lose a
 letter, in the order that `show` lists them.
-- That goes for `undo` too. The step stays in the history, so unlock the slot to go further back.
+- A lock never refuses `undo`. The lock stays on, and guards whichever letters the slot then has.
 - Writing the same letter again is fine, and so is filling or erasing an empty square. Words can
   still be added and banned, even a locked slot's own.
 - `lock` and `unlock` print what `locks` does, and are accepted when they change nothing, and at a
@@ -87,9 +87,9 @@ Add it to a project with `stet add DIR scope/crossfill`, and there write `import
 crossfill.stet lists what callers get, and src/puzzle.stet is the place to start reading. The library
 does no input or output, and its rows and columns count from 0. A Puzzle has a method for each
 command that edits it, with `clear_all` for `clear SLOT all`, and `parse_word` reads a WORD.
-`enter`, `erase`, `place`, `clear`, `clear_all` and `undo` fail with `Locked` if a lock refuses
-them. That's a type of its own, beside `Refusal` and `WordRefusal`, so a `catch` has to tell them
-apart before it reads a field. `locks` gives the locked slots' ids.
+`enter`, `erase`, `place`, `clear` and `clear_all` fail with `Locked` if a lock refuses them.
+That's a type of its own, beside `Refusal` and `WordRefusal`, so a `catch` has to tell them apart
+before it reads a field. `undo` never fails. `locks` gives the locked slots' ids.
 
 ```stet
 import crossfill { Grid, Letter, Locked, Puzzle, WordList, parse_word, spell }
@@ -190,16 +190,17 @@ since no answer may appear twice.
   `clear_all` all of them. Of these, only `place` can change the puzzle's words.
 - `add` and `ban` change no letter, and no word but their own. `changes` gives exactly the puzzle's
   words that aren't listed, and the banned words.
-- Each accepted edit is one step of the history. Each accepted undo restores precisely the letters,
-  words, bans, candidates and first dead end from before the latest step. The earlier steps stay.
+- Each accepted edit is one step of the history. Whenever there's a step, and whatever is locked,
+  undo restores precisely the letters, words, bans, candidates and first dead end from before the
+  latest one. The earlier steps stay.
 - Locks aside, `enter` and `erase` are refused exactly for a block or a square that's off the grid,
   `place` for a word that's the wrong length or banned, and `add` and `ban` for a word with no
   letters.
-- A refused edit or undo changes nothing, so it adds no word and leaves the history whole.
+- A refused edit changes nothing, so it adds no word and leaves the history whole.
 
 **Locks**
-- No method of a Puzzle empties or replaces a letter of a locked slot.
-- A lock refuses an edit or an undo only if that would empty or replace such a letter.
+- No method of a Puzzle but `undo` empties or replaces a letter of a locked slot.
+- A lock refuses an edit only if that would empty or replace such a letter.
 - `lock` and `unlock` change their own slot's lock and nothing else, and no other method changes a
   lock. `locks` gives exactly the locked slots, in the order that `show` lists them.
 - Locks never affect the candidates.

@@ -27,8 +27,8 @@ pub type Puzzle { now: State, earlier: List<Saved>, locked: BitSet }
   claim @now.is_right()
   claim every saved in @earlier { saved.is_right() }
 
-  // Nothing that a caller does takes a letter from a locked slot, or lifts its lock unasked.
-  claim every pub method { (old self).keeps_locked_letters(@now.letters) }
+  // Only undo can take a letter from a locked slot, and nothing lifts a lock unasked.
+  claim every pub method except [undo] { (old self).keeps_locked_letters(@now.letters) }
   claim every pub method except [lock, unlock] { identical(@locked, old @locked) }
 
 spec fn State.is_right(self) -> Bool {
@@ -467,18 +467,17 @@ pub fn Puzzle.ban(edit self, word: Word) fails WordRefusal {
   @rewrite(@now.letters, if @is_banned(word) { none } else { @now.board.words.after_banning(word) })
 }
 
-// Takes back the latest edit that wasn't refused. Returns false if there's none. If a lock refuses
-// it, the step stays in the history.
-pub fn Puzzle.undo(edit self) -> Bool fails Locked {
-  claim succeeds and result == not (old @earlier).is_empty()
-  claim if succeeds and result {
+// Takes back the latest edit that wasn't refused. Returns false if there's none. A lock doesn't
+// stop it, and goes on to guard whichever letters its slot then has.
+pub fn Puzzle.undo(edit self) -> Bool {
+  claim result == not (old @earlier).is_empty()
+  claim if result {
     latest = (old self).history()[@earlier.size]
     identical(@history() + [latest], (old self).history()) and @now.is_same_as(latest)
   } else {
     identical(self, old self)
   }
 
-  if @earlier.last() is some(last) { @check_locks(last.letters) }
   saved = @earlier.pop() else return false
   candidates = saved.candidates else @now.candidates.again(
     saved.board.value,

@@ -33,7 +33,7 @@ const help = """
   add WORD                 make it one of the puzzle's words, and lift any ban on it
   ban WORD                 take a word out of the puzzle's words
   undo                     take back the last of the commands above
-  lock SLOT                refuse any command, even undo, that would take a letter from a slot
+  lock SLOT                refuse any command but undo that would take a letter from a slot
   unlock SLOT              let a slot's letters change again
   locks                    list the locked slots
   show                     show the grid, and each slot's first few candidates
