@@ -716,3 +716,44 @@ test "undo takes back a word that crosses a locked slot, and unlocking isn't a s
   mistakes: List<Str> = ["line 7: there's nothing to undo"]
   check_session("...\n.##\n.##\n", "cat cow", commands, output, mistakes)
 }
+
+const score_advice = "so put each word or command on its own line"
+
+test "a command after a semicolon is a mistake, and the whole line is skipped" with scenarios {
+  commands =
+    "place 1A emu; lock 1A/ban cat; ban dog/changes/locks/ban cat;50;too common/show 1A/" + "undo/"
+  output = """
+    8 candidates in 2 slots
+    (no changes)
+    (no locks)
+    6 candidates in 2 slots
+    DOG
+    EMU
+    YAK
+    8 candidates in 2 slots
+
+    """
+  mistakes: List<Str> = [
+    "line 1: the score after a ';' can't have the letter 'l', {score_advice}",
+    "line 2: the score after a ';' can't have the letter 'b', {score_advice}",
+  ]
+  check_session("...#...\n", "cat dog emu yak", commands, output, mistakes)
+}
+
+test "a word in a list's score stops the command" with scenarios {
+  (words, line, char) = each(("cat;50\ndog;25emu;30\nyak;40\n", 2, 'e'), ("cat;dog;emu", 1, 'd'))
+  reason = "the score after a ';' can't have the letter '{char}', {score_advice}"
+  with_tool(() => {
+    expect run_on("...\n", words, "show 1A\n") == refusal("in the word list, line {line}: {reason}")
+  })
+}
+
+test "a score may have signs or be empty, and anything may follow a second semicolon"
+    with scenarios {
+  grid = "\n  ...#.......  \n  ###########\n \n\n"
+  words = "cat;50;a pet\ndog;1,5\nemu;\nyak; -2.5 \nCatch 22;;a novel\n"
+  with_tool(() => {
+    expect run_on(grid, words, "show 1A\nshow 2A\n")
+      == CommandResult { stdout: "5 candidates in 2 slots\nCAT\nDOG\nEMU\nYAK\nCATCH22\n" }
+  })
+}
