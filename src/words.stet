@@ -1,5 +1,6 @@
 // The user's word list, indexed by length, and by the letter at each position.
 import bitset { BitSet }
+import unicode
 import ./letters { Letter, Word, characters, is_apostrophe }
 
 // All the words of one length, in order. A word's id is its position here, so a set of words is a
@@ -183,6 +184,13 @@ spec fn entry_of(line: Str) -> [Char] {
   []
 }
 
+// The characters that follow a line's first semicolon, up to any second one.
+spec fn score_of(line: Str) -> [Char] {
+  rest = line.cut(';').1 else return []
+  if characters(rest.cut(';').0) returns chars { return chars }
+  []
+}
+
 spec fn letters_of(entry: [Char]) -> [Letter] { entry.filter_map(char => Letter.of(char)) }
 
 spec fn is_listed(lines: [Str], word: [Letter]) -> Bool {
@@ -191,8 +199,9 @@ spec fn is_listed(lines: [Str], word: [Letter]) -> Bool {
 
 spec fn is_readable(line: Str) -> Bool {
   (every char in entry_of(line) { Letter.of(char) is not none or is_left_out(char) })
-    and not (line.cut(';').1 is some(score)
-      and any char in score.trim_end().char_list() { is_line_break(char) })
+    and (every char in score_of(line) { Letter.of(char) is none or unicode.is_digit(char) })
+    and not (line.cut(';').1 is some(rest)
+      and any char in rest.trim_end().char_list() { is_line_break(char) })
     and (line.has(';') or not ends_in_number(entry_of(line)))
 }
 

@@ -133,6 +133,25 @@ test "a sign is refused with its line's number" (
     and problem == BadWord { line: start.count("\n") + 1, char: '&' }
 }
 
+fn without_digits(text: Str) -> Text { text.replace("0", "").replace("9", "") }
+
+test "a line is refused exactly when it would lose a letter before its second semicolon" (
+  before: List<Entry>,
+  entry: Entry,
+  score: Entry,
+  note: Entry,
+) {
+  start = mended(file_of(before))
+  line = "{entry.phrase()};{score.phrase()}" + each("", ";{note.phrase()}")
+  if without_digits(entry.answer() + score.answer()) == without_digits(entry.answer()) {
+    expect spell(parse_word(line)) == entry.answer()
+    _ = WordList.parse(start + line)
+  } else {
+    expect parse_word(line) fails _
+    expect WordList.parse(start + line) fails problem and problem.line == start.count("\n") + 1
+  }
+}
+
 fn asks_for_semicolon(problem: BadWord, line: Int) -> Bool {
   problem.line == line and problem.text().starts_with("line {line}: a score goes after a ';'")
 }
@@ -207,5 +226,19 @@ test "each other character takes one square, is left out or is refused" {
         expect Letter.of(char) is none
       }
     }
+  }
+}
+
+test "each character is refused in a score exactly when it has a letter other than a digit" {
+  for code in 0x20..0x110000 {
+    char = Char.of(u32(code)) else continue
+    if unicode.category(char) is :unassigned | :private_use or is_line_break(char) { continue }
+    has_letter = unicode.nfc("{char}").chars.any(part => {
+      meaning_of(part) is :square(shown) and not unicode.is_digit(shown)
+    })
+
+    var is_refused = false
+    _ = parse_word("cat;5{char}0") catch _ { is_refused = true }
+    expect (char, is_refused) == (char, has_letter)
   }
 }
