@@ -37,6 +37,8 @@ made of those.
 14. No command but `undo` empties or replaces a letter of a locked slot, whether by its square, its
     slot or a crossing slot.
 15. Locks never affect which words are candidates, or which dead end is named.
+16. No letter other than a digit is dropped from a list's line or a command's WORD, unless it comes
+    after a second `;`.
 
 ## Other rules
 - A slot is a run of two or more open squares. A square in no slot can hold a letter, to no effect.
@@ -49,7 +51,9 @@ made of those.
   and punctuation are signs.
 - A line that ends in a number which may be a score is refused for that, even if it has a sign too.
 - A line ends in LF or CR LF. A word list with another kind of line break inside a line, such as a
-  lone CR, is refused, even if the break is in a score, where it would hide the words after it.
+  lone CR, is refused, even if the break comes after a `;` or two, where it would hide the words
+  after it.
+- A score may have any sign, and the digits of any script.
 - Entries that come to the same letters are one word. Blank lines are skipped in both files.
 - Letters that are given in the grid can be erased or written over, but not undone.
 - Every accepted `enter`, `erase`, `place`, `clear`, `add` or `ban` is one step for undo, even if it

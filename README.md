@@ -40,11 +40,14 @@ input, and `help` lists them. Rows and columns count from 1.
 
 - **A grid** has a line for each row, with `#` for a block, `.` for an empty square, or a letter.
 - **A word list** has a word or a phrase on each line. A `;` and a score may follow, and are ignored.
+  But a score with a letter other than a digit refuses the list, so `cat;dog` can't lose DOG. What
+  follows a second `;` is ignored, letters and all, as in `cat;50;a pet`.
 
 A puzzle has its own words: the listed ones, plus those added, less those banned. Its candidates
 come from those. The list itself never changes, and no file is written.
 - WORD is the rest of the line, and is read as a line of a word list is. So `place 1A isn't it`
-  writes ISNTIT, and `add Catch 22;` needs its `;`. It has to have a letter.
+  writes ISNTIT, and `add Catch 22;` needs its `;`. It has to have a letter. A `;` doesn't start
+  another command, so `ban cat; ban dog` is a mistake, and bans neither.
 - `place` prints `added WORD` if the word is new. It adds no other word, even if it completes a
   crossing slot. It refuses a word that's the wrong length or banned, but not one that leads to a
   dead end or is in another slot already.
@@ -152,8 +155,9 @@ since no answer may appear twice.
 
 **Reading**
 - A word list has the word of each line, and no others. It's refused exactly when an entry has a
-  character that can't be kept or left out, a score has a line break inside it, or a line with no
-  `;` ends in a comma, a space or a tab and then a number.
+  character that can't be kept or left out, a score has a letter other than a digit, what follows a
+  `;` has a line break inside it, or a line with no `;` ends in a comma, a space or a tab and then a
+  number. A score is what follows a line's first `;`, up to any second one.
 - A grid's rows are its lines that aren't blank, less any spaces or tabs at either end. So a space
   never stands for a square or a block. The grid is accepted exactly when it has a row, its rows are
   equally long, and they hold only `#`, `.` and letters. It then has just those squares.
@@ -206,9 +210,9 @@ since no answer may appear twice.
 - Locks never affect the candidates.
 
 ## What's only tested
-- What each character means: which are letters, blocks, line breaks or left out, and how case,
-  accents and full-width forms are treated. The proofs take all that from the code, so they wouldn't
-  catch a mistake in it. The tests try every assigned character.
+- What each character means: which are letters, digits, blocks, line breaks or left out, and how
+  case, accents and full-width forms are treated. The proofs take all that from the code, so they
+  wouldn't catch a mistake in it. The tests try every assigned character.
 - Turning a word back into text with `spell`, writing a slot's name, and finding a slot by its name.
 - Which reason, line number and locked slot an error gives.
 - The order of the candidates and of the changes, and that `changes` lists no word twice.

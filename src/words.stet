@@ -138,6 +138,7 @@ internal fn WordList.shelf(self, length: Size) -> Frozen<Shelf> {
 }
 
 // If `may_start_score`, then `char` is the comma, space or tab before a number that ends the line.
+// If `char` is a letter, then it's in the line's score.
 pub data BadWord { line: Int, char: Char, may_start_score: Bool = false }
 
 pub BadWord is Shown {
@@ -151,12 +152,18 @@ pub fn BadWord.reason(self) -> Text {
   }
 
   if is_line_break(@char) { return "lines have to end in LF or CR LF" }
+  if Letter.of(@char) is not none {
+    return "the score after a ';' can't have the letter '{@char}', "
+      + "so put each word or command on its own line"
+  }
+
   "'{@char}' can't be part of a word"
 }
 
 // Reads a word or a phrase from each line, as it would be written in a grid: in upper case, and
 // with no spaces or joining punctuation. Many lists give a score after a semicolon, which is
-// ignored. A line with no semicolon is refused if it ends in a number that may be a score.
+// ignored unless it has a letter other than a digit. That's refused, and so is a line with no
+// semicolon that ends in a number which may be a score. Anything may follow a second semicolon.
 pub fn WordList.parse(text: Str) -> WordList fails BadWord {
   // Every line's word is in the list, and no other word is.
   claim if succeeds {
@@ -219,11 +226,11 @@ pub fn read_word(line: Str, line_number: Int) -> Word {
   claim succeeds == is_readable(line)
   claim if succeeds { result == letters_of(entry_of(line)) }
 
-  (entry, score) = line.cut(';')
+  (entry, rest) = line.cut(';')
   chars = characters(entry.trim())
 
   // Nothing can tell the score of "cat 50" from the end of "Catch 22".
-  if score is none and gap_before_last_number(chars) is some(char) {
+  if rest is none and gap_before_last_number(chars) is some(char) {
     fail BadWord { line: line_number, char, may_start_score: true }
   }
 
@@ -243,8 +250,16 @@ pub fn read_word(line: Str, line_number: Int) -> Word {
   }
 
   // If a list's lines end in some other way than LF, all of its later words would pass for a score.
-  for char in (score else "").trim_end().chars {
+  for char in (rest else "").trim_end().chars {
     if is_line_break(char) { fail BadWord { line: line_number, char } }
+  }
+
+  // So would the second word of "cat;dog", or the second command of "ban cat; ban dog".
+  score = (rest else "").cut(';').0
+  for char in characters(score) {
+    if Letter.of(char) is not none and not unicode.is_digit(char) {
+      fail BadWord { line: line_number, char }
+    }
   }
 
   word

@@ -187,7 +187,8 @@ test "each ASCII character is kept, left out or refused" {
   } else if " -'.,!?".bytes.has(byte) {
     expect listed(text, 4) == ["XXYY"]
   } else if byte == ';' {
-    expect listed(text, 2) == ["XX"]
+    expect WordList.parse(text) fails problem and problem == BadWord { line: 1, char: 'y' }
+    expect listed("xx;;yy", 2) == ["XX"]
   } else if byte == '\n' {
     expect listed(text, 2) == ["XX", "YY"]
   } else {
