@@ -757,3 +757,14 @@ test "a score may have signs or be empty, and anything may follow a second semic
       == CommandResult { stdout: "5 candidates in 2 slots\nCAT\nDOG\nEMU\nYAK\nCATCH22\n" }
   })
 }
+
+test "a grid whose rows would be shifted or joined stops the command" with scenarios {
+  (grid, message) = each(
+    ("...  \n ... \n  ...\n", "line 2: this row isn't indented exactly as the first is"),
+    ("...\n.#.\n...\n\n...\n.#.\n...\n", "line 5: there's a blank line above this row"),
+  )
+  with_tool(() => {
+    expect run_on(grid, "cat\ncow\ncub\ndog\nden\ndry\n", "show\n")
+      == refusal("in the grid, {message}")
+  })
+}
