@@ -76,7 +76,7 @@ pub fn Grid.parse(text: Str) -> Grid fails GridError {
     are_rows(text.lines(), result.width, result.height, result.squares)
   }
 
-  claim succeeds == is_rectangle(text.lines())
+  claim succeeds == (is_rectangle(text.lines()) and is_as_drawn(text.lines()))
 
   var squares = List<Square>(), width: Size = 0, height: Size = 0
   lines = text.lines()
@@ -139,6 +139,20 @@ spec fn is_rectangle(lines: [Str]) -> Bool {
     })
     and every line in lines { is_row(line) }
 }
+
+// Leaving out the blank lines and the margins joins no rows, and shifts none against another.
+spec fn is_as_drawn(lines: [Str]) -> Bool {
+  every top in 0..lines.size {
+    every bottom in top..lines.size {
+      if row_of(lines[top]).size > 0 and row_of(lines[bottom]).size > 0 {
+        indent_of(lines[top]) == indent_of(lines[bottom])
+          and every between in top..bottom { row_of(lines[between]).size > 0 }
+      }
+    }
+  }
+}
+
+spec fn indent_of(line: Str) -> [u8] { line.bytes[..line.size - line.trim_start().size] }
 
 spec fn is_row(line: Str) -> Bool {
   every char in row_of(line) { square_of(char) is not none }

@@ -108,3 +108,34 @@ test "a grid has the squares that were typed" (first: Cell, rest: List<Cell>) {
   expect grid.width == width and grid.height == rows.size
   expect grid.squares.map(char_of) == kept.map(cell => cell.meant)
 }
+
+// A line of a grid's file, and the indent of its row if it has one.
+table Line | typed: Str | indent: Str? {
+  empty    | ""         | none
+  spaces   | "   "      | none
+  flush    | "..."      | ""
+  trailing | "... \t"   | ""
+  space    | " ..."     | " "
+  centered | " ... "    | " "
+  deeper   | "  ..."    | "  "
+  tab      | "\t..."    | "\t"
+}
+
+test "a grid is refused at the first row that would be shifted, or joined across a blank line" {
+  ending = each("\n", "\r\n")
+  var files: List<List<Line>> = [[]]
+  for _ in 0..5 {
+    files = files.flat_map(lines => Line.all.map(line => lines + [line]))
+    for lines in files {
+      top = lines.find_where(line => line.indent is not none) else continue
+      text = lines.map(line => line.typed).join(ending)
+      rows = List.filled_by(lines.size, at => at).filter(at => lines[at].indent is not none)
+      strays = rows[1..].filter(at => lines[at].indent != lines[top].indent or not rows.has(at - 1))
+      if strays.first() is some(at) {
+        expect Grid.parse(text) fails problem and problem.text().starts_with("line {at + 1}: ")
+      } else {
+        expect Grid.parse(text).width == 3 and Grid.parse(text).height == rows.size
+      }
+    }
+  }
+}
