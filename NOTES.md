@@ -39,6 +39,7 @@ made of those.
 15. Locks never affect which words are candidates, or which dead end is named.
 16. No letter other than a digit is dropped from a list's line or a command's WORD, unless it comes
     after a second `;`.
+17. A grid's rows are never shifted or joined without warning.
 
 ## Other rules
 - A slot is a run of two or more open squares. A square in no slot can hold a letter, to no effect.
@@ -54,7 +55,8 @@ made of those.
   lone CR, is refused, even if the break comes after a `;` or two, where it would hide the words
   after it.
 - A score may have any sign, and the digits of any script.
-- Entries that come to the same letters are one word. Blank lines are skipped in both files.
+- Entries that come to the same letters are one word. A list's blank lines are skipped.
+- In a grid, a line of only spaces or tabs is blank, and a tab isn't the same indent as any spaces.
 - Letters that are given in the grid can be erased or written over, but not undone.
 - Every accepted `enter`, `erase`, `place`, `clear`, `add` or `ban` is one step for undo, even if it
   changed nothing. There's no limit on the history, and no redo.

@@ -39,6 +39,9 @@ input, and `help` lists them. Rows and columns count from 1.
 | `quit` | Stops. Nothing is saved |
 
 - **A grid** has a line for each row, with `#` for a block, `.` for an empty square, or a letter.
+  It's refused at the first row that isn't indented exactly as the first row is, or that has a blank
+  line between it and the row above. An even indent, spaces after a row, and blank lines before or
+  after the whole grid are ignored.
 - **A word list** has a word or a phrase on each line. A `;` and a score may follow, and are ignored.
   But a score with a letter other than a digit refuses the list, so `cat;dog` can't lose DOG. What
   follows a second `;` is ignored, letters and all, as in `cat;50;a pet`.
@@ -160,7 +163,8 @@ since no answer may appear twice.
   number. A score is what follows a line's first `;`, up to any second one.
 - A grid's rows are its lines that aren't blank, less any spaces or tabs at either end. So a space
   never stands for a square or a block. The grid is accepted exactly when it has a row, its rows are
-  equally long, and they hold only `#`, `.` and letters. It then has just those squares.
+  equally long and indented alike, no blank line is between two of them, and they hold only `#`, `.`
+  and letters. It then has just those squares.
 - A grid's slots are exactly its runs of two or more open squares, numbered as in a newspaper.
 - A puzzle starts with just the letters that its grid gives and the words of its list, and no bans
   or locks.

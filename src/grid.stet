@@ -56,7 +56,12 @@ pub spec fn is_placed(places: [List<Place>], slots: [Slot], slot: Int, count: In
   }
 }
 
-pub type GridError = empty | uneven(line: Int) | bad_square(line: Int, char: Char)
+pub type GridError =
+  | empty
+  | uneven(line: Int)
+  | bad_square(line: Int, char: Char)
+  | detached(line: Int)
+  | shifted(line: Int)
 
 pub GridError is Shown {
   fn text(self) -> Text {
@@ -64,12 +69,14 @@ pub GridError is Shown {
       :empty => "the grid has no squares"
       :uneven(line) => "line {line}: this row isn't as long as the first"
       :bad_square(line, char) => "line {line}: '{char}' isn't '#', '.' or a letter"
+      :detached(line) => "line {line}: there's a blank line above this row"
+      :shifted(line) => "line {line}: this row isn't indented exactly as the first is"
     }
   }
 }
 
 // Reads a row from each line that isn't blank: # is a block, . is an empty square, and a letter is
-// one that's already entered.
+// one that's already entered. The rows have to be indented alike, with no blank line between them.
 pub fn Grid.parse(text: Str) -> Grid fails GridError {
   // Each row's characters are its squares, and no row is lost.
   claim if succeeds {
@@ -79,6 +86,7 @@ pub fn Grid.parse(text: Str) -> Grid fails GridError {
   claim succeeds == (is_rectangle(text.lines()) and is_as_drawn(text.lines()))
 
   var squares = List<Square>(), width: Size = 0, height: Size = 0
+  var top: Size = 0  // the index of the first row's line
   lines = text.lines()
   for index, line in lines {
     invariant squares.size == width * height and are_rows(lines[..index], width, height, squares)
@@ -89,9 +97,17 @@ pub fn Grid.parse(text: Str) -> Grid fails GridError {
       width > 0 and any earlier in lines[..index] { row_of(earlier).size == width }
     }
 
+    invariant top + height <= index
+      and every at in 0..index { (row_of(lines[at]).size > 0) == (top <= at < top + height) }
+
+    invariant every at in top..top + height { indent_of(lines[at]) == indent_of(lines[top]) }
+
     row = characters(line.trim())
     if row.is_empty() { continue }
+    if height == 0 { top = index }
     if height > 0 and row.size != width { fail GridError.uneven(index + 1) }
+    if index != top + height { fail GridError.detached(index + 1) }
+    if left_margin(line) != left_margin(lines[top]) { fail GridError.shifted(index + 1) }
     spec above = squares
     for at, char in row {
       invariant squares.map(square => some(square))
@@ -107,6 +123,8 @@ pub fn Grid.parse(text: Str) -> Grid fails GridError {
   if height == 0 { fail GridError.empty }
   Grid.of(width, height, squares)
 }
+
+fn left_margin(line: Str) -> [u8] { line.bytes[..line.size - line.trim_start().size] }
 
 // This is apart from `parse` so that a project which adds the library can prove Grid's claims.
 fn Grid.of(width: Size, height: Size, take squares: List<Square>) -> Grid {

@@ -16,7 +16,7 @@ test "a square knows the slots that pass through it" {
   expect grid.places[2] == []
 }
 
-test "letters are read in either case, and blank lines and margins are skipped" {
+test "letters are read in either case, and an even indent and outer blank lines are skipped" {
   grid = Grid.parse("\n  a.\r\n  #É \r\n\n")
   expect grid.width == 2 and grid.height == 2
   expect grid.squares == Grid.parse("A.\n#e\u{301}").squares
@@ -104,7 +104,8 @@ test "a grid has the squares that were typed" (first: Cell, rest: List<Cell>) {
   width = min(each(1, 2, 5), cells.size)
   kept = cells.first_items(cells.size - cells.size % width)
   rows = kept.chunks(width).map(row => row.map(cell => cell.typed).join(""))
-  grid = Grid.parse(rows.join(each("\n", " \r\n\r\n\t")))
+  (margin, between) = each(("", "\n"), (" \r\n\r\n\t", " \r\n\t"))
+  grid = Grid.parse(margin + rows.join(between) + margin)
   expect grid.width == width and grid.height == rows.size
   expect grid.squares.map(char_of) == kept.map(cell => cell.meant)
 }
