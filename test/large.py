@@ -5,62 +5,24 @@ The word list is random, apart from the answers of one hidden fill, which has to
 a long history of small edits has to take next to no memory. The grid is filled with every slot
 locked.
 """
-import os
 import random
-import subprocess
 import time
 
-TOP = """\
-.......#......#......
-.......#......#......
-.......#......#......
-...#.......#.....#...
-....#.....#.....#....
-.....#...#.....#.....
-###...#......#.......
-........#........####
-.......#....#........
-...#.......#......###""".split()
-SHAPE = TOP + [".....#.........#....."] + [row[::-1] for row in reversed(TOP)]
-LETTERS = "EEEEEEEEEEAAAAAAASSSSSSTTTTTTOOOOOIIIIIRRRRRNNNNNLLLLDDDCCCUUMMPPHHGGBBYFWKVXZJQ"
+from support import SHAPE, Session, large_puzzle
 
 rng = random.Random(1)
-answers = []
-while not answers or len(set(answers)) < len(answers):
-    fill = ["".join(c if c == "#" else rng.choice(LETTERS) for c in row) for row in SHAPE]
-    lines = fill + ["".join(column) for column in zip(*fill)]
-    answers = [run for line in lines for run in line.split("#") if len(run) > 1]
-
-words = set(answers)
-while len(words) < 500_000:
-    words.add("".join(rng.choices(LETTERS, k=round(rng.triangular(3, 15, 7)))))
-
-with open("grid", "w") as file:
-    file.write("\n".join(SHAPE))
-with open("words", "w") as file:
-    file.write("\n".join(rng.sample(sorted(words), len(words))))
+fill, answers, words = large_puzzle(rng)
 
 started = time.monotonic()
-program = subprocess.Popen(
-    [os.environ["PROGRAM"], "grid", "words"],
-    stdin=subprocess.PIPE, stdout=subprocess.PIPE, text=True)
-
-
-def ask(command, line_count=1):
-    print(command, file=program.stdin, flush=True)
-    return [program.stdout.readline() for _ in range(line_count)]
+session = Session(SHAPE, words)
+ask, peak_megabytes = session.ask, session.peak_megabytes
 
 
 def show():
     return ask("show", len(SHAPE) + len(answers) + 1)
 
 
-def peak_megabytes():
-    with open(f"/proc/{program.pid}/status") as file:
-        return next(int(line.split()[1]) for line in file if line.startswith("VmHWM:")) / 1024
-
-
-statuses = [[program.stdout.readline()]]
+statuses = [[session.opening]]
 print(f"loaded in {time.monotonic() - started:.2f} s: {statuses[0][0]}", end="")
 opening = show()
 
@@ -112,5 +74,4 @@ for expected in reversed(statuses[:-1]):
     assert ask("undo") == expected
 assert show() == opening
 
-program.stdin.close()
-assert program.wait() == 0
+session.finish()
