@@ -1,0 +1,32 @@
+#!/usr/bin/env python3
+"""Checks that a long history takes little memory in the built program, and can all be undone."""
+import random
+
+from support import SHAPE, Session, large_puzzle
+
+
+def play(name, rows, words, commands, most_megabytes):
+    """The commands may add `most_megabytes` to the peak, and so may undoing them."""
+    session = Session(rows, words)
+    loaded = session.peak_megabytes()
+    statuses = [session.opening]
+    for command in commands:
+        statuses += session.ask(command)
+        assert session.peak_megabytes() < loaded + most_megabytes, f"{name}: step {len(statuses)}"
+
+    for expected in reversed(statuses[:-1]):
+        assert session.ask("undo") == [expected]
+
+    peak = session.peak_megabytes()
+    print(f"{name}: {loaded:.0f} MB loaded, and {peak:.0f} MB after {len(commands):,} steps")
+    assert peak < loaded + most_megabytes
+    session.finish()
+    return statuses
+
+
+rng = random.Random(1)
+fill, answers, words = large_puzzle(rng)
+
+commands = ["enter 1 1 q", "enter 1 2 q"] + ["enter 1 3 q", "erase 1 3"] * 100
+statuses = play("erasing at a dead end", SHAPE, words, commands, most_megabytes=20)
+assert ["dead end" in status for status in statuses[-2:]] == [True, False]
