@@ -30,3 +30,25 @@ fill, answers, words = large_puzzle(rng)
 commands = ["enter 1 1 q", "enter 1 2 q"] + ["enter 1 3 q", "erase 1 3"] * 100
 statuses = play("erasing at a dead end", SHAPE, words, commands, most_megabytes=20)
 assert ["dead end" in status for status in statuses[-2:]] == [True, False]
+
+
+def random_steps(count, words):
+    """Draws edits of each kind in 1A, whose seven squares so go in and out of dead ends."""
+    fitting = [word for word in words if len(word) == 7]
+    commands = []
+    for _ in range(count):
+        commands.append(rng.choice([
+            f"enter 1 {rng.randint(1, 7)} {rng.choice('EEQ7')}",
+            f"enter 1 {rng.randint(1, 7)} {rng.choice('EEQ7')}",
+            f"erase 1 {rng.randint(1, 7)}",
+            f"place 1A {rng.choice(fitting)}",
+            "clear 1A",
+            "clear 1A all",
+        ]))
+
+    return commands
+
+
+# No kind of step may keep anything that grows with the list. Those are megabytes here.
+statuses = play("any steps", SHAPE, words, random_steps(400, words), most_megabytes=20)
+assert sum("dead end" in status for status in statuses) > 50
