@@ -137,15 +137,15 @@ test "the README's example of a lock" {
 ```
 
 On a 21×21 grid with 500,000 words, loading takes about 0.3 s and 130 MB, entering a letter about
-1 ms, and erasing one or reaching a dead end about 20 ms. Each step of history holds the letters, a
-pointer for each slot, and the candidate sets that changed. If the grid has parts that don't touch,
+1 ms, and erasing one or reaching a dead end about 20 ms. The history holds each step's letters and
+no candidates, so an undo takes about as long as an erase. If the grid has parts that don't touch,
 then while it has a dead end, every edit starts again from the whole list, and takes 20 to 45 ms.
 The index grows with the number of words times the size of their alphabet, so 50,000 four-letter
 words over 6,000 Chinese characters take about 180 MB, and 500,000 take 1.9 GB.
 
 `place`, `clear`, `add` and `ban` take about as long as an erase. A step that changes the words
-keeps no candidate sets, so undoing it takes that long too. It does keep a copy of the added or
-banned words of that length. 200 such steps add next to no memory, and 3,000 add about 200 MB.
+keeps a copy of the added or banned words of that length. 200 such steps add next to no memory, and
+3,000 add about 200 MB.
 
 ## What's proved
 These hold in the library for every grid, word list and series of edits, unless a call panics or
@@ -232,6 +232,6 @@ The tests also compare random play with a plain model, at dead ends and on grids
 too, and with every complete fill of small grids. Random play with locks is compared with a puzzle
 that has none. The tests read generated word lists and grids, number every 3×4 and 4×3 grid, read
 100,000 lines back through the command, and fill, erase and undo the large puzzle above. On that
-puzzle, 1,000 small edits may add no more than a quarter to the peak memory, which checks that the
-history shares its sets. With 500,000 words of one length, 200 adds and bans may not double it.
+puzzle, 1,000 small edits may add no more than a quarter to the peak memory, and nor may edits in
+and out of dead ends. With 500,000 words of one length, 200 adds and bans may not double it.
 Nothing checks the times, or the memory that loading takes.

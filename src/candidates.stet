@@ -72,7 +72,8 @@ fn Candidates.of(take sets: Sets, emptied: [SlotId]) -> Candidates {
   Candidates { first_dead_end: sets.find_where(set => not has_words(set.value)), sets }
 }
 
-// Starts from all the puzzle's words. `letters` has what's entered in each square.
+// Starts from all the puzzle's words. `letters` has what's entered in each square. A letter that
+// was erased or written over calls for this, since it may have ruled out words anywhere.
 pub fn Candidates.new(board: Board, letters: [Letter?]) -> Candidates {
   claim are_right(board, letters, result.sets) and result.names_first_afresh(board, letters)
 
@@ -139,7 +140,7 @@ internal fn Candidates.after_entering(
   if needs_confining(board, ripple) {
     // A dead end may cancel removals that earlier edits made, so confining it starts afresh. If two
     // parts compete for a word, that may also move the dead end to the other one.
-    fresh = @afresh(board, letters)
+    fresh = Candidates.new(board, letters)
     if fresh.first_dead_end is some(first) { emptied.push(first) }
     left = fresh.sets
   } else {
@@ -156,31 +157,9 @@ internal fn Candidates.after_entering(
   found
 }
 
-// Returns what's left for these letters, starting again from all the board's words. A letter that
-// was erased or written over calls for that, since it may have ruled out words anywhere.
-pub fn Candidates.afresh(self, board: Board, letters: [Letter?]) -> Candidates {
-  claim are_right(board, letters, result.sets) and result.names_first_afresh(board, letters)
-  claim are_as_new(board, letters, result.sets)
-
-  var fresh = Candidates.new(board, letters)
-  spec unshared = fresh
-
-  // Undo keeps every version, so share the sets that came out the same.
-  for slot, set in @sets {
-    if set.has_all(fresh.sets[slot].value) and fresh.sets[slot].has_all(set.value) {
-      fresh.sets[slot] = set
-    }
-  }
-
-  proof same_words_are_right(board, letters, unshared.sets, fresh.sets)
-  proof same_words_name_same_slot(board, letters, unshared, fresh)
-  fresh
-}
-
 // Works out the `former` candidates again. Which dead end came first depends on the edits that led
 // to it, so that has to have been kept.
 internal fn Candidates.again(
-  self,
   board: Board,
   letters: [Letter?],
   first_dead_end: SlotId?,
@@ -190,5 +169,5 @@ internal fn Candidates.again(
   claim are_right(board, letters, result.sets) and are_as_new(board, letters, result.sets)
   claim result.is_same_as(former)
 
-  Candidates { sets: @afresh(board, letters).sets, first_dead_end }
+  Candidates { sets: Candidates.new(board, letters).sets, first_dead_end }
 }

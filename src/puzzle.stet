@@ -11,13 +11,11 @@ import ./words { WordList }
 // All that an edit changes, and so all that undo has to put back.
 type State { board: Frozen<Board>, letters: List<Letter?>, candidates: Candidates }
 
-// What the history keeps of a State.
+// What the history keeps of a State. Any step may change the candidates of every slot, and those
+// can take megabytes. So they aren't kept, and undo works them out again.
 type Saved {
   board: Frozen<Board>,
   letters: List<Letter?>,
-  // A step that changes the words may change the set of every slot, and those can take megabytes.
-  // So it saves none of them, and undo works them out again.
-  candidates: Candidates?,
   first_dead_end: SlotId?,
   state: ProofOnly<State>,
 }
@@ -41,7 +39,6 @@ spec fn Saved.is_right(self) -> Bool {
     and identical(@board, @state.board)
     and identical(@letters, @state.letters)
     and @first_dead_end == @state.candidates.first_dead_end
-    and if @candidates is some(kept) { identical(kept, @state.candidates) } else { true }
 }
 
 // The states that undo can return to, with the latest last.
@@ -479,7 +476,7 @@ pub fn Puzzle.undo(edit self) -> Bool {
   }
 
   saved = @earlier.pop() else return false
-  candidates = saved.candidates else @now.candidates.again(
+  candidates = Candidates.again(
     saved.board.value,
     saved.letters,
     saved.first_dead_end,
@@ -580,11 +577,11 @@ fn Puzzle.rewrite(edit self, take letters: List<Letter?>, new_words: OwnWords?) 
   candidates = if letters == @now.letters and new_words is none {
     @now.candidates
   } else {
-    @now.candidates.afresh(board.value, letters)
+    Candidates.new(board.value, letters)
   }
 
   before = replace(edit @now, State { board, letters, candidates })
-  @earlier.push(before.saved(keeps_sets: new_words is none))
+  @earlier.push(before.saved())
 }
 
 // An edit that changes nothing is still a step, so that a caller can pair each edit with an undo.
@@ -600,19 +597,18 @@ fn Puzzle.write(edit self, square: SquareId, content: Letter?) {
   } else if @now.letters[square] is none and content is some(letter) {
     @now.candidates.after_entering(@now.board.value, square, letter, @now.letters)
   } else {
-    @now.candidates.afresh(@now.board.value, letters)
+    Candidates.new(@now.board.value, letters)
   }
 
   before = replace(edit @now, State { board: @now.board, letters, candidates })
-  @earlier.push(before.saved(keeps_sets: true))
+  @earlier.push(before.saved())
 }
 
-fn State.saved(take self, keeps_sets: Bool) -> Saved {
+fn State.saved(take self) -> Saved {
   Saved {
     state: proof_only(self),
     board: @board,
     letters: @letters,
     first_dead_end: @candidates.first_dead_end,
-    candidates: if keeps_sets { @candidates } else { none },
   }
 }

@@ -4,8 +4,12 @@
 The word list is random, apart from the answers of one hidden fill, which has to survive. First,
 a long history of small edits has to take next to no memory. The grid is filled with every slot
 locked.
+
+Erasing a square and undoing that are slow, so most are emptied a slot at a time, unless the script
+is given --erase-all.
 """
 import random
+import sys
 import time
 
 from support import SHAPE, Session, large_puzzle
@@ -33,13 +37,13 @@ def edit(name, commands):
     print(f"{name}: {(time.monotonic() - started) / len(commands) * 1000:.2f} ms each")
 
 
-# An erase works out every slot's set again. If the history kept them all, and not just the few that
-# changed, these steps would take six times the memory that loading did.
+# An erase works out every slot's set again. If the history kept them all, these steps would take six
+# times the memory that loading did.
 loaded = peak_megabytes()
 edit("enter and erase", ["enter 1 1 e", "erase 1 1"] * 500)
 peak = peak_megabytes()
 print(f"peak memory: {loaded:.0f} MB loaded, and {peak:.0f} MB after 1,000 steps")
-assert peak < loaded * 1.25, "the history doesn't share the sets that stayed the same"
+assert peak < loaded * 1.25, "the history keeps too much for each step"
 
 squares = [(r + 1, c + 1, x) for r, row in enumerate(fill) for c, x in enumerate(row) if x != "#"]
 rng.shuffle(squares)
@@ -67,7 +71,9 @@ assert ask("locks") == ["(no locks)\n"]
 statuses.append(ask("enter 1 1 7"))
 assert statuses[-1][0].startswith("dead end at 1A")
 
-edit("erase", [f"erase {row} {column}" for row, column, _ in squares])
+erased = squares if "--erase-all" in sys.argv else squares[:40]
+edit("erase", [f"erase {row} {column}" for row, column, _ in erased])
+edit("clear", [f"clear {name} all" for name in names if name.endswith("A")])
 assert show() == opening
 
 for expected in reversed(statuses[:-1]):

@@ -133,29 +133,6 @@ proof fn dead_end_has_no_fills(
   }
 }
 
-proof fn same_words_are_right(board: Board, letters: [Letter?], sets: Sets, same: Sets) {
-  require are_right(board, letters, sets) and have_same_words(sets, same)
-  claim are_right(board, letters, same)
-
-  prove every source in 0..sets.size {
-    every slot: Int {
-      every id: Int {
-        rules_out(board, source, sets[source].value, slot, id)
-          == rules_out(board, source, same[source].value, slot, id)
-      }
-    }
-  } by {
-    fewer_rule_out_more(board, sets, same, source)
-    fewer_rule_out_more(board, same, sets, source)
-  }
-
-  prove every source in 0..sets.size {
-    has_rippled(board, sets, source) and has_rippled(board, same, source)
-  }
-
-  prove every other: Sets { covers(other, sets) == covers(other, same) }
-}
-
 proof fn named_slot_ran_out_first(board: Board, start: Sets, ripple: Ripple, found: Candidates) {
   require ripple.records_order(board, start)
     and is_stable(board, ripple.sets)
@@ -168,23 +145,5 @@ proof fn named_slot_ran_out_first(board: Board, start: Sets, ripple: Ripple, fou
 
   if found.first_dead_end is some(first) {
     listed_first_ran_out_first(board, start, ripple, found.sets, first)
-  }
-}
-
-proof fn same_words_name_same_slot(
-  board: Board,
-  letters: [Letter?],
-  found: Candidates,
-  same: Candidates,
-) {
-  require found.names_first_afresh(board, letters)
-  require have_same_words(found.sets, same.sets) and same.first_dead_end == found.first_dead_end
-  claim same.names_first_afresh(board, letters)
-
-  if found.first_dead_end is some(first) {
-    prove every history: History {
-      is_empty_first(history.states, found.sets, first)
-        == is_empty_first(history.states, same.sets, first)
-    }
   }
 }

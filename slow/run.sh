@@ -1,0 +1,11 @@
+#!/bin/sh
+# Runs the scripts in test/ at sizes that are too slow for the gate. Run `stet build` first.
+set -eu
+
+top=$(cd "$(dirname "$0")/.." && pwd)
+export PROGRAM="$top/tmp/main"
+folder=$(mktemp -d)
+trap 'rm -r "$folder"' EXIT
+cd "$folder"
+
+"$top/test/large.py" --erase-all
