@@ -1,6 +1,7 @@
 #!/usr/bin/env python3
 """Checks that a long history takes little memory in the built program, and can all be undone."""
 import random
+import string
 
 from support import SHAPE, Session, large_puzzle
 
@@ -30,6 +31,15 @@ fill, answers, words = large_puzzle(rng)
 commands = ["enter 1 1 q", "enter 1 2 q"] + ["enter 1 3 q", "erase 1 3"] * 100
 statuses = play("erasing at a dead end", SHAPE, words, commands, most_megabytes=20)
 assert ["dead end" in status for status in statuses[-2:]] == [True, False]
+
+
+def made_up(length):
+    return "".join(rng.choices(string.ascii_uppercase, k=length))
+
+
+for verb in ["add", "ban"]:
+    commands = [f"{verb} {made_up(15)}" for _ in range(4_000)]
+    play(f"{verb} with an empty list", ["." * 15], [], commands, most_megabytes=20)
 
 
 def random_steps(count, words):
