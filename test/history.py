@@ -12,7 +12,8 @@ def play(name, rows, words, commands, most_megabytes):
     loaded = session.peak_megabytes()
     statuses = [session.opening]
     for command in commands:
-        statuses += session.ask(command)
+        [reply] = session.ask(command)
+        statuses.append(session.read_line() if reply.startswith("added") else reply)
         assert session.peak_megabytes() < loaded + most_megabytes, f"{name}: step {len(statuses)}"
 
     for expected in reversed(statuses[:-1]):
@@ -43,22 +44,43 @@ for verb in ["add", "ban"]:
 
 
 def random_steps(count, words):
-    """Draws edits of each kind in 1A, whose seven squares so go in and out of dead ends."""
+    """Draws edits of each kind in 1A, whose seven squares so go in and out of dead ends.
+
+    A word is new, listed or one that an earlier step used, so some steps change nothing, and others
+    lift a ban or ban an added word.
+    """
     fitting = [word for word in words if len(word) == 7]
-    commands = []
-    for _ in range(count):
-        commands.append(rng.choice([
+    commands, used, banned = [], [made_up(7)], set()
+    while len(commands) < count:
+        word = rng.choice([
+            made_up(7), made_up(rng.randint(1, 15)), rng.choice(fitting), rng.choice(used)])
+        command = rng.choice([
             f"enter 1 {rng.randint(1, 7)} {rng.choice('EEQ7')}",
             f"enter 1 {rng.randint(1, 7)} {rng.choice('EEQ7')}",
             f"erase 1 {rng.randint(1, 7)}",
-            f"place 1A {rng.choice(fitting)}",
+            f"place 1A {word}",
             "clear 1A",
             "clear 1A all",
-        ]))
+            f"add {word}",
+            f"ban {word}",
+        ])
+        if command.startswith("place") and (len(word) != 7 or word in banned):
+            continue
+        if command.startswith("add"):
+            banned.discard(word)
+        if command.startswith("ban"):
+            banned.add(word)
+
+        used.append(word)
+        commands.append(command)
 
     return commands
 
 
 # No kind of step may keep anything that grows with the list. Those are megabytes here.
-statuses = play("any steps", SHAPE, words, random_steps(400, words), most_megabytes=20)
+statuses = play("any steps", SHAPE, words, random_steps(500, words), most_megabytes=20)
 assert sum("dead end" in status for status in statuses) > 50
+
+# Nor anything that grows with the steps before it. This allows each step about a kilobyte.
+few = words[:2_000]
+play("many steps", ["......."], few, random_steps(20_000, few), most_megabytes=20)

@@ -44,11 +44,14 @@ class Session:
         self.program = subprocess.Popen(
             [os.environ["PROGRAM"], "grid", "words"],
             stdin=subprocess.PIPE, stdout=subprocess.PIPE, text=True)
-        self.opening = self.program.stdout.readline()
+        self.opening = self.read_line()
+
+    def read_line(self):
+        return self.program.stdout.readline()
 
     def ask(self, command, line_count=1):
         print(command, file=self.program.stdin, flush=True)
-        return [self.program.stdout.readline() for _ in range(line_count)]
+        return [self.read_line() for _ in range(line_count)]
 
     def peak_megabytes(self):
         with open(f"/proc/{self.program.pid}/status") as file:
