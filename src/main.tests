@@ -768,3 +768,32 @@ test "a grid whose rows would be shifted or joined stops the command" with scena
       == refusal("in the grid, {message}")
   })
 }
+
+test "undo goes back through adds, bans and a dead end that was left by erasing" with scenarios {
+  commands = "add cod/ban cow/enter 1 1 c/enter 1 2 q/erase 1 2/ban cod/add cow/undo/undo/show 1A/"
+    + "undo/undo/undo/undo/changes/undo/changes/"
+  output = """
+    12 candidates in 2 slots
+    14 candidates in 2 slots
+    12 candidates in 2 slots
+    6 candidates in 2 slots
+    dead end at 1A: no candidates in 2 slots
+    6 candidates in 2 slots
+    4 candidates in 2 slots
+    6 candidates in 2 slots
+    4 candidates in 2 slots
+    6 candidates in 2 slots
+    CAT
+    COD
+    CUB
+    dead end at 1A: no candidates in 2 slots
+    6 candidates in 2 slots
+    12 candidates in 2 slots
+    14 candidates in 2 slots
+    added COD
+    12 candidates in 2 slots
+    (no changes)
+
+    """
+  check_session("...\n.##\n.##\n", "cat cow cub dog den dry", commands, output)
+}

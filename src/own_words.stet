@@ -1,18 +1,21 @@
 // A puzzle's own words: the listed ones, plus those added, less those banned.
 //
-// The list and its index are shared and never change, so a version of these is small.
+// The list and its index are shared and never change. An add or a ban can be reversed exactly, so
+// the history needn't keep earlier versions of the rest.
 import bitset { BitSet }
 import ./letters { Word }
-import ./words { Shelf, WordList }
+import ./words { Shelf, WordList, are_in_order }
 
 // A puzzle's words of one length. A listed word keeps its id, even while it's banned. An added
 // word's id is `first_added` more than it is on its own shelf, and changes as words come and go.
 pub type OwnShelf {
   pub readonly listed: Frozen<Shelf>,
   pub readonly added: Frozen<Shelf>,
-  // These needn't be listed.
+  // These are in order, and needn't be listed.
   pub readonly banned: List<Word> = [],
-  pub readonly banned_ids: BitSet = BitSet.new(),
+  pub readonly banned_ids: BitSet = BitSet.of([]),
+  // What that set was made from.
+  id_list: ProofOnly<List<Size>> = proof_only([]),
 }
   claim @added.length == @listed.length
   claim every word in @added.words { not @listed.words.has(word) and not @banned.has(word) }
@@ -20,6 +23,11 @@ pub type OwnShelf {
   claim every id: Int {
     @banned_ids.has(id) == (0 <= id < @listed.words.size and @banned.has(@listed.words[id]))
   }
+
+  // Nothing here depends on the order in which words were added and banned.
+  claim are_in_order(@banned)
+  claim @id_list.strictly_sorted((a, b) => a < b) and identical(@banned_ids, BitSet.of(@id_list))
+  claim every id: Size { @id_list.has(id) == @banned_ids.has(id) }
 
 fn OwnShelf.new(take listed: Frozen<Shelf>) -> OwnShelf {
   claim identical(result.listed, old listed)
@@ -117,46 +125,103 @@ pub fn OwnShelf.in_order(self, ids: BitSet) -> List<Size> {
   merged
 }
 
-fn OwnShelf.add(edit self, word: Word) {
-  @banned.retain(other => other != word)
+// What has been done with a word. A listed word is never `added`.
+type Standing = as_listed | added | banned
+
+fn OwnShelf.standing(self, word: Word) -> Standing {
+  if @banned.has(word) { :banned } else if @added.words.has(word) { :added } else { :as_listed }
+}
+
+fn OwnShelf.with_standing(self, word: Word, standing: Standing) -> OwnShelf {
+  proved require word.size == @length() and not (standing is :added and @listed.words.has(word))
+  claim identical(result.listed, @listed)
+  claim every other: Word {
+    result.added.words.has(other)
+      == if other == word { standing is :added } else { @added.words.has(other) }
+  }
+
+  claim every other: Word {
+    result.banned.has(other) == if other == word { standing is :banned } else { @banned.has(other) }
+  }
+
+  var added = @added, banned = @banned.filter(other => other != word), ids = @banned_ids
+  if standing is :added {
+    added = Frozen.of(Shelf.new(@length(), copy @added.words + [word]))
+  } else if @added.words.has(word) {
+    added = Frozen.of(Shelf.new(@length(), @added.words.filter(other => other != word)))
+  }
+
+  if standing is :banned { insert_in_order(edit banned, word) }
   if @listed.find(word) is some(id) {
-    @banned_ids.remove(id)
-  } else {
-    words = copy @added.words + [word]
-    @added = Frozen.of(Shelf.new(@length(), words))
+    if standing is :banned { ids.add(id) } else { ids.remove(id) }
+  }
+
+  // A set never gives back the room that an id took, so it's made anew.
+  id_list = ids.list()
+  OwnShelf {
+    listed: @listed,
+    added,
+    banned,
+    banned_ids: BitSet.of(id_list),
+    id_list: proof_only(id_list),
   }
 }
 
-fn OwnShelf.ban(edit self, word: Word) {
-  if @added.words.has(word) {
-    @added = Frozen.of(Shelf.new(@length(), @added.words.filter(other => other != word)))
+fn insert_in_order(edit words: List<Word>, word: Word) {
+  proved require are_in_order(words) and not words.has(word)
+  claim are_in_order(words)
+  claim every other: Word {
+    words.has(other) == ((old words).has(other) or other == word)
   }
 
-  @banned.push_unique(word)
-  if @listed.find(word) is some(id) { @banned_ids.add(id) }
+  at = words.partition_point(other => other < word)
+  prove every k in 0..at { words[k] < word and not (word < words[k]) }
+  prove every k in at..words.size { word < words[k] and not (words[k] < word) }
+  words.insert(at, word)
 }
 
-pub type OwnWords { shelves: Map<Size, Frozen<OwnShelf>> }
-  claim every length, shelf in @shelves { shelf.length() == length }
+proof fn same_words_make_same_shelf(a: OwnShelf, b: OwnShelf) {
+  require identical(a.listed, b.listed)
+  require every word: Word {
+    a.added.words.has(word) == b.added.words.has(word) and a.banned.has(word) == b.banned.has(word)
+  }
+
+  claim identical(a, b)
+
+  same_members_sorted(a.added.words, b.added.words, (x, y) => x < y)
+  same_members_sorted(a.banned, b.banned, (x, y) => x < y)
+  prove every id: Int { a.banned_ids.has(id) == b.banned_ids.has(id) }
+  same_members_sorted(a.id_list, b.id_list, (x, y) => x < y)
+}
+
+// There's at most one shelf for each length.
+pub type OwnWords { shelves: List<Frozen<OwnShelf>> }
+  claim @shelves.all_distinct(shelf => shelf.length())
+
+fn OwnWords.find(self, length: Size) -> Size? {
+  @shelves.find_where(shelf => shelf.length() == length)
+}
+
+fn OwnWords.get(self, length: Size) -> read Frozen<OwnShelf>? { @shelves[try @find(length)] }
 
 pub spec fn OwnWords.has(self, word: Word) -> Bool {
-  @shelves.get(word.size) is some(shelf) and shelf.has(word)
+  @get(word.size) is some(shelf) and shelf.has(word)
 }
 
 pub spec fn OwnWords.is_listed(self, word: Word) -> Bool {
-  @shelves.get(word.size) is some(shelf) and shelf.listed.words.has(word)
+  @get(word.size) is some(shelf) and shelf.listed.words.has(word)
 }
 
 pub fn OwnWords.includes(self, word: Word) -> Bool {
   claim result == @has(word)
 
-  shelf = @shelves.get(word.size) else return false
+  shelf = @get(word.size) else return false
   (shelf.listed.find(word) is not none or shelf.added.words.has(word))
     and not shelf.banned.has(word)
 }
 
 pub fn OwnWords.is_banned(self, word: Word) -> Bool {
-  @shelves.get(word.size) is some(shelf) and shelf.banned.has(word)
+  @get(word.size) is some(shelf) and shelf.banned.has(word)
 }
 
 pub fn OwnWords.new(list: WordList) -> OwnWords {
@@ -166,22 +231,7 @@ pub fn OwnWords.new(list: WordList) -> OwnWords {
       and not result.is_banned(word)
   }
 
-  var shelves = Map<Size, Frozen<OwnShelf>>()
-  lengths = list.lengths()
-  for at, length in lengths {
-    invariant every size, shelf in shelves {
-      shelf.length() == size and shelf.banned.is_empty() and shelf.added.words.is_empty()
-    }
-
-    invariant every word: Word {
-      (shelves.get(word.size) is some(shelf) and shelf.listed.words.has(word))
-        == (list.has(word) and lengths[..at].has(word.size))
-    }
-
-    shelves[length] = Frozen.of(OwnShelf.new(list.shelf(length)))
-  }
-
-  OwnWords { shelves }
+  OwnWords { shelves: list.lengths().map(length => Frozen.of(OwnShelf.new(list.shelf(length)))) }
 }
 
 // Returns the words of this length, of which there may be none.
@@ -189,7 +239,7 @@ pub fn OwnWords.shelf(self, length: Size) -> Frozen<OwnShelf> {
   claim result.length() == length
   claim every word: Word { result.has(word) == (word.size == length and @has(word)) }
 
-  @shelves.get(length) else Frozen.of(OwnShelf.new(Frozen.of(Shelf.new(length, []))))
+  @get(length) else Frozen.of(OwnShelf.new(Frozen.of(Shelf.new(length, []))))
 }
 
 // How a puzzle's words differ from its list. Each of these is in order.
@@ -205,9 +255,9 @@ pub fn OwnWords.changes(self) -> Changes {
   }
 
   var added = List<Word>(), banned = List<Word>()
-  for _, shelf in @shelves {
+  for at, shelf in @shelves {
     invariant every word: Word {
-      is_done = not _rest.has(word.size)
+      is_done = @find(word.size) is some(found) and found < at
       added.has(word) == (is_done and @has(word) and not @is_listed(word))
         and banned.has(word) == (is_done and @is_banned(word))
     }
@@ -219,28 +269,85 @@ pub fn OwnWords.changes(self) -> Changes {
   Changes { added: added.sorted(), banned: banned.sorted() }
 }
 
-pub fn OwnWords.after_adding(self, word: Word) -> OwnWords {
+// All that it takes to reverse the adding or banning of a word.
+pub type Reversal {
+  word: Word,
+  // This is none if there was no shelf for the word's length. The new one then went last.
+  standing: Standing?,
+}
+
+// The words after an add or a ban, and the way back.
+pub data Revision { words: OwnWords, reversal: Reversal }
+
+pub fn OwnWords.after_adding(self, word: Word) -> Revision {
+  claim result.words.reverses_to(self, result.reversal)
   claim every other: Word {
-    result.has(other) == (@has(other) or other == word)
-      and result.is_banned(other) == (@is_banned(other) and other != word)
-      and result.is_listed(other) == @is_listed(other)
+    result.words.has(other) == (@has(other) or other == word)
+      and result.words.is_banned(other) == (@is_banned(other) and other != word)
+      and result.words.is_listed(other) == @is_listed(other)
   }
 
-  var shelves = @shelves, shelf = @shelf(word.size).value
-  shelf.add(word)
-  shelves[word.size] = Frozen.of(shelf)
+  is_listed = @shelf(word.size).listed.find(word) is not none
+  @revised(word, if is_listed { :as_listed } else { :added })
+}
+
+pub fn OwnWords.after_banning(self, word: Word) -> Revision {
+  claim result.words.reverses_to(self, result.reversal)
+  claim every other: Word {
+    result.words.has(other) == (@has(other) and other != word)
+      and result.words.is_banned(other) == (@is_banned(other) or other == word)
+      and result.words.is_listed(other) == @is_listed(other)
+  }
+
+  @revised(word, :banned)
+}
+
+fn OwnWords.revised(self, word: Word, standing: Standing) -> Revision {
+  proved require not (standing is :added and @is_listed(word))
+
+  before = @get(word.size).map(shelf => shelf.standing(word))
+  Revision { words: @with_standing(word, standing), reversal: Reversal { word, standing: before } }
+}
+
+fn OwnWords.with_standing(self, word: Word, standing: Standing) -> OwnWords {
+  proved require not (standing is :added and @is_listed(word))
+
+  var shelves = @shelves
+  shelf = Frozen.of(@shelf(word.size).with_standing(word, standing))
+  if @find(word.size) is some(at) { shelves[at] = shelf } else { shelves.push(shelf) }
   OwnWords { shelves }
 }
 
-pub fn OwnWords.after_banning(self, word: Word) -> OwnWords {
-  claim every other: Word {
-    result.has(other) == (@has(other) and other != word)
-      and result.is_banned(other) == (@is_banned(other) or other == word)
-      and result.is_listed(other) == @is_listed(other)
+// These are the `former` words but for one, and the reversal says how that one stood.
+pub spec fn OwnWords.reverses_to(self, former: OwnWords, reversal: Reversal) -> Bool {
+  word = reversal.word
+  at = former.find(word.size)
+    else return reversal.standing is none
+      and @shelves.size > 0
+      and identical(@shelves[..@shelves.size - 1], former.shelves)
+
+  shelf = @shelves.get(at) else return false
+  earlier = former.shelves[at]
+  reversal.standing == earlier.standing(word)
+    and identical(@shelves, former.shelves.with_item_at(at, shelf))
+    and identical(shelf.listed, earlier.listed)
+    and every other: Word {
+      other == word
+        or (shelf.added.words.has(other) == earlier.added.words.has(other)
+          and shelf.banned.has(other) == earlier.banned.has(other))
+    }
+}
+
+// Works out the `former` words again.
+internal fn OwnWords.again(self, reversal: Reversal, former: ProofOnly<OwnWords>) -> OwnWords {
+  proved require @reverses_to(former, reversal)
+  claim identical(result, former)
+
+  standing = reversal.standing else return OwnWords { shelves: @shelves[..@shelves.size - 1] }
+  words = @with_standing(reversal.word, standing)
+  if @find(reversal.word.size) is some(at) {
+    proof same_words_make_same_shelf(words.shelves[at].value, former.shelves[at].value)
   }
 
-  var shelves = @shelves, shelf = @shelf(word.size).value
-  shelf.ban(word)
-  shelves[word.size] = Frozen.of(shelf)
-  OwnWords { shelves }
+  words
 }

@@ -4,18 +4,19 @@ import ./board { Board }
 import ./candidates { Candidates, are_as_new }
 import ./grid { Grid, SlotId, SquareId, squares_differ }
 import ./letters { Letter, Word }
-import ./own_words { Changes, OwnWords }
+import ./own_words { Changes, Reversal, Revision }
 import ./rules { squares_of }
 import ./words { WordList }
 
 // All that an edit changes, and so all that undo has to put back.
 type State { board: Frozen<Board>, letters: List<Letter?>, candidates: Candidates }
 
-// What the history keeps of a State. Any step may change the candidates of every slot, and those
-// can take megabytes. So they aren't kept, and undo works them out again.
+// What the history keeps of a State. The candidates grow with the list, and the board with the adds
+// and bans so far. Either can take megabytes, so neither is kept, and undo works them out again.
 type Saved {
-  board: Frozen<Board>,
   letters: List<Letter?>,
+  // This is none unless the step changed the words.
+  reversal: Reversal?,
   first_dead_end: SlotId?,
   state: ProofOnly<State>,
 }
@@ -24,6 +25,11 @@ type Saved {
 pub type Puzzle { now: State, earlier: List<Saved>, locked: BitSet }
   claim @now.is_right()
   claim every saved in @earlier { saved.is_right() }
+  claim every step, saved in @earlier {
+    saved.leads_to(
+      if step + 1 < @earlier.size { @earlier[step + 1].state.board.value } else { @now.board.value }
+    )
+  }
 
   // Only undo can take a letter from a locked slot, and nothing lifts a lock unasked.
   claim every pub method except [undo] { (old self).keeps_locked_letters(@now.letters) }
@@ -32,13 +38,19 @@ pub type Puzzle { now: State, earlier: List<Saved>, locked: BitSet }
 spec fn State.is_right(self) -> Bool {
   rules.are_right(@board.value, @letters, @candidates.sets)
     and are_as_new(@board.value, @letters, @candidates.sets)
+    and identical(@board.value, Board.of(@board.grid, @board.words))
 }
 
 spec fn Saved.is_right(self) -> Bool {
   @state.is_right()
-    and identical(@board, @state.board)
     and identical(@letters, @state.letters)
     and @first_dead_end == @state.candidates.first_dead_end
+}
+
+// Undo can get this step's board back from the one that came next.
+spec fn Saved.leads_to(self, next: Board) -> Bool {
+  reversal = @reversal else return identical(next, @state.board.value)
+  identical(next.grid, @state.board.grid) and next.words.reverses_to(@state.board.words, reversal)
 }
 
 // The states that undo can return to, with the latest last.
@@ -476,13 +488,19 @@ pub fn Puzzle.undo(edit self) -> Bool {
   }
 
   saved = @earlier.pop() else return false
+  var board = @now.board
+  if saved.reversal is some(reversal) {
+    words = board.words.again(reversal, proof_only(saved.state.board.words))
+    board = Frozen.of(Board.of(board.grid, words))
+  }
+
   candidates = Candidates.again(
-    saved.board.value,
+    board.value,
     saved.letters,
     saved.first_dead_end,
     proof_only(saved.state.candidates),
   )
-  @now = State { board: saved.board, letters: saved.letters, candidates }
+  @now = State { board, letters: saved.letters, candidates }
   true
 }
 
@@ -555,33 +573,34 @@ fn Puzzle.empty(edit self, squares: [SquareId]) {
   var letters = @now.letters
   for square in squares { letters[square] = none }
   @check_locks(letters)
-  @rewrite(letters, new_words: none)
+  @rewrite(letters, revision: none)
 }
 
-// Writes any number of squares, and changes the words unless `new_words` is none, in one step.
-fn Puzzle.rewrite(edit self, take letters: List<Letter?>, new_words: OwnWords?) {
-  proved require if new_words is some(words) {
+// Writes any number of squares, and changes the words unless `revision` is none, in one step.
+fn Puzzle.rewrite(edit self, take letters: List<Letter?>, revision: Revision?) {
+  proved require if revision is some(Revision { words, reversal }) {
     not identical(words, @now.board.words)
+      and words.reverses_to(@now.board.words, reversal)
       and every word: Word { words.is_listed(word) == @is_listed(word) }
   }
 
   claim @is_whole_step_from(old self) and @now.letters == old letters
-  claim if new_words is some(words) {
+  claim if revision is some(Revision { words, .. }) {
     identical(@now.board.words, words)
   } else {
     @has_words_of(old self)
   }
 
   var board = @now.board
-  if new_words is some(words) { board = Frozen.of(Board.of(board.grid, words)) }
-  candidates = if letters == @now.letters and new_words is none {
+  if revision is some(Revision { words, .. }) { board = Frozen.of(Board.of(board.grid, words)) }
+  candidates = if letters == @now.letters and revision is none {
     @now.candidates
   } else {
     Candidates.new(board.value, letters)
   }
 
   before = replace(edit @now, State { board, letters, candidates })
-  @earlier.push(before.saved())
+  @earlier.push(before.saved(reversal: revision?.reversal))
 }
 
 // An edit that changes nothing is still a step, so that a caller can pair each edit with an undo.
@@ -601,14 +620,14 @@ fn Puzzle.write(edit self, square: SquareId, content: Letter?) {
   }
 
   before = replace(edit @now, State { board: @now.board, letters, candidates })
-  @earlier.push(before.saved())
+  @earlier.push(before.saved(reversal: none))
 }
 
-fn State.saved(take self) -> Saved {
+fn State.saved(take self, take reversal: Reversal?) -> Saved {
   Saved {
     state: proof_only(self),
-    board: @board,
     letters: @letters,
+    reversal,
     first_dead_end: @candidates.first_dead_end,
   }
 }

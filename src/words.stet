@@ -16,6 +16,11 @@ pub type Shelf {
   claim @words.all_distinct(word => word)
   claim every position in 0..@length { is_index(@columns[position], @words, position) }
 
+  // So two shelves that have the same words are the same in every way.
+  claim are_in_order(@words) and identical(@columns, index_columns(@words, @length))
+
+pub spec fn are_in_order(words: [Word]) -> Bool { words.strictly_sorted((a, b) => a < b) }
+
 // Each word is in the set for its letter at this position, and in no other.
 pub spec fn is_index(column: Map<Letter, BitSet>, words: [Word], position: Int) -> Bool {
   (every id in 0..words.size {
@@ -36,6 +41,16 @@ pub fn Shelf.new(length: Size, listed: [Word]) -> Shelf {
   // A word that's listed twice gets one id, or it could be the answer in two slots.
   words = Set.of(listed).keys().sorted()
   proof permutation_distinct(Set.of(listed).keys(), words, word => word)
+  proof words_have_an_order(Set.of(listed).keys())
+  Shelf { length, columns: index_columns(words, length), words }
+}
+
+proof fn words_have_an_order(words: [Word]) { claim is_strict_weak_order(words, (a, b) => a < b) }
+
+fn index_columns(words: [Word], length: Size) -> List<Map<Letter, BitSet>> {
+  claim result.size == length
+  claim every position in 0..length { is_index(result[position], words, position) }
+
   var columns = List<Map<Letter, BitSet>>()
   for position in 0..length {
     invariant columns.size == position
@@ -44,7 +59,7 @@ pub fn Shelf.new(length: Size, listed: [Word]) -> Shelf {
     columns.push(index_column(words, position))
   }
 
-  Shelf { length, words, columns }
+  columns
 }
 
 fn index_column(words: [Word], position: Size) -> Map<Letter, BitSet> {
@@ -123,6 +138,8 @@ internal fn WordList.lengths(self) -> List<Size> {
   claim every word: Word {
     if @has(word) { result.has(word.size) }
   }
+
+  claim result.all_distinct(length => length)
 
   @shelves.keys()
 }
