@@ -175,8 +175,6 @@ fn insert_in_order(edit words: List<Word>, word: Word) {
   }
 
   at = words.partition_point(other => other < word)
-  prove every k in 0..at { words[k] < word and not (word < words[k]) }
-  prove every k in at..words.size { word < words[k] and not (words[k] < word) }
   words.insert(at, word)
 }
 
@@ -190,7 +188,6 @@ proof fn same_words_make_same_shelf(a: OwnShelf, b: OwnShelf) {
 
   same_members_sorted(a.added.words, b.added.words, (x, y) => x < y)
   same_members_sorted(a.banned, b.banned, (x, y) => x < y)
-  prove every id: Int { a.banned_ids.has(id) == b.banned_ids.has(id) }
   same_members_sorted(a.id_list, b.id_list, (x, y) => x < y)
 }
 

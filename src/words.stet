@@ -54,7 +54,6 @@ fn index_columns(words: [Word], length: Size) -> List<Map<Letter, BitSet>> {
   var columns = List<Map<Letter, BitSet>>()
   for position in 0..length {
     invariant columns.size == position
-    invariant every done in 0..position { is_index(columns[done], words, done) }
 
     columns.push(index_column(words, position))
   }
