@@ -9,3 +9,4 @@ trap 'rm -r "$folder"' EXIT
 cd "$folder"
 
 "$top/test/large.py" --erase-all
+"$top/test/history.py" --full-size

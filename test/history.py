@@ -2,6 +2,7 @@
 """Checks that a long history takes little memory in the built program, and can all be undone."""
 import random
 import string
+import sys
 
 from support import SHAPE, Session, large_puzzle
 
@@ -27,7 +28,7 @@ def play(name, rows, words, commands, most_megabytes):
 
 
 rng = random.Random(1)
-fill, answers, words = large_puzzle(rng)
+_, _, words = large_puzzle(rng)
 
 commands = ["enter 1 1 q", "enter 1 2 q"] + ["enter 1 3 q", "erase 1 3"] * 100
 statuses = play("erasing at a dead end", SHAPE, words, commands, most_megabytes=20)
@@ -84,3 +85,14 @@ assert sum("dead end" in status for status in statuses) > 50
 # Nor anything that grows with the steps before it. This allows each step about a kilobyte.
 few = words[:2_000]
 play("many steps", ["......."], few, random_steps(20_000, few), most_megabytes=20)
+
+# These take minutes, so slow/run.sh asks for them.
+if "--full-size" in sys.argv:
+    for name, commands in {
+        "1,000 dead ends": ["enter 1 1 q", "enter 1 2 q"] + ["enter 1 3 q", "erase 1 3"] * 1_000,
+        "adds of 15 letters": [f"add {made_up(15)}" for _ in range(10_000)],
+        "adds of any length": [f"add {made_up(rng.randint(1, 15))}" for _ in range(10_000)],
+        "bans of 15 letters": [f"ban {made_up(15)}" for _ in range(10_000)],
+        "bans of listed words": [f"ban {word}" for word in words[:10_000]],
+    }.items():
+        play(name, SHAPE, words, commands, most_megabytes=60)
