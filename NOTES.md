@@ -40,6 +40,7 @@ made of those.
 16. No letter other than a digit is dropped from a list's line or a command's WORD, unless it comes
     after a second `;`.
 17. A grid's rows are never shifted or joined without warning.
+18. The history's memory grows no faster than its number of steps, and not with the size of the list.
 
 ## Other rules
 - A slot is a run of two or more open squares. A square in no slot can hold a letter, to no effect.

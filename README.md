@@ -136,16 +136,20 @@ test "the README's example of a lock" {
 }
 ```
 
-On a 21×21 grid with 500,000 words, loading takes about 0.3 s and 130 MB, entering a letter about
-1 ms, and erasing one or reaching a dead end about 20 ms. The history holds each step's letters and
-no candidates, so an undo takes about as long as an erase. If the grid has parts that don't touch,
-then while it has a dead end, every edit starts again from the whole list, and takes 20 to 45 ms.
-The index grows with the number of words times the size of their alphabet, so 50,000 four-letter
-words over 6,000 Chinese characters take about 180 MB, and 500,000 take 1.9 GB.
+On a 21×21 grid with 500,000 words, loading takes about 0.5 s and 125 MB, and entering a letter
+about 1 ms. Erasing one takes from 1 ms on an empty grid to about 50 ms on a fuller one, and so does
+reaching a dead end. If the grid has parts that don't touch, then while it has a dead end, every
+edit starts again from the whole list, and takes 20 to 45 ms. The index grows with the number of
+words times the size of their alphabet, so 50,000 four-letter words over 6,000 Chinese characters
+take about 180 MB, and 500,000 take 1.9 GB.
 
-`place`, `clear`, `add` and `ban` take about as long as an erase. A step that changes the words
-keeps a copy of the added or banned words of that length. 200 such steps add next to no memory, and
-3,000 add about 200 MB.
+`place`, `clear`, `add`, `ban` and `undo` take about as long as an erase. Adding a word that isn't
+listed also indexes the added words of its length again, and so does undoing that. With 10,000 of 15
+letters, that takes about 6 ms more.
+
+Each step of history holds just the letters, the first dead end, and any word that it added or
+banned. That's about 2 KB on this grid, however many steps came before. 10,000 adds or bans leave
+the peak at 125 MB, and so do 1,000 dead ends that are left by erasing.
 
 ## What's proved
 These hold in the library for every grid, word list and series of edits, unless a call panics or
@@ -232,6 +236,8 @@ The tests also compare random play with a plain model, at dead ends and on grids
 too, and with every complete fill of small grids. Random play with locks is compared with a puzzle
 that has none. The tests read generated word lists and grids, number every 3×4 and 4×3 grid, read
 100,000 lines back through the command, and fill, erase and undo the large puzzle above. On that
-puzzle, 1,000 small edits may add no more than a quarter to the peak memory, and nor may edits in
-and out of dead ends. With 500,000 words of one length, 200 adds and bans may not double it.
-Nothing checks the times, or the memory that loading takes.
+puzzle, 1,000 small edits may add no more than a quarter to the peak memory, and 500 random edits of
+every kind, in and out of dead ends, no more than 20 MB. On a small one, 20,000 such edits may add
+no more than that. With 500,000 words of one length, 200 adds and bans may not double the peak.
+slow/run.sh, which takes minutes and is run by hand, tries the 10,000 adds and bans and the 1,000
+dead ends above. Nothing checks the times, or the memory that loading takes.

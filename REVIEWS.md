@@ -85,3 +85,8 @@ Each of these follows README.md or NOTES.md, but could hurt a user.
 12. **A few characters take a square that a user wouldn't expect.** `Qurʾan`, with U+02BE, is the
     six-letter QURʾAN, though `'`, `’` and `ʼ` are left out. The Greek `καΐκι` becomes ΚΑΐΚΙ, and no
     capital matches its ΐ: Ϊ makes a dead end, and Ϊ with an accent is refused.
+
+## Since those reviews
+The owner's ticket settled points 1, 2, 5, 8, 9, 10 and 11, and README.md says what holds now.
+Points 3, 4, 6, 7 and 12 are still open. So are two asides: `cat,50;pet` gives CAT50 (10), and a size
+line such as `3x3` is read as a row if it fits (11).
