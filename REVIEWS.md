@@ -88,5 +88,5 @@ Each of these follows README.md or NOTES.md, but could hurt a user.
 
 ## Since those reviews
 The owner's ticket settled points 1, 2, 5, 8, 9, 10 and 11, and README.md says what holds now.
-Points 3, 4, 6, 7 and 12 are still open. So are two asides: `cat,50;pet` gives CAT50 (10), and a size
-line such as `3x3` is read as a row if it fits (11).
+Points 3, 4, 6, 7 and 12 are still open. So are two asides: `cat,50;pet` gives CAT50 (10), and a
+size line such as `3x3` is read as a row if it fits (11).

@@ -37,8 +37,8 @@ def edit(name, commands):
     print(f"{name}: {(time.monotonic() - started) / len(commands) * 1000:.2f} ms each")
 
 
-# An erase works out every slot's set again. If the history kept them all, these steps would take six
-# times the memory that loading did.
+# An erase works out every slot's set again. If the history kept them all, these steps would take
+# six times the memory that loading did.
 loaded = peak_megabytes()
 edit("enter and erase", ["enter 1 1 e", "erase 1 1"] * 500)
 peak = peak_megabytes()
