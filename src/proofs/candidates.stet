@@ -85,6 +85,7 @@ proof fn total_collapse_is_right(board: Board, letters: [Letter?], sets: Sets, d
     collapse_is_a_reason(board, sets, slot, id)
   }
 
+  // The empty sets are the fullest because no others that obey the rules have a word either.
   prove every other: Sets {
     if is_settled(board, letters, other) { is_within(other, sets) }
   }
