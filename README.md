@@ -240,4 +240,5 @@ puzzle, 1,000 small edits may add no more than a quarter to the peak memory, and
 every kind, in and out of dead ends, no more than 20 MB. On a small one, 20,000 such edits may add
 no more than that. With 500,000 words of one length, 200 adds and bans may not double the peak.
 slow/run.sh, which takes minutes and is run by hand, tries the 10,000 adds and bans and the 1,000
-dead ends above. Nothing checks the times, or the memory that loading takes.
+dead ends above, and adds the library to another project. Nothing checks the times, or the memory
+that loading takes.

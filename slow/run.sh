@@ -1,5 +1,5 @@
 #!/bin/sh
-# Runs the scripts in test/ at sizes that are too slow for the gate. Run `stet build` first.
+# Runs the checks that are too slow for the gate. Run `stet build` first.
 set -eu
 
 top=$(cd "$(dirname "$0")/.." && pwd)
@@ -8,5 +8,6 @@ folder=$(mktemp -d)
 trap 'rm -r "$folder"' EXIT
 cd "$folder"
 
+"$top/slow/add.sh"
 "$top/test/large.py" --erase-all
 "$top/test/history.py" --full-size
