@@ -797,3 +797,144 @@ test "undo goes back through adds, bans and a dead end that was left by erasing"
     """
   check_session("...\n.##\n.##\n", "cat cow cub dog den dry", commands, output)
 }
+
+test "when two parts compete for a word, the one that's emptied needn't be the last edited"
+    with scenarios {
+  commands = "enter 1 4 a/enter 1 1 a/show 1A/show 2A/undo/show 1A/"
+  output = """
+    4 candidates in 2 slots
+    2 candidates in 2 slots
+    dead end at 2A: no candidates in 1 slot
+    AT
+    (dead end)
+    2 candidates in 2 slots
+    TO
+
+    """
+  check_session("..#..\n", "at to", commands, output)
+}
+
+test "the first dead end stays until a change names it afresh, and undo brings it back"
+    with scenarios {
+  commands = "enter 1 5 q/enter 1 1 q/add cat/ban yak/undo/erase 1 5/undo/"
+  output = """
+    6 candidates in 2 slots
+    dead end at 2A: no candidates in 1 slot
+    dead end at 2A: no candidates in 2 slots
+    dead end at 2A: no candidates in 2 slots
+    dead end at 1A: no candidates in 2 slots
+    dead end at 2A: no candidates in 2 slots
+    dead end at 1A: no candidates in 1 slot
+    dead end at 2A: no candidates in 2 slots
+
+    """
+  check_session("...#...\n", "cat dog emu", commands, output)
+}
+
+test "a given letter can be erased or locked, but not undone" with scenarios {
+  commands = "undo/erase 1 2/undo/lock 1A/enter 1 2 m/ban me/place 1A me/show 1A/quit/show 1D/"
+  output = """
+    4 candidates in 4 slots
+    20 candidates in 4 slots
+    4 candidates in 4 slots
+    locked 1A
+    4 candidates in 4 slots
+    AT
+
+    """
+  mistakes: List<Str> = [
+    "line 1: there's nothing to undo",
+    "line 5: 1A is locked",
+    "line 7: that word is banned; add it first to lift the ban",
+  ]
+  check_session(".T\n..\n", "at am to me no on an", commands, output, mistakes)
+}
+
+test "words of lengths that the list doesn't have are added, banned and undone" with scenarios {
+  commands = "add elks/ban ox/add ox/ban elks/changes/undo/undo/changes/undo/undo/add at/changes/"
+  output = """
+    dead end at 1A: no candidates in 2 slots
+    dead end at 1A: no candidates in 1 slot
+    dead end at 1A: no candidates in 1 slot
+    3 candidates in 3 slots
+    dead end at 3A: no candidates in 1 slot
+    added OX
+    banned ELKS
+    3 candidates in 3 slots
+    dead end at 1A: no candidates in 1 slot
+    added ELKS
+    banned OX
+    dead end at 1A: no candidates in 1 slot
+    dead end at 1A: no candidates in 2 slots
+    dead end at 3A: no candidates in 1 slot
+    added AT
+
+    """
+  check_session("..#...#....\n", "cat", commands, output)
+}
+
+test "added words cross listed words and each other" with scenarios {
+  commands = "add φως/add σε/add tv/show 2D/enter 2 3 v/show 1A/undo/ban to/ban tv/show 1A/"
+  output = """
+    2 candidates in 2 slots
+    2 candidates in 2 slots
+    4 candidates in 2 slots
+    5 candidates in 2 slots
+    TO
+    TV
+    ΣΕ
+    2 candidates in 2 slots
+    CAT
+    5 candidates in 2 slots
+    4 candidates in 2 slots
+    2 candidates in 2 slots
+    ΦΩΣ
+
+    """
+  check_session("...\n##.\n", "cat to", commands, output)
+}
+
+test "a locked crossing slot stops a plain clear until it's full" with scenarios {
+  commands = "lock 1A/clear 1D/enter 1 2 t/clear 1D/show/"
+  output = """
+    4 candidates in 4 slots
+    locked 1A
+    4 candidates in 4 slots
+    4 candidates in 4 slots
+    AT
+    ..
+    1A  AT  1  AT
+    3A  ..  1  NO
+    1D  A.  1  AN
+    2D  T.  1  TO
+    4 candidates in 4 slots
+
+    """
+  check_session("A.\nN.\n", "at am to me no on an", commands, output, ["line 2: 1A is locked"])
+}
+
+test "files from Windows editors are used, and a number is blamed before a sign" with scenarios {
+  words = "\u{feff}at\r\nam\r\nto\r\nme\r\nno\r\non\r\nan\r\n"
+  output = """
+    7 candidates in 1 slot
+    ..#
+    1A  ..  7  AM AN AT ME NO ON ...
+    7 candidates in 1 slot
+    6 candidates in 1 slot
+    ..#
+    1A  ..  6  AN AT ME NO ON TO
+    6 candidates in 1 slot
+
+    """
+  mistakes: List<Str> = [
+    "line 2: a score goes after a ';', and a phrase that ends in a number needs a ';' after it",
+  ]
+  check_session("\u{feff}..#\r\n", words, "show/add a&t 50/ban am/show/", output, mistakes)
+}
+
+test "a lone CR after a second semicolon stops the command" with scenarios {
+  with_tool(() => {
+    expect run_on("...\n", "cat;50\ndog;25;a pet\remu;30\n", "show 1A\n")
+      == refusal("in the word list, line 2: lines have to end in LF or CR LF")
+  })
+}
