@@ -7,12 +7,13 @@ import ./src/grid
 import ./src/letters
 import ./src/own_words
 import ./src/puzzle
+import ./src/refusals
 import ./src/words
 
 pub type Puzzle = puzzle.Puzzle
-pub type Refusal = puzzle.Refusal
-pub type WordRefusal = puzzle.WordRefusal
-pub type Locked = puzzle.Locked
+pub type Refusal = refusals.Refusal
+pub type WordRefusal = refusals.WordRefusal
+pub type Locked = refusals.Locked
 pub type Changes = own_words.Changes
 
 pub type Grid = grid.Grid

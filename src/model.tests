@@ -3,7 +3,8 @@
 import random
 import ./grid { Grid }
 import ./letters { Letter, Word, spell }
-import ./puzzle { Locked, Puzzle }
+import ./puzzle { Puzzle }
+import ./refusals { Locked }
 import ./words { WordList }
 
 // `squares` has '#', '.' or a letter for each square. `words` has the puzzle's own words.

@@ -1,10 +1,13 @@
 // A grid that's being filled, with its candidates kept current.
+part proofs/puzzle
+
 import bitset { BitSet }
 import ./board { Board }
 import ./candidates { Candidates, are_as_new }
 import ./grid { Grid, SlotId, SquareId, squares_differ }
 import ./letters { Letter, Word }
 import ./own_words { Changes, Reversal, Revision }
+import ./refusals { Locked, Refusal, WordRefusal }
 import ./rules { squares_of }
 import ./words { WordList }
 
@@ -53,126 +56,10 @@ spec fn Saved.leads_to(self, next: Board) -> Bool {
   identical(next.grid, @state.board.grid) and next.words.reverses_to(@state.board.words, reversal)
 }
 
-// The states that undo can return to, with the latest last.
-spec fn Puzzle.history(self) -> [State] { @earlier.map(saved => saved.state) }
-
 spec fn State.is_same_as(self, other: State) -> Bool {
   identical(@board, other.board)
     and @letters == other.letters
     and @candidates.is_same_as(other.candidates)
-}
-
-// Returns true if it's one of the puzzle's words: the listed ones, plus those added, less those
-// banned.
-pub fn Puzzle.has_word(self, word: Word) -> Bool { @now.board.words.includes(word) }
-
-pub fn Puzzle.is_banned(self, word: Word) -> Bool { @now.board.words.is_banned(word) }
-
-// The word is in the list that the puzzle started with, whether or not it's banned.
-pub spec fn Puzzle.is_listed(self, word: Word) -> Bool { @now.board.words.is_listed(word) }
-
-// `answers` has a different one of the puzzle's words for each slot, which fits its crossings and
-// the letters.
-pub spec fn Puzzle.is_valid_fill(self, answers: [Word]) -> Bool {
-  rules.is_valid_fill(@now.board.value, @now.letters, answers)
-}
-
-// This has the locks and history of `before`, and then all that `before` showed, saved for undo.
-spec fn Puzzle.follows(self, before: Puzzle) -> Bool {
-  identical(@grid(), before.grid())
-    and identical(@locked, before.locked)
-    and (every word: Word { @is_listed(word) == before.is_listed(word) })
-    and identical(@history(), before.history() + [before.now])
-}
-
-spec fn Puzzle.has_words_of(self, before: Puzzle) -> Bool {
-  identical(@now.board, before.now.board)
-}
-
-// This is one step on from `before`, which wrote one square.
-spec fn Puzzle.is_step_from(self, before: Puzzle, square: Int, content: Letter?) -> Bool {
-  @follows(before)
-    and @has_words_of(before)
-    and 0 <= square < before.now.letters.size
-    and @now.letters == before.now.letters.with_item_at(square, content)
-    and @now.names_first(before.now, before.now.letters[square], content)
-}
-
-// The right dead end is called the first, now that a square which had `previous` has `content`.
-spec fn State.names_first(self, before: State, previous: Letter?, content: Letter?) -> Bool {
-  if previous == content {
-    identical(@candidates, before.candidates)
-  } else if previous is none {
-    @candidates.names_first_after(before.candidates, @board.value, @letters)
-  } else {
-    @candidates.names_first_afresh(@board.value, @letters)
-  }
-}
-
-// This is one step on from `before`, which worked in whole words. If that changed anything, the
-// dead end is named as a new puzzle's would be.
-spec fn Puzzle.is_whole_step_from(self, before: Puzzle) -> Bool {
-  @follows(before)
-    and if @now.letters == before.now.letters and @has_words_of(before) {
-      identical(@now.candidates, before.now.candidates)
-    } else {
-      @now.candidates.names_first_afresh(@now.board.value, @now.letters)
-    }
-}
-
-// The square is in some slot other than this one, which has a letter in every square.
-spec fn Puzzle.is_in_full_crossing(self, slot: Int, square: Int) -> Bool {
-  any other in 0..@grid().slots.size {
-    other != slot
-      and squares_of(@now.board.value, other).has(square)
-      and every at in squares_of(@now.board.value, other) { @now.letters.get(at) is some(some(_)) }
-  }
-}
-
-// The slot has a letter that `letters` doesn't have in that square.
-spec fn Puzzle.would_lose_letter(self, slot: Int, letters: [Letter?]) -> Bool {
-  any square in squares_of(@now.board.value, slot) {
-    @now.letters.get(square) is some(some(_)) and letters.get(square) != @now.letters.get(square)
-  }
-}
-
-spec fn Puzzle.keeps_locked_letters(self, letters: [Letter?]) -> Bool {
-  every slot: Int {
-    if @locked.has(slot) { not @would_lose_letter(slot, letters) }
-  }
-}
-
-// The square is in a locked slot, and has a letter other than `content`.
-spec fn Puzzle.is_locked_against(self, square: Int, content: Letter?) -> Bool {
-  @now.letters.get(square) is some(some(letter)) and content != letter and any slot: Int {
-    @locked.has(slot) and squares_of(@now.board.value, slot).has(square)
-  }
-}
-
-spec fn is_open(grid: Grid, row: Int, column: Int) -> Bool {
-  0 <= row < grid.height
-    and 0 <= column < grid.width
-    and grid.squares.get(row * grid.width + column) is some(square)
-    and square is not :block
-}
-
-pub table Refusal | message: Str {
-  off_grid        | "that square is off the grid"
-  block           | "that square is a block"
-}
-
-pub table WordRefusal | message: Str {
-  wrong_length        | "that word is the wrong length for the slot"
-  banned              | "that word is banned; add it first to lift the ban"
-  no_letters          | "that word has no letters"
-}
-
-// The call would have emptied or replaced a letter of this locked slot. If several would lose one,
-// it's the first in the grid's order.
-pub data Locked { slot: SlotId, name: Text }
-
-pub Locked is Shown {
-  fn text(self) -> Text { "{@name} is locked" }
 }
 
 // The grid's given letters are entered already. They can be erased, but not undone.
@@ -213,6 +100,12 @@ pub fn Puzzle.letters(self) -> [Letter?] {
 
   @now.letters
 }
+
+// Returns true if it's one of the puzzle's words: the listed ones, plus those added, less those
+// banned.
+pub fn Puzzle.has_word(self, word: Word) -> Bool { @now.board.words.includes(word) }
+
+pub fn Puzzle.is_banned(self, word: Word) -> Bool { @now.board.words.is_banned(word) }
 
 pub fn Puzzle.changes(self) -> Changes {
   claim every word: Word {
