@@ -44,3 +44,8 @@ pub fn Board.of(take grid: Frozen<Grid>, take words: OwnWords) -> Board {
   shelves = grid.slots.map(slot => words.shelf(slot.squares.size))
   Board { grid, words, shelves }
 }
+
+// Returns the same grid with other words.
+pub fn Board.with_words(self, take words: OwnWords) -> Frozen<Board> {
+  Frozen.of(Board.of(@grid, words))
+}

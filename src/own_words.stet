@@ -309,7 +309,7 @@ fn OwnWords.revised(self, word: Word, standing: Standing) -> Revision {
 fn OwnWords.with_standing(self, word: Word, standing: Standing) -> OwnWords {
   proved require not (standing is :added and @is_listed(word))
 
-  var shelves = @shelves
+  var shelves = copy @shelves
   shelf = Frozen.of(@shelf(word.size).with_standing(word, standing))
   if @find(word.size) is some(at) { shelves[at] = shelf } else { shelves.push(shelf) }
   OwnWords { shelves }

@@ -3,64 +3,25 @@ part proofs/puzzle
 
 import bitset { BitSet }
 import ./board { Board }
-import ./candidates { Candidates, are_as_new }
+import ./candidates { Candidates }
 import ./grid { Grid, SlotId, SquareId, squares_differ }
+import ./history { Saved, can_restore_all }
 import ./letters { Letter, Word }
-import ./own_words { Changes, Reversal, Revision }
+import ./own_words { Changes, Revision }
 import ./refusals { Locked, Refusal, WordRefusal }
 import ./rules { squares_of }
+import ./state { State }
 import ./words { WordList }
-
-// All that an edit changes, and so all that undo has to put back.
-type State { board: Frozen<Board>, letters: List<Letter?>, candidates: Candidates }
-
-// What the history keeps of a State. The candidates grow with the list, and the board with the adds
-// and bans so far. Either can take megabytes, so neither is kept, and undo works them out again.
-type Saved {
-  letters: List<Letter?>,
-  // This is none unless the step changed the words.
-  reversal: Reversal?,
-  first_dead_end: SlotId?,
-  state: ProofOnly<State>,
-}
 
 // The locks aren't in the State, since undo leaves them alone and no candidate depends on them.
 pub type Puzzle { now: State, earlier: List<Saved>, locked: BitSet }
   claim @now.is_right()
   claim every saved in @earlier { saved.is_right() }
-  claim every step, saved in @earlier {
-    saved.leads_to(
-      if step + 1 < @earlier.size { @earlier[step + 1].state.board.value } else { @now.board.value }
-    )
-  }
+  claim can_restore_all(@earlier, @now.board.value)
 
   // Only undo can take a letter from a locked slot, and nothing lifts a lock unasked.
   claim every pub method except [undo] { (old self).keeps_locked_letters(@now.letters) }
   claim every pub method except [lock, unlock] { identical(@locked, old @locked) }
-
-spec fn State.is_right(self) -> Bool {
-  rules.are_right(@board.value, @letters, @candidates.sets)
-    and are_as_new(@board.value, @letters, @candidates.sets)
-    and identical(@board.value, Board.of(@board.grid, @board.words))
-}
-
-spec fn Saved.is_right(self) -> Bool {
-  @state.is_right()
-    and identical(@letters, @state.letters)
-    and @first_dead_end == @state.candidates.first_dead_end
-}
-
-// Undo can get this step's board back from the one that came next.
-spec fn Saved.leads_to(self, next: Board) -> Bool {
-  reversal = @reversal else return identical(next, @state.board.value)
-  identical(next.grid, @state.board.grid) and next.words.reverses_to(@state.board.words, reversal)
-}
-
-spec fn State.is_same_as(self, other: State) -> Bool {
-  identical(@board, other.board)
-    and @letters == other.letters
-    and @candidates.is_same_as(other.candidates)
-}
 
 // The grid's given letters are entered already. They can be erased, but not undone.
 pub fn Puzzle.new(take grid: Grid, words: WordList) -> Puzzle {
@@ -83,10 +44,8 @@ pub fn Puzzle.new(take grid: Grid, words: WordList) -> Puzzle {
   claim result.now.candidates.names_first_afresh(result.now.board.value, result.now.letters)
 
   letters = grid.squares.map(square => if square is :given(letter) { some(letter) } else { none })
-  board = Board.new(grid, words)
-  candidates = Candidates.new(board, letters)
   Puzzle {
-    now: State { board: Frozen.of(board), letters, candidates },
+    now: State.new(Frozen.of(Board.new(grid, words)), letters),
     earlier: [],
     locked: BitSet(),
   }
@@ -381,19 +340,7 @@ pub fn Puzzle.undo(edit self) -> Bool {
   }
 
   saved = @earlier.pop() else return false
-  var board = @now.board
-  if saved.reversal is some(reversal) {
-    words = board.words.again(reversal, proof_only(saved.state.board.words))
-    board = Frozen.of(Board.of(board.grid, words))
-  }
-
-  candidates = Candidates.again(
-    board.value,
-    saved.letters,
-    saved.first_dead_end,
-    proof_only(saved.state.candidates),
-  )
-  @now = State { board, letters: saved.letters, candidates }
+  @now = saved.restore(@now.board)
   true
 }
 
@@ -485,7 +432,7 @@ fn Puzzle.rewrite(edit self, take letters: List<Letter?>, revision: Revision?) {
   }
 
   var board = @now.board
-  if revision is some(Revision { words, .. }) { board = Frozen.of(Board.of(board.grid, words)) }
+  if revision is some(Revision { words, .. }) { board = board.with_words(words) }
   candidates = if letters == @now.letters and revision is none {
     @now.candidates
   } else {
@@ -493,7 +440,7 @@ fn Puzzle.rewrite(edit self, take letters: List<Letter?>, revision: Revision?) {
   }
 
   before = replace(edit @now, State { board, letters, candidates })
-  @earlier.push(before.saved(reversal: revision?.reversal))
+  @earlier.push(Saved.of(before, reversal: revision?.reversal))
 }
 
 // An edit that changes nothing is still a step, so that a caller can pair each edit with an undo.
@@ -513,14 +460,5 @@ fn Puzzle.write(edit self, square: SquareId, content: Letter?) {
   }
 
   before = replace(edit @now, State { board: @now.board, letters, candidates })
-  @earlier.push(before.saved(reversal: none))
-}
-
-fn State.saved(take self, take reversal: Reversal?) -> Saved {
-  Saved {
-    state: proof_only(self),
-    letters: @letters,
-    reversal,
-    first_dead_end: @candidates.first_dead_end,
-  }
+  @earlier.push(Saved.of(before, reversal: none))
 }

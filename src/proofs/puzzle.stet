@@ -34,17 +34,6 @@ spec fn Puzzle.is_step_from(self, before: Puzzle, square: Int, content: Letter?)
     and @now.names_first(before.now, before.now.letters[square], content)
 }
 
-// The right dead end is called the first, now that a square which had `previous` has `content`.
-spec fn State.names_first(self, before: State, previous: Letter?, content: Letter?) -> Bool {
-  if previous == content {
-    identical(@candidates, before.candidates)
-  } else if previous is none {
-    @candidates.names_first_after(before.candidates, @board.value, @letters)
-  } else {
-    @candidates.names_first_afresh(@board.value, @letters)
-  }
-}
-
 // This is one step on from `before`, which worked in whole words. If that changed anything, the
 // dead end is named as a new puzzle's would be.
 spec fn Puzzle.is_whole_step_from(self, before: Puzzle) -> Bool {
