@@ -273,37 +273,50 @@ pub type Reversal {
   standing: Standing?,
 }
 
-// The words after an add or a ban, and the way back.
-pub data Revision { words: OwnWords, reversal: Reversal }
+pub type WordEdit = add(Word) | ban(Word)
 
-pub fn OwnWords.after_adding(self, word: Word) -> Revision {
-  claim result.words.reverses_to(self, result.reversal)
-  claim every other: Word {
-    result.words.has(other) == (@has(other) or other == word)
-      and result.words.is_banned(other) == (@is_banned(other) and other != word)
-      and result.words.is_listed(other) == @is_listed(other)
+pub fn WordEdit.word(self) -> read Word {
+  match self {
+    :add(word) | :ban(word) => word
   }
-
-  is_listed = @shelf(word.size).listed.find(word) is not none
-  @revised(word, if is_listed { :as_listed } else { :added })
 }
 
-pub fn OwnWords.after_banning(self, word: Word) -> Revision {
-  claim result.words.reverses_to(self, result.reversal)
-  claim every other: Word {
-    result.words.has(other) == (@has(other) and other != word)
-      and result.words.is_banned(other) == (@is_banned(other) or other == word)
-      and result.words.is_listed(other) == @is_listed(other)
+// The edit would make a difference to these words.
+pub spec fn OwnWords.is_changed_by(self, word_edit: WordEdit) -> Bool {
+  match word_edit {
+    :add(word) => not @has(word)
+    :ban(word) => not @is_banned(word)
   }
-
-  @revised(word, :banned)
 }
 
-fn OwnWords.revised(self, word: Word, standing: Standing) -> Revision {
-  proved require not (standing is :added and @is_listed(word))
+// These are the `former` words with the edit made, and no other change.
+pub spec fn OwnWords.is_after(self, former: OwnWords, word_edit: WordEdit) -> Bool {
+  every word: Word {
+    @is_listed(word) == former.is_listed(word)
+      and if word == word_edit.word() {
+        @has(word) == (word_edit is :add(_)) and @is_banned(word) == (word_edit is :ban(_))
+      } else {
+        @has(word) == former.has(word) and @is_banned(word) == former.is_banned(word)
+      }
+  }
+}
 
-  before = @get(word.size).map(shelf => shelf.standing(word))
-  Revision { words: @with_standing(word, standing), reversal: Reversal { word, standing: before } }
+pub fn OwnWords.after(self, word_edit: WordEdit) -> OwnWords {
+  claim result.is_after(self, word_edit) and result.reverses_to(self, @reversal_of(word_edit))
+
+  word = word_edit.word()
+  standing: Standing = match word_edit {
+    :add(_) => if @shelf(word.size).listed.find(word) is none { :added } else { :as_listed }
+    :ban(_) => :banned
+  }
+
+  @with_standing(word, standing)
+}
+
+// Returns the way back to these words, once the edit has been made to them.
+pub fn OwnWords.reversal_of(self, word_edit: WordEdit) -> Reversal {
+  word = word_edit.word()
+  Reversal { word, standing: @get(word.size).map(shelf => shelf.standing(word)) }
 }
 
 fn OwnWords.with_standing(self, word: Word, standing: Standing) -> OwnWords {

@@ -3,14 +3,13 @@ part proofs/puzzle
 
 import bitset { BitSet }
 import ./board { Board }
-import ./candidates { Candidates }
 import ./grid { Grid, SlotId, SquareId, squares_differ }
 import ./history { Saved, can_restore_all }
 import ./letters { Letter, Word }
-import ./own_words { Changes, Revision }
+import ./own_words { Changes, WordEdit }
 import ./refusals { Locked, Refusal, WordRefusal }
 import ./rules { squares_of }
-import ./state { State }
+import ./state { Edit, State }
 import ./words { WordList }
 
 // The locks aren't in the State, since undo leaves them alone and no candidate depends on them.
@@ -184,7 +183,7 @@ pub fn Puzzle.enter(edit self, row: Int, column: Int, letter: Letter) fails Refu
   claim if succeeds { @is_step_from(old self, square, letter) }
   claim if fails { identical(self, old self) }
 
-  @write(open_square(@grid(), row, column), letter)
+  @write_square(open_square(@grid(), row, column), letter)
 }
 
 pub fn Puzzle.erase(edit self, row: Int, column: Int) fails Refusal | Locked {
@@ -194,7 +193,7 @@ pub fn Puzzle.erase(edit self, row: Int, column: Int) fails Refusal | Locked {
   claim if succeeds { @is_step_from(old self, square, none) }
   claim if fails { identical(self, old self) }
 
-  @write(open_square(@grid(), row, column), none)
+  @write_square(open_square(@grid(), row, column), none)
 }
 
 // Writes the word in the slot, over any letters that are there. Returns true if it wasn't one of
@@ -240,10 +239,8 @@ pub fn Puzzle.place(edit self, slot: SlotId, word: Word) -> ignorable Bool
   var letters = @now.letters
   proof squares_differ(@grid(), slot)
   for position, square in @grid().slots[slot].squares { letters[square] = word[position] }
-  @check_locks(letters)
-
   is_new = not @has_word(word)
-  @rewrite(letters, if is_new { @now.board.words.after_adding(word) } else { none })
+  @try_step(Edit { letters, word_edit: if is_new { :add(word) } else { none } })
   is_new
 }
 
@@ -265,7 +262,7 @@ pub fn Puzzle.clear(edit self, slot: SlotId) fails Locked {
     }
   }
 
-  @empty(@grid().slots[slot].squares.filter(square => not @has_full_crossing(slot, square)))
+  @empty_squares(@grid().slots[slot].squares.filter(square => not @has_full_crossing(slot, square)))
 }
 
 // Empties all of the slot's squares.
@@ -285,7 +282,7 @@ pub fn Puzzle.clear_all(edit self, slot: SlotId) fails Locked {
     }
   }
 
-  @empty(@grid().slots[slot].squares)
+  @empty_squares(@grid().slots[slot].squares)
 }
 
 // Makes it one of the puzzle's words, and lifts any ban on it. No slot need have its length.
@@ -305,7 +302,8 @@ pub fn Puzzle.add(edit self, word: Word) fails WordRefusal {
   }
 
   if word.is_empty() { fail WordRefusal.no_letters }
-  @rewrite(@now.letters, if @has_word(word) { none } else { @now.board.words.after_adding(word) })
+  word_edit: WordEdit? = if @has_word(word) { none } else { :add(word) }
+  @take_step(Edit { letters: @now.letters, word_edit })
 }
 
 // Takes the word out of the puzzle's words, even if it's in the grid. It needn't be one of them.
@@ -325,7 +323,8 @@ pub fn Puzzle.ban(edit self, word: Word) fails WordRefusal {
   }
 
   if word.is_empty() { fail WordRefusal.no_letters }
-  @rewrite(@now.letters, if @is_banned(word) { none } else { @now.board.words.after_banning(word) })
+  word_edit: WordEdit? = if @is_banned(word) { none } else { :ban(word) }
+  @take_step(Edit { letters: @now.letters, word_edit })
 }
 
 // Takes back the latest edit that wasn't refused. Returns false if there's none. A lock doesn't
@@ -373,6 +372,65 @@ fn open_square(grid: Grid, row: Int, column: Int) -> SquareId {
   square
 }
 
+fn Puzzle.has_full_crossing(self, slot: SlotId, square: SquareId) -> Bool {
+  claim result == @is_in_full_crossing(slot, square)
+
+  grid = @grid()
+  grid.places[square].any(place => {
+    place.slot != slot and grid.slots[place.slot].squares.all(at => @now.letters[at] is not none)
+  })
+}
+
+fn Puzzle.write_square(edit self, square: SquareId, content: Letter?) {
+  claim fails == (old self).is_locked_against(square, content)
+  claim if succeeds { @is_step_from(old self, square, content) } else { identical(self, old self) }
+
+  var letters = @now.letters
+  letters[square] = content
+  @try_step(Edit { letters, square })
+}
+
+fn Puzzle.empty_squares(edit self, squares: [SquareId]) {
+  claim fails == any square in squares { (old self).is_locked_against(square, none) }
+  claim if fails { identical(self, old self) }
+  claim if succeeds { @is_whole_step_from(old self) and @has_words_of(old self) }
+  claim @letters().size == (old self).letters().size
+  claim if succeeds {
+    every square, content in (old self).letters() {
+      @letters()[square] == if squares.has(square) { none } else { content }
+    }
+  }
+
+  var letters = @now.letters
+  for square in squares { letters[square] = none }
+  @try_step(Edit { letters })
+}
+
+// Takes the step, unless a lock refuses it.
+fn Puzzle.try_step(edit self, take change: Edit) fails Locked {
+  proved require @now.fits(change)
+  claim succeeds == (old self).keeps_locked_letters(old change.letters)
+  claim if succeeds {
+    @follows(old self) and @now.is_after(old @now, old change)
+  } else {
+    identical(self, old self)
+  }
+
+  @check_locks(change.letters)
+  @take_step(change)
+}
+
+// Every edit ends here. One that changes nothing is still a step, so that a caller can pair each
+// edit with an undo. Adds and bans skip `try_step`, since they leave the letters alone.
+fn Puzzle.take_step(edit self, take change: Edit) {
+  proved require @now.fits(change) and @keeps_locked_letters(change.letters)
+  claim @follows(old self) and @now.is_after(old @now, old change)
+
+  reversal = change.word_edit.map(it => @now.board.words.reversal_of(it))
+  next = @now.after(change)
+  @earlier.push(Saved.of(replace(edit @now, next), reversal))
+}
+
 // Fails if having these letters in place of the present ones would cost a locked slot a letter.
 fn Puzzle.check_locks(self, letters: [Letter?]) {
   claim succeeds == @keeps_locked_letters(letters)
@@ -388,77 +446,4 @@ fn Puzzle.check_locks(self, letters: [Letter?]) {
       fail Locked { slot, name: slots[slot].name() }
     }
   }
-}
-
-fn Puzzle.has_full_crossing(self, slot: SlotId, square: SquareId) -> Bool {
-  claim result == @is_in_full_crossing(slot, square)
-
-  grid = @grid()
-  grid.places[square].any(place => {
-    place.slot != slot and grid.slots[place.slot].squares.all(at => @now.letters[at] is not none)
-  })
-}
-
-fn Puzzle.empty(edit self, squares: [SquareId]) {
-  claim fails == any square in squares { (old self).is_locked_against(square, none) }
-  claim if fails { identical(self, old self) }
-  claim if succeeds { @is_whole_step_from(old self) and @has_words_of(old self) }
-  claim @letters().size == (old self).letters().size
-  claim if succeeds {
-    every square, content in (old self).letters() {
-      @letters()[square] == if squares.has(square) { none } else { content }
-    }
-  }
-
-  var letters = @now.letters
-  for square in squares { letters[square] = none }
-  @check_locks(letters)
-  @rewrite(letters, revision: none)
-}
-
-// Writes any number of squares, and changes the words unless `revision` is none, in one step.
-fn Puzzle.rewrite(edit self, take letters: List<Letter?>, revision: Revision?) {
-  proved require if revision is some(Revision { words, reversal }) {
-    not identical(words, @now.board.words)
-      and words.reverses_to(@now.board.words, reversal)
-      and every word: Word { words.is_listed(word) == @is_listed(word) }
-  }
-
-  claim @is_whole_step_from(old self) and @now.letters == old letters
-  claim if revision is some(Revision { words, .. }) {
-    identical(@now.board.words, words)
-  } else {
-    @has_words_of(old self)
-  }
-
-  var board = @now.board
-  if revision is some(Revision { words, .. }) { board = board.with_words(words) }
-  candidates = if letters == @now.letters and revision is none {
-    @now.candidates
-  } else {
-    Candidates.new(board.value, letters)
-  }
-
-  before = replace(edit @now, State { board, letters, candidates })
-  @earlier.push(Saved.of(before, reversal: revision?.reversal))
-}
-
-// An edit that changes nothing is still a step, so that a caller can pair each edit with an undo.
-fn Puzzle.write(edit self, square: SquareId, content: Letter?) {
-  claim fails == (old self).is_locked_against(square, content)
-  claim if succeeds { @is_step_from(old self, square, content) } else { identical(self, old self) }
-
-  var letters = @now.letters
-  letters[square] = content
-  @check_locks(letters)
-  candidates = if @now.letters[square] == content {
-    @now.candidates
-  } else if @now.letters[square] is none and content is some(letter) {
-    @now.candidates.after_entering(@now.board.value, square, letter, @now.letters)
-  } else {
-    Candidates.new(@now.board.value, letters)
-  }
-
-  before = replace(edit @now, State { board: @now.board, letters, candidates })
-  @earlier.push(Saved.of(before, reversal: none))
 }

@@ -34,15 +34,9 @@ spec fn Puzzle.is_step_from(self, before: Puzzle, square: Int, content: Letter?)
     and @now.names_first(before.now, before.now.letters[square], content)
 }
 
-// This is one step on from `before`, which worked in whole words. If that changed anything, the
-// dead end is named as a new puzzle's would be.
+// This is one step on from `before`, which worked in whole words.
 spec fn Puzzle.is_whole_step_from(self, before: Puzzle) -> Bool {
-  @follows(before)
-    and if @now.letters == before.now.letters and @has_words_of(before) {
-      identical(@now.candidates, before.now.candidates)
-    } else {
-      @now.candidates.names_first_afresh(@now.board.value, @now.letters)
-    }
+  @follows(before) and @now.names_first_after_words(before.now)
 }
 
 // The square is in some slot other than this one, which has a letter in every square.
