@@ -1,7 +1,8 @@
 // The part of a puzzle that letters don't change: a grid, and the words of each slot's length.
 import ./grid { Grid }
 import ./letters { Word }
-import ./own_words { OwnShelf, OwnWords }
+import ./own_shelf { OwnShelf }
+import ./own_words { OwnWords }
 import ./words { WordList }
 
 pub type Board {

@@ -1,0 +1,189 @@
+// A puzzle's own words of one length: the listed ones, plus those added, less those banned.
+import bitset { BitSet }
+import ./letters { Word }
+import ./words { Shelf, are_in_order }
+
+// A listed word keeps its id, even while it's banned. An added word's id is `first_added` more than
+// it is on the `added` shelf, and changes as words come and go.
+pub type OwnShelf {
+  pub readonly listed: Frozen<Shelf>,
+  pub readonly added: Frozen<Shelf>,
+  // These are in order, and needn't be listed.
+  pub readonly banned: List<Word> = [],
+  pub readonly banned_ids: BitSet = BitSet.of([]),
+  // What that set was made from.
+  id_list: ProofOnly<List<Size>> = proof_only([]),
+}
+  claim @added.length == @listed.length
+  claim every word in @added.words { not @listed.words.has(word) and not @banned.has(word) }
+  claim every word in @banned { word.size == @listed.length }
+  claim every id: Int {
+    @banned_ids.has(id) == (0 <= id < @listed.words.size and @banned.has(@listed.words[id]))
+  }
+
+  // Nothing here depends on the order in which words were added and banned.
+  claim are_in_order(@banned)
+  claim @id_list.strictly_sorted((a, b) => a < b) and identical(@banned_ids, BitSet.of(@id_list))
+  claim every id: Size { @id_list.has(id) == @banned_ids.has(id) }
+
+pub fn OwnShelf.new(take listed: Frozen<Shelf>) -> OwnShelf {
+  claim identical(result.listed, old listed)
+  claim result.added.words.is_empty() and result.banned.is_empty()
+
+  OwnShelf { added: Frozen.of(Shelf.new(listed.length, [])), listed }
+}
+
+pub fn OwnShelf.length(self) -> Size { @listed.length }
+
+pub fn OwnShelf.first_added(self) -> Size { @listed.words.size }
+
+// The ids are below this.
+pub fn OwnShelf.size(self) -> Size { @first_added() + @added.words.size }
+
+pub fn OwnShelf.word(self, id: Size) -> read Word {
+  require id < @size()
+
+  if id < @first_added() { @listed.words[id] } else { @added.words[id - @first_added()] }
+}
+
+pub spec fn OwnShelf.has(self, word: Word) -> Bool {
+  (@listed.words.has(word) or @added.words.has(word)) and not @banned.has(word)
+}
+
+// Returns the ids of all the words that aren't banned.
+pub fn OwnShelf.all(self) -> BitSet { @banned_ids.complement(@size()) }
+
+// Turns a set from the index of the added words into ids of this shelf.
+pub fn OwnShelf.ids_of_added(self, words: BitSet) -> BitSet {
+  claim every id: Int {
+    result.has(id) == (id >= @first_added() and words.has(id - @first_added()))
+  }
+
+  var ids = BitSet.new()
+  for id in words.iter() {
+    invariant every other: Size {
+      ids.has(other)
+        == (other >= @first_added()
+          and words.has(other - @first_added())
+          and not _rest.has(other - @first_added()))
+    }
+
+    ids.add(@first_added() + id)
+  }
+
+  ids
+}
+
+// This is far quicker than making those ids, since their set is as large as the list's.
+pub fn OwnShelf.has_any_added(self, ids: BitSet, words: BitSet) -> Bool {
+  claim result == any id: Int {
+    ids.has(id) and id >= @first_added() and words.has(id - @first_added())
+  }
+
+  for id in words.iter() {
+    invariant every other: Size {
+      if other >= @first_added() and ids.has(other) and words.has(other - @first_added()) {
+        _rest.has(other - @first_added())
+      }
+    }
+
+    if ids.has(@first_added() + id) { return true }
+  }
+
+  false
+}
+
+// Lists the ids in the order of their words.
+pub fn OwnShelf.in_order(self, ids: BitSet) -> List<Size> {
+  claim every id: Size { result.has(id) == ids.has(id) }
+  claim result.all_distinct(id => id) and result.size == ids.list().size
+
+  all = ids.list()
+  listed_count = all.partition_point(id => id < @first_added())
+  if listed_count == all.size { return all }
+
+  // Both kinds are in order already, so they only need merging.
+  var merged = List<Size>(), done: Size = 0
+  merged.reserve(all.size)
+  for at in listed_count..all.size {
+    invariant done <= listed_count
+    invariant is_permutation(merged, all[..done] + all[listed_count..at])
+
+    added = all[at]
+    end = done + all[done..listed_count].partition_point(id => @word(id) < @word(added))
+    merged.extend(all[done..end])
+    merged.push(added)
+    done = end
+  }
+
+  merged.extend(all[done..listed_count])
+  prove is_permutation(merged, all)
+  proof permutation_distinct(all, merged, id => id)
+  merged
+}
+
+// What has been done with a word. A listed word is never `added`.
+pub type Standing = as_listed | added | banned
+
+pub fn OwnShelf.standing(self, word: Word) -> Standing {
+  if @banned.has(word) { :banned } else if @added.words.has(word) { :added } else { :as_listed }
+}
+
+pub fn OwnShelf.with_standing(self, word: Word, standing: Standing) -> OwnShelf {
+  proved require word.size == @length() and not (standing is :added and @listed.words.has(word))
+  claim identical(result.listed, @listed)
+  claim every other: Word {
+    result.added.words.has(other)
+      == if other == word { standing is :added } else { @added.words.has(other) }
+  }
+
+  claim every other: Word {
+    result.banned.has(other) == if other == word { standing is :banned } else { @banned.has(other) }
+  }
+
+  var added = @added, banned = @banned.filter(other => other != word), ids = @banned_ids
+  if standing is :added {
+    added = Frozen.of(Shelf.new(@length(), copy @added.words + [word]))
+  } else if @added.words.has(word) {
+    added = Frozen.of(Shelf.new(@length(), @added.words.filter(other => other != word)))
+  }
+
+  if standing is :banned { insert_in_order(edit banned, word) }
+  if @listed.find(word) is some(id) {
+    if standing is :banned { ids.add(id) } else { ids.remove(id) }
+  }
+
+  // A set never gives back the room that an id took, so it's made anew.
+  id_list = ids.list()
+  OwnShelf {
+    listed: @listed,
+    added,
+    banned,
+    banned_ids: BitSet.of(id_list),
+    id_list: proof_only(id_list),
+  }
+}
+
+fn insert_in_order(edit words: List<Word>, word: Word) {
+  proved require are_in_order(words) and not words.has(word)
+  claim are_in_order(words)
+  claim every other: Word {
+    words.has(other) == ((old words).has(other) or other == word)
+  }
+
+  at = words.partition_point(other => other < word)
+  words.insert(at, word)
+}
+
+pub proof fn same_words_make_same_shelf(a: OwnShelf, b: OwnShelf) {
+  require identical(a.listed, b.listed)
+  require every word: Word {
+    a.added.words.has(word) == b.added.words.has(word) and a.banned.has(word) == b.banned.has(word)
+  }
+
+  claim identical(a, b)
+
+  same_members_sorted(a.added.words, b.added.words, (x, y) => x < y)
+  same_members_sorted(a.banned, b.banned, (x, y) => x < y)
+  same_members_sorted(a.id_list, b.id_list, (x, y) => x < y)
+}
