@@ -42,7 +42,7 @@ pub fn Board.new(take grid: Grid, list: WordList) -> Board {
 pub fn Board.of(take grid: Frozen<Grid>, take words: OwnWords) -> Board {
   claim identical(result.grid, old grid) and identical(result.words, old words)
 
-  shelves = grid.slots.map(slot => words.shelf(slot.squares.size))
+  shelves = grid.slots.map(slot => words.shelf_or_empty(slot.squares.size))
   Board { grid, words, shelves }
 }
 

@@ -31,7 +31,7 @@ internal fn Saved.restore(take self, next: Frozen<Board>) -> State {
   claim result.is_right() and result.is_same_as((old self).state)
 
   board = match @reversal {
-    some(reversal) => next.with_words(next.words.again(reversal, proof_only(@state.board.words)))
+    some(reversal) => next.with_words(next.words.reversed(reversal, proof_only(@state.board.words)))
     none => next
   }
 

@@ -8,11 +8,12 @@ import ./words { Shelf, are_in_order }
 pub type OwnShelf {
   pub readonly listed: Frozen<Shelf>,
   pub readonly added: Frozen<Shelf>,
-  // These are in order, and needn't be listed.
+  // The banned words, whether or not they're listed.
   pub readonly banned: List<Word> = [],
+  // The ids of the listed ones among them, so that a ripple can start without looking each one up.
   pub readonly banned_ids: BitSet = BitSet.of([]),
-  // What that set was made from.
-  id_list: ProofOnly<List<Size>> = proof_only([]),
+  // Only proofs see this, and the last two claims below say what it's for.
+  banned_id_list: ProofOnly<List<Size>> = proof_only([]),
 }
   claim @added.length == @listed.length
   claim every word in @added.words { not @listed.words.has(word) and not @banned.has(word) }
@@ -21,10 +22,16 @@ pub type OwnShelf {
     @banned_ids.has(id) == (0 <= id < @listed.words.size and @banned.has(@listed.words[id]))
   }
 
-  // Nothing here depends on the order in which words were added and banned.
+  // Undo reverses an add or a ban, and has to end up with an identical shelf. So nothing here may
+  // depend on the order in which words were added and banned.
   claim are_in_order(@banned)
-  claim @id_list.strictly_sorted((a, b) => a < b) and identical(@banned_ids, BitSet.of(@id_list))
-  claim every id: Size { @id_list.has(id) == @banned_ids.has(id) }
+
+  // A BitSet keeps the room that an id took after that id is removed, so two sets with the same ids
+  // needn't be identical. They are if both were made straight from the same list. So `banned_ids`
+  // is made anew each time, from its ids in order, and `banned_id_list` is the evidence of that.
+  claim @banned_id_list.strictly_sorted((a, b) => a < b)
+    and identical(@banned_ids, BitSet.of(@banned_id_list))
+  claim every id: Size { @banned_id_list.has(id) == @banned_ids.has(id) }
 
 pub fn OwnShelf.new(take listed: Frozen<Shelf>) -> OwnShelf {
   claim identical(result.listed, old listed)
@@ -122,13 +129,15 @@ pub fn OwnShelf.in_order(self, ids: BitSet) -> List<Size> {
   merged
 }
 
-// What has been done with a word. A listed word is never `added`.
+// What has been done with a word. It's `as_listed` if it's neither added nor banned, and so is one
+// of the puzzle's words only if the list has it. A listed word is never `added`.
 pub type Standing = as_listed | added | banned
 
 pub fn OwnShelf.standing(self, word: Word) -> Standing {
   if @banned.has(word) { :banned } else if @added.words.has(word) { :added } else { :as_listed }
 }
 
+// Returns this shelf with just that word's standing changed.
 pub fn OwnShelf.with_standing(self, word: Word, standing: Standing) -> OwnShelf {
   proved require word.size == @length() and not (standing is :added and @listed.words.has(word))
   claim identical(result.listed, @listed)
@@ -153,14 +162,13 @@ pub fn OwnShelf.with_standing(self, word: Word, standing: Standing) -> OwnShelf 
     if standing is :banned { ids.add(id) } else { ids.remove(id) }
   }
 
-  // A set never gives back the room that an id took, so it's made anew.
   id_list = ids.list()
   OwnShelf {
     listed: @listed,
     added,
     banned,
     banned_ids: BitSet.of(id_list),
-    id_list: proof_only(id_list),
+    banned_id_list: proof_only(id_list),
   }
 }
 
@@ -185,5 +193,5 @@ pub proof fn same_words_make_same_shelf(a: OwnShelf, b: OwnShelf) {
 
   same_members_sorted(a.added.words, b.added.words, (x, y) => x < y)
   same_members_sorted(a.banned, b.banned, (x, y) => x < y)
-  same_members_sorted(a.id_list, b.id_list, (x, y) => x < y)
+  same_members_sorted(a.banned_id_list, b.banned_id_list, (x, y) => x < y)
 }
