@@ -1,6 +1,6 @@
 // A puzzle's own words of one length: the listed ones, plus those added, less those banned.
 import bitset { BitSet }
-import ./letters { Word }
+import ./letters { Letter, Word }
 import ./words { Shelf, are_in_order }
 
 // A listed word keeps its id, even while it's banned. An added word's id is `first_added` more than
@@ -42,7 +42,7 @@ pub fn OwnShelf.new(take listed: Frozen<Shelf>) -> OwnShelf {
 
 pub fn OwnShelf.length(self) -> Size { @listed.length }
 
-pub fn OwnShelf.first_added(self) -> Size { @listed.words.size }
+fn OwnShelf.first_added(self) -> Size { @listed.words.size }
 
 // The ids are below this.
 pub fn OwnShelf.size(self) -> Size { @first_added() + @added.words.size }
@@ -60,29 +60,62 @@ pub spec fn OwnShelf.has(self, word: Word) -> Bool {
 // Returns the ids of all the words that aren't banned.
 pub fn OwnShelf.all(self) -> BitSet { @banned_ids.complement(@size()) }
 
-// Turns a set from the index of the added words into ids of this shelf.
-pub fn OwnShelf.ids_of_added(self, words: BitSet) -> BitSet {
-  claim every id: Int {
-    result.has(id) == (id >= @first_added() and words.has(id - @first_added()))
+// Returns true if one of the words in `ids` has this letter at this position.
+pub fn OwnShelf.has_letter(self, ids: BitSet, position: Size, letter: Letter) -> Bool {
+  claim result == any id in 0..@size() { ids.has(id) and @word(id).get(position) == letter }
+
+  (@listed.columns[position].get(letter) is some(words) and ids.has_any(words))
+    or (@added.columns[position].get(letter) is some(added) and @has_any_added(ids, added))
+}
+
+// Returns a set to remove from `ids`, so as to leave just the words whose letter at this position
+// is allowed. It may have other ids too, which aren't in `ids`.
+pub fn OwnShelf.misfits(
+  self,
+  ids: BitSet,
+  position: Size,
+  is_allowed: pure fn(Letter) -> Bool,
+) -> BitSet {
+  claim every id in 0..@size() {
+    if ids.has(id) {
+      result.has(id) == (@word(id).get(position) is some(own) and not is_allowed(own))
+    }
   }
 
-  var ids = BitSet.new()
+  var found = BitSet.new()
+  for letter, words in @listed.columns[position] {
+    if not is_allowed(letter) and ids.has_any(words) { found.add_all(words) }
+  }
+
+  // Added words are usually few, so looking for them first is quicker than asking about the letter.
+  for letter, words in @added.columns[position] {
+    if @has_any_added(ids, words) and not is_allowed(letter) { @include_added(edit found, words) }
+  }
+
+  found
+}
+
+// `words` is a set from the index of the added words, which numbers them from 0.
+fn OwnShelf.include_added(self, edit ids: BitSet, words: BitSet) {
+  claim every id: Int {
+    ids.has(id) == ((old ids).has(id) or (id >= @first_added() and words.has(id - @first_added())))
+  }
+
   for id in words.iter() {
     invariant every other: Size {
       ids.has(other)
-        == (other >= @first_added()
-          and words.has(other - @first_added())
-          and not _rest.has(other - @first_added()))
+        == ((old ids).has(other)
+          or (other >= @first_added()
+            and words.has(other - @first_added())
+            and not _rest.has(other - @first_added())))
     }
 
     ids.add(@first_added() + id)
   }
-
-  ids
 }
 
-// This is far quicker than making those ids, since their set is as large as the list's.
-pub fn OwnShelf.has_any_added(self, ids: BitSet, words: BitSet) -> Bool {
+// Returns true if `ids` has one of those added words.
+fn OwnShelf.has_any_added(self, ids: BitSet, words: BitSet) -> Bool {
   claim result == any id: Int {
     ids.has(id) and id >= @first_added() and words.has(id - @first_added())
   }

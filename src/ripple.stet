@@ -105,28 +105,8 @@ fn Ripple.keep_letter(edit self, board: Board, place: Place, entered: Letter) {
     target != place.slot or word.get(place.position) == entered
   })
 
-  shelf = board.shelves[place.slot]
-  listed_column = shelf.listed.columns[place.position]
-  for letter, words in listed_column {
-    invariant @keeps(old self, board, (target, word) => {
-      target != place.slot
-        or not shelf.listed.words.has(word)
-        or (word.get(place.position) is some(own) and (own == entered or _rest.has(own)))
-    })
-
-    if letter != entered { @remove(place.slot, words) }
-  }
-
-  added_column = shelf.added.columns[place.position]
-  for letter, words in added_column {
-    invariant @keeps(old self, board, (target, word) => {
-      target != place.slot
-        or (word.get(place.position) is some(own)
-          and (own == entered or (shelf.added.words.has(word) and _rest.has(own))))
-    })
-
-    if letter != entered { @remove(place.slot, shelf.ids_of_added(words)) }
-  }
+  ids = @sets[place.slot].value
+  @remove(place.slot, board.shelves[place.slot].misfits(ids, place.position, own => own == entered))
 }
 
 // Removes the words that cross `slot` with a letter that none of its words, `source`, has there.
@@ -179,44 +159,17 @@ fn Ripple.match_crossing(edit self, board: Board, from: Place, source: BitSet, p
       or offers(board, from.slot, source, from.position, word.get(place.position))
   })
 
-  shelf = board.shelves[place.slot]
-  listed_column = shelf.listed.columns[place.position]
-  for letter, words in listed_column {
-    invariant @can_pass_on(board, from.slot, source)
-    invariant @keeps(old self, board, (target, word) => {
-      target != place.slot
-        or not shelf.listed.words.has(word)
-        or (word.get(place.position) is some(own)
-          and (_rest.has(own) or offers(board, from.slot, source, from.position, own)))
-    })
+  misfits = board.shelves[place.slot].misfits(@sets[place.slot].value, place.position, letter => {
+    is_offered(board, from, source, letter)
+  })
 
-    if not is_offered(board, from, source, letter) { @remove(place.slot, words) }
-  }
-
-  added_column = shelf.added.columns[place.position]
-  for letter, words in added_column {
-    invariant @can_pass_on(board, from.slot, source)
-    invariant @keeps(old self, board, (target, word) => {
-      target != place.slot
-        or (word.get(place.position) is some(own)
-          and ((shelf.added.words.has(word) and _rest.has(own))
-            or offers(board, from.slot, source, from.position, own)))
-    })
-
-    if shelf.has_any_added(@sets[place.slot].value, words)
-        and not is_offered(board, from, source, letter) {
-      @remove(place.slot, shelf.ids_of_added(words))
-    }
-  }
+  @remove(place.slot, misfits)
 }
 
 fn is_offered(board: Board, from: Place, source: BitSet, letter: Letter) -> Bool {
   claim result == offers(board, from.slot, source, from.position, letter)
 
-  shelf = board.shelves[from.slot]
-  (shelf.listed.columns[from.position].get(letter) is some(words) and source.has_any(words))
-    or (shelf.added.columns[from.position].get(letter) is some(added)
-      and shelf.has_any_added(source, added))
+  board.shelves[from.slot].has_letter(source, from.position, letter)
 }
 
 // If `slot` has only one word in `source`, removes that word from the other slots.
