@@ -8,6 +8,7 @@ import ./src/letters
 import ./src/own_words
 import ./src/puzzle
 import ./src/refusals
+import ./src/word_lines
 import ./src/words
 
 pub type Puzzle = puzzle.Puzzle
@@ -26,7 +27,7 @@ pub type Direction = grid.Direction
 pub type Place = grid.Place
 
 pub type WordList = words.WordList
-pub type BadWord = words.BadWord
+pub type BadWord = word_lines.BadWord
 
 pub type Letter = letters.Letter
 pub type Word = letters.Word
@@ -35,4 +36,4 @@ pub type Word = letters.Word
 pub fn spell(word: [Letter]) -> Text { letters.spell(word) }
 
 // Reads a word or a phrase exactly as a line of a word list is read. A blank line has no letters.
-pub fn parse_word(line: Str) -> Word fails BadWord { words.read_word(line, 1) }
+pub fn parse_word(line: Str) -> Word fails BadWord { word_lines.read_word(line, 1) }

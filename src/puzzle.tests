@@ -1,6 +1,6 @@
 import bitset { BitSet }
 import ./letters { spell }
-import ./words { read_word }
+import ./word_lines { read_word }
 
 fn letter_of(char: Char) -> Letter { Letter.of(char) else panic("it's a letter") }
 
