@@ -224,3 +224,14 @@ test "each character is refused in a score exactly when it has a letter other th
     expect (char, is_refused) == (char, has_letter)
   }
 }
+
+test "a BadWord gives back the fault that it was made of, for any character anywhere in a line" {
+  (before, after) = each(("a", "a"), ("a", "5"), ("a;5", "5"), ("a;;", "a"))
+  for code in 0..0x110000 {
+    char = Char.of(u32(code)) else continue
+    if unicode.category(char) is :unassigned | :private_use { continue }
+    _ = read_line("{before}{char}{after}") catch fault {
+      expect BadWord.of(fault, 1).fault() == fault
+    }
+  }
+}

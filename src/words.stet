@@ -154,9 +154,9 @@ internal fn WordList.shelf(self, length: Size) -> Frozen<Shelf> {
 }
 
 // Reads a word or a phrase from each line, as it would be written in a grid: in upper case, and
-// with no spaces or joining punctuation. Many lists give a score after a semicolon, which is
-// ignored unless it has a letter other than a digit. That's refused, and so is a line with no
-// semicolon that ends in a number which may be a score. Anything may follow a second semicolon.
+// with no spaces or joining punctuation. A semicolon and a score may follow it, and then a second
+// semicolon and a note. Both are ignored. A score is refused if it has a letter other than a digit,
+// and so is a line with no semicolon that ends in a number which may be a score.
 pub fn WordList.parse(text: Str) -> WordList fails BadWord {
   // Every line's word is in the list, and no other word is.
   claim if succeeds {
