@@ -83,12 +83,33 @@ pub fn OwnShelf.misfits(
   }
 
   var found = BitSet.new()
-  for letter, words in @listed.columns[position] {
+  listed_column = @listed.columns[position]
+  for letter, words in listed_column {
+    invariant every id in 0..@size() {
+      if ids.has(id) {
+        found.has(id)
+          == (id < @first_added()
+            and @word(id).get(position) is some(own)
+            and not _rest.has(own)
+            and not is_allowed(own))
+      }
+    }
+
     if not is_allowed(letter) and ids.has_any(words) { found.add_all(words) }
   }
 
   // Added words are usually few, so looking for them first is quicker than asking about the letter.
-  for letter, words in @added.columns[position] {
+  added_column = @added.columns[position]
+  for letter, words in added_column {
+    invariant every id in 0..@size() {
+      if ids.has(id) {
+        found.has(id)
+          == (@word(id).get(position) is some(own)
+            and (id < @first_added() or not _rest.has(own))
+            and not is_allowed(own))
+      }
+    }
+
     if @has_any_added(ids, words) and not is_allowed(letter) { @include_added(edit found, words) }
   }
 

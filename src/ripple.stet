@@ -152,7 +152,7 @@ fn Ripple.match_square(edit self, board: Board, from: Place, source: BitSet) {
 
 fn Ripple.match_crossing(edit self, board: Board, from: Place, source: BitSet, place: Place) {
   proved require @can_pass_on(board, from.slot, source)
-  proved require place.slot != from.slot
+  proved require place.slot != from.slot and from.position < board.shelves[from.slot].length()
   claim @can_pass_on(board, from.slot, source)
   claim @keeps(old self, board, (target, word) => {
     target != place.slot
