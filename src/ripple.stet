@@ -167,7 +167,12 @@ fn Ripple.match_crossing(edit self, board: Board, from: Place, source: BitSet, p
 }
 
 fn is_offered(board: Board, from: Place, source: BitSet, letter: Letter) -> Bool {
+  require from.slot < board.shelves.size and from.position < board.shelves[from.slot].length()
   claim result == offers(board, from.slot, source, from.position, letter)
+
+  // The claim of `misfits` calls this, and would say nothing of a call that didn't return.
+  claim never panics
+  claim terminates
 
   board.shelves[from.slot].has_letter(source, from.position, letter)
 }
