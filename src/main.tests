@@ -1,90 +1,130 @@
 // These tests run the real main on a simulated machine.
-import crossfill { Letter }
-import unicode
-import server/scenarios { CommandResult, becomes_true, run_command, start_command, write_file }
+import server/scenarios { CommandResult, becomes_true, run_command, start_command }
 
-fn with_tool(scene: fn()) {
-  files = [("grid", "..\n..\n"), ("words", "at\nam\nto\nme\nno\non\nan\n")]
-  scenarios.run(main, autostart: false, files: files.map(x => (x.0, x.1.bytes)), scene)
-}
+// What's in the two files that the command is given.
+data Files { grid: Text, words: Text }
 
+const square = Files { grid: "..\n..\n", words: "at\nam\nto\nme\nno\non\nan\n" }
+const corner = Files { grid: "...\n.##\n.##\n", words: "cat\ncow\ncub\ndog\nden\ndry" }
+const ring = Files { grid: "...\n.#.\n...\n", words: "cat\ncow\nten\nwin\ndog\nden\ngun\nnet" }
+const other_ring = Files { ..ring, words: "cat\ncow\nten\nwin\ntan\nwon\ncub\nbun" }
+const two_parts = Files { grid: "...#...\n", words: "cat\ndog\nemu" }
+
+// The status that `square` starts with.
 const opening = "20 candidates in 4 slots\n"
 
-// Returns what the commands print, after the opening status.
-fn replies(commands: Str) -> Text {
-  outcome = run_command("grid words", input: commands)
-  expect outcome.exit_code == 0 and outcome.stderr == "" and outcome.stdout.starts_with(opening)
-  outcome.stdout.trim_prefix(opening)
+const bare_score =
+  "a score goes after a ';', and a phrase that ends in a number needs a ';' after it"
+
+fn letter_in_score(char: Char) -> Text {
+  "the score after a ';' can't have the letter '{char}', "
+    + "so put each word or command on its own line"
+}
+
+// Plays the scene on a machine that has the files as "grid" and "words".
+fn with_files(files: Files, scene: fn()) {
+  disk = [("grid", files.grid.bytes), ("words", files.words.bytes)]
+  scenarios.run(main, autostart: false, files: disk, scene)
+}
+
+// Runs a whole session. A slash in `commands` ends a line.
+fn run_session(files: Files, commands: Str) -> CommandResult {
+  var outcome = CommandResult { exit_code: -1 }
+  with_files(files, () => {
+    outcome = run_command("grid words", input: commands.replace("/", "\n"))
+  })
+
+  outcome
+}
+
+// A session that prints this output, and reports these mistakes.
+fn printed(output: Str, mistakes: [Str] = []) -> CommandResult {
+  CommandResult {
+    exit_code: if mistakes.is_empty() { 0 } else { 1 },
+    stdout: output,
+    stderr: mistakes.map(mistake => "crossfill: {mistake}\n").join(""),
+  }
+}
+
+// A session that doesn't start.
+fn refused(message: Str) -> CommandResult {
+  CommandResult { exit_code: 2, stderr: "crossfill: {message}\n" }
 }
 
 test "letters are entered, erased and undone" with scenarios {
-  with_tool(() => {
-    expect replies("enter 1 2 t\nshow 1d\n\nerase 1 2\nundo\nundo\nshow 3A")
-      == "4 candidates in 4 slots\nAN\n{opening}4 candidates in 4 slots\n{opening}ME\nNO\nON\nTO\n"
-    expect replies("quit\nshow") == ""
-    expect replies("help").ends_with("stop\n")
-  })
+  four = "4 candidates in 4 slots\n"
+  expect run_session(square, "enter 1 2 t/show 1d//erase 1 2/undo/undo/show 3A")
+    == printed("{opening}{four}AN\n{opening}{four}{opening}ME\nNO\nON\nTO\n")
+}
+
+test "quit stops the session" with scenarios {
+  expect run_session(square, "quit/show") == printed(opening)
+}
+
+test "help lists the commands" with scenarios {
+  outcome = run_session(square, "help")
+  expect outcome == printed(outcome.stdout)
+  expect outcome.stdout.starts_with(opening) and outcome.stdout.ends_with("stop\n")
 }
 
 test "show gives the grid and every slot" with scenarios {
-  with_tool(() => {
-    expect replies("enter 1 1 a\nshow") == """
-      12 candidates in 4 slots
-      A.
-      ..
-      1A  A.  3  AM AN AT
-      3A  ..  3  ME NO TO
-      1D  A.  3  AM AN AT
-      2D  ..  3  ME NO TO
-      12 candidates in 4 slots
+  output = """
+    20 candidates in 4 slots
+    12 candidates in 4 slots
+    A.
+    ..
+    1A  A.  3  AM AN AT
+    3A  ..  3  ME NO TO
+    1D  A.  3  AM AN AT
+    2D  ..  3  ME NO TO
+    12 candidates in 4 slots
 
-      """
-    write_file("grid", "..#")
-    expect run_command("grid words", input: "show").stdout
-      .contains("\n..#\n1A  ..  7  AM AN AT ME NO ON ...\n")
-  })
+    """
+  expect run_session(square, "enter 1 1 a/show") == printed(output)
+}
+
+test "show gives just the first few of a slot's candidates" with scenarios {
+  expect run_session(Files { ..square, grid: "..#" }, "show").stdout
+    .contains("\n..#\n1A  ..  7  AM AN AT ME NO ON ...\n")
 }
 
 test "a dead end is reported, and can be undone" with scenarios {
-  with_tool(() => {
-    expect replies("enter 2 2 q\nshow 1A\nundo")
-      == "dead end at 3A: no candidates in 4 slots\n(dead end)\n{opening}"
-    expect replies("enter 2 2 q\nshow").contains("3A  .Q  0  (dead end)\n")
-  })
+  expect run_session(square, "enter 2 2 q/show 1A/undo")
+    == printed("{opening}dead end at 3A: no candidates in 4 slots\n(dead end)\n{opening}")
+}
+
+test "show marks a dead end" with scenarios {
+  outcome = run_session(square, "enter 2 2 q/show")
+  expect outcome == printed(outcome.stdout)
+  expect outcome.stdout.starts_with(opening) and outcome.stdout.contains("3A  .Q  0  (dead end)\n")
 }
 
 test "clear keeps the letters of a full crossing slot, unless it's told to empty all"
     with scenarios {
-  with_tool(() => {
-    write_file("grid", "AT\nN.\n")
-    expect run_command("grid words", input: "clear 1a\nshow").stdout.contains("\nA.\nN.\n")
-    expect run_command("grid words", input: "clear 1a all\nshow").stdout.contains("\n..\nN.\n")
-  })
+  (command, rows) = each(("clear 1a", "\nA.\nN.\n"), ("clear 1a all", "\n..\nN.\n"))
+  expect run_session(Files { ..square, grid: "AT\nN.\n" }, "{command}/show").stdout.contains(rows)
 }
 
 test "a banned word is no candidate, until the ban is undone" with scenarios {
-  with_tool(() => {
-    expect replies("  ban\t N-o ;50 \nshow 3A\nundo")
-      == "12 candidates in 4 slots\nME\nON\nTO\n{opening}"
-  })
+  expect run_session(square, "  ban\t N-o ;50 /show 3A/undo")
+    == printed("{opening}12 candidates in 4 slots\nME\nON\nTO\n{opening}")
 }
 
 test "added words take their usual places among the candidates" with scenarios {
-  with_tool(() => {
-    expect run_on("...\n", "cat\nemu\n", "add yak\nadd dog\nadd ant\nadd doe\nshow 1A").stdout
-      .ends_with("6 candidates in 1 slot\nANT\nCAT\nDOE\nDOG\nEMU\nYAK\n")
-  })
+  files = Files { grid: "...\n", words: "cat\nemu\n" }
+  expect run_session(files, "add yak/add dog/add ant/add doe/show 1A").stdout
+    .ends_with("6 candidates in 1 slot\nANT\nCAT\nDOE\nDOG\nEMU\nYAK\n")
+}
+
+test "a new session has no changes" with scenarios {
+  expect run_session(square, "changes") == printed("{opening}(no changes)\n")
 }
 
 test "changes sorts each group letter by letter, and isn't a step" with scenarios {
-  commands = "add emu\nban zz\nadd elks\nadd elk\nban yak\nadd gnu\nchanges\nundo\nchanges"
-  banned = "banned YAK\nbanned ZZ\n"
-  with_tool(() => {
-    expect replies("changes") == "(no changes)\n"
-    expect replies(commands).ends_with(
-      "added EMU\nadded GNU\n{banned}{opening}added ELK\nadded ELKS\nadded EMU\n{banned}"
-    )
-  })
+  commands = "add emu/ban zz/add elks/add elk/ban yak/add gnu/changes/undo/changes"
+  (added, banned) = ("added ELK\nadded ELKS\nadded EMU\n", "banned YAK\nbanned ZZ\n")
+  expect run_session(square, commands)
+    == printed("{opening.repeat(7)}{added}added GNU\n{banned}{opening}{added}{banned}")
 }
 
 test "a mistaken command is reported, and the session goes on" with scenarios {
@@ -114,10 +154,7 @@ test "a mistaken command is reported, and the session goes on" with scenarios {
     ("ban ;50", "that word has no letters"),
     ("ban a&t", "'&' can't be part of a word"),
     ("ban a\tt", "'\t' can't be part of a word"),
-    (
-      "ban at 50",
-      "a score goes after a ';', and a phrase that ends in a number needs a ';' after it",
-    ),
+    ("ban at 50", bare_score[..]),
     ("lock", "'lock' isn't a command; try help"),
     ("lock 2A", "there's no slot '2A'"),
     ("lock 1A 1D", "'lock 1A 1D' isn't a command; try help"),
@@ -125,79 +162,57 @@ test "a mistaken command is reported, and the session goes on" with scenarios {
     ("locks 1A", "'locks 1A' isn't a command; try help"),
     ("enter 1 1", "'enter 1 1' isn't a command; try help"),
   )
-  with_tool(() => {
-    expect run_command("grid words", input: "{command}\nenter 1 2 t\n") == CommandResult {
-      exit_code: 1,
-      stdout: "{opening}4 candidates in 4 slots\n",
-      stderr: "crossfill: line 1: {message}\n",
-    }
-  })
+  expect run_session(square, "{command}/enter 1 2 t/")
+    == printed("{opening}4 candidates in 4 slots\n", ["line 1: {message}"])
 }
 
 test "a mistake's line number counts blank lines, and quit keeps its exit code" with scenarios {
-  with_tool(() => {
-    expect run_command("grid words", input: "\nundo\nquit\n") == CommandResult {
-      exit_code: 1,
-      stdout: opening,
-      stderr: "crossfill: line 2: there's nothing to undo\n",
-    }
+  expect run_session(square, "/undo/quit/") == printed(opening, ["line 2: there's nothing to undo"])
+}
+
+test "a missing file stops the command" with scenarios {
+  with_files(square, () => {
+    expect run_command("grid gone") == refused("\"gone\": no such file or folder")
   })
 }
 
-fn refusal(message: Str) -> CommandResult {
-  CommandResult { exit_code: 2, stderr: "crossfill: {message}\n" }
+test "a bad grid stops the command" with scenarios {
+  expect run_session(Files { ..square, grid: "..\n.&\n" }, "")
+    == refused("in the grid, line 2: '&' isn't '#', '.' or a letter")
 }
 
-test "a bad file stops the command" with scenarios {
-  with_tool(() => {
-    write_file("bad", "..\n.&\n")
-    expect run_command("grid gone") == refusal("\"gone\": no such file or folder")
-    expect run_command("bad words")
-      == refusal("in the grid, line 2: '&' isn't '#', '.' or a letter")
-    expect run_command("grid bad")
-      == refusal("in the word list, line 2: '&' can't be part of a word")
-  })
-}
-
-fn run_on(grid: Str, words: Str, commands: Str) -> CommandResult {
-  write_file("grid", grid)
-  write_file("words", words)
-  run_command("grid words", input: commands)
+test "a bad word list stops the command" with scenarios {
+  expect run_session(Files { ..square, words: "..\n.&\n" }, "")
+    == refused("in the word list, line 2: '&' can't be part of a word")
 }
 
 test "a score after a comma or a space stops the command" with scenarios {
   (words, line) = each(("horse\ncat,50\ndog,25\n", 2), ("cat;50\n\ndog -1.5 \r\nhorse 50\n", 3))
-  advice = "a score goes after a ';', and a phrase that ends in a number needs a ';' after it"
-  with_tool(() => {
-    expect run_on("...#.....\n", words, "show\n")
-      == refusal("in the word list, line {line}: {advice}")
-  })
+  expect run_session(Files { grid: "...#.....\n", words }, "show/")
+    == refused("in the word list, line {line}: {bare_score}")
 }
 
 test "a word may have digits, and a phrase may end in a number before a semicolon" with scenarios {
-  words = "Catch 22;\nApollo 13;40\nB-52\nR2D2\n 2001\n7 Up\n"
-  with_tool(() => {
-    expect run_on("...#....#.......#........\n", words, "show 1A\nshow 2A\nshow 3A\nshow 4A\n")
-      == CommandResult {
-        stdout: "6 candidates in 4 slots\n7UP\nB52\n2001\nR2D2\nCATCH22\nAPOLLO13\n",
-      }
-  })
+  files = Files {
+    grid: "...#....#.......#........\n",
+    words: "Catch 22;\nApollo 13;40\nB-52\nR2D2\n 2001\n7 Up\n",
+  }
+
+  expect run_session(files, "show 1A/show 2A/show 3A/show 4A/")
+    == printed("6 candidates in 4 slots\n7UP\nB52\n2001\nR2D2\nCATCH22\nAPOLLO13\n")
 }
 
 test "an apostrophe that Unicode calls a letter takes no square" with scenarios {
-  with_tool(() => {
-    expect run_on("....#......\n", "Hawai\u{2bb}i\nisn\u{2bc}t\nisn't\n", "show 1A\nshow 2A\n")
-      == CommandResult { stdout: "2 candidates in 2 slots\nISNT\nHAWAII\n" }
-  })
+  files = Files { grid: "....#......\n", words: "Hawai\u{2bb}i\nisn\u{2bc}t\nisn't\n" }
+  expect run_session(files, "show 1A/show 2A/")
+    == printed("2 candidates in 2 slots\nISNT\nHAWAII\n")
 }
 
 test "full-width letters and digits are the ordinary ones" with scenarios {
-  commands = "show 1A\nshow 2A\nenter 1 5 Ｄ\nshow 2A\nundo\n"
+  files = Files { grid: "ｃ..#...\n", words: "ＣＡＴ\ncat\nｄog\nＢ５２\n" }
   (three, two) = ("3 candidates in 2 slots\n", "2 candidates in 2 slots\n")
-  with_tool(() => {
-    expect run_on("ｃ..#...\n", "ＣＡＴ\ncat\nｄog\nＢ５２\n", commands)
-      == CommandResult { stdout: "{three}CAT\nB52\nDOG\n{two}DOG\n{three}" }
-  })
+  expect run_session(files, "show 1A/show 2A/enter 1 5 Ｄ/show 2A/undo/")
+    == printed("{three}CAT\nB52\nDOG\n{two}DOG\n{three}")
 }
 
 test "a ligature or an invisible filler stops the command" with scenarios {
@@ -205,71 +220,33 @@ test "a ligature or an invisible filler stops the command" with scenarios {
     ("bird\n\u{fb01}sh\ncat\n", "line 2: '\u{fb01}' can't be part of a word"),
     ("dog\nbird\nca\u{3164}t\n", "line 3: '\u{3164}' can't be part of a word"),
   )
-  with_tool(() => {
-    expect run_on("...#....\n", words, "show\n") == refusal("in the word list, {message}")
-  })
+  expect run_session(Files { grid: "...#....\n", words }, "show/")
+    == refused("in the word list, {message}")
 }
 
 test "an apostrophe or a ligature can't be entered, and other letters take a square"
     with scenarios {
-  commands = "enter 1 1 \u{2bb}\nenter 1 1 \u{fb01}\nshow 1A\n"
-  with_tool(() => {
-    expect run_on("...\n", "ĳle\nÆon\nmaß\nkır\nkir\n", commands) == CommandResult {
-      exit_code: 1,
-      stdout: "4 candidates in 1 slot\nKIR\nMAß\nÆON\nĲLE\n",
-      stderr: "crossfill: line 1: '\u{2bb}' isn't a single letter\n"
-        + "crossfill: line 2: '\u{fb01}' isn't a single letter\n",
-    }
-  })
+  files = Files { grid: "...\n", words: "ĳle\nÆon\nmaß\nkır\nkir\n" }
+  mistakes: List<Str> = [
+    "line 1: '\u{2bb}' isn't a single letter",
+    "line 2: '\u{fb01}' isn't a single letter",
+  ]
+  expect run_session(files, "enter 1 1 \u{2bb}/enter 1 1 \u{fb01}/show 1A/")
+    == printed("4 candidates in 1 slot\nKIR\nMAß\nÆON\nĲLE\n", mistakes)
 }
 
 test "files from Windows editors are read" with scenarios {
-  with_tool(() => {
-    write_file("grid", "\u{feff}..\r\n")
-    write_file("words", "\u{feff}at\r\n")
-    expect run_command("grid words") == CommandResult { stdout: "1 candidate in 1 slot\n" }
-  })
+  files = Files { grid: "\u{feff}..\r\n", words: "\u{feff}at\r\n" }
+  expect run_session(files, "") == printed("1 candidate in 1 slot\n")
 }
 
 test "each command is answered as it's typed" with scenarios {
-  with_tool(() => {
+  with_files(square, () => {
     process = start_command("grid words")
     process.type_text("enter 1 2 t\n")
     expect becomes_true(1s, () => process.stdout() == "{opening}4 candidates in 4 slots\n")
     process.close_input()
     expect process.wait_for_exit(1s) == 0
-  })
-}
-
-test "any input is either read or refused" (text: Text, line: List<u8>) {
-  _ = session.parse(line) catch _ { none }
-  words = WordList.parse(text) catch _ { WordList.of([]) }
-  var puzzle = Puzzle.new(Grid.parse(text) catch _ { return }, words)
-  expect session.respond(edit puzzle, :show_all).ends_with(session.status(puzzle))
-}
-
-test "a character is the same letter to a caller, in either file and in a command" {
-  for code in 0x80..0x110000 {
-    char = Char.of(u32(code)) else continue
-    if unicode.category(char) is :unassigned | :private_use { continue }
-    letter = Letter.of(char)
-    squares = Grid.parse("{char}").squares catch _ { [] }
-    words = WordList.parse("{char}").shelf(1).words catch _ { [] }
-    command = session.parse("enter 1 1 {char}") catch _ { none }
-    expect squares == if letter is some(it) { [:given(it)] } else { [] }
-    expect words == if letter is some(it) { [[it]] } else { [] }
-    expect command == letter.map(it => session.Command.enter(0, 0, it))
-  }
-}
-
-// Commands are separated by slashes, and words by spaces.
-fn check_session(grid: Str, words: Str, commands: Str, output: Str, mistakes: [Str] = []) {
-  with_tool(() => {
-    expect run_on(grid, words.replace(" ", "\n"), commands.replace("/", "\n")) == CommandResult {
-      exit_code: if mistakes.is_empty() { 0 } else { 1 },
-      stdout: output,
-      stderr: mistakes.map(mistake => "crossfill: {mistake}\n").join(""),
-    }
   })
 }
 
@@ -301,10 +278,11 @@ test "a word is placed over another, and a crossing isn't added" with scenarios 
     (no changes)
 
     """
-  check_session("...\n.#.\n...\n", "cat cow ten win dog den gun net", commands, output)
+  expect run_session(ring, commands) == printed(output)
 }
 
 test "a placed phrase is added, and stays when its slot is cleared" with scenarios {
+  files = Files { grid: "......#......\n", words: "animal\nzebras" }
   commands = "place 1A isn't it/show 2A/clear 1A/show 2A/changes/undo/undo/show 2A/changes/"
   output = """
     4 candidates in 2 slots
@@ -324,7 +302,7 @@ test "a placed phrase is added, and stays when its slot is cleared" with scenari
     (no changes)
 
     """
-  check_session("......#......\n", "animal zebras", commands, output)
+  expect run_session(files, commands) == printed(output)
 }
 
 test "lifting a ban brings a word back, and banning a placed word is a dead end" with scenarios {
@@ -355,7 +333,7 @@ test "lifting a ban brings a word back, and banning a placed word is a dead end"
     CAT
 
     """
-  check_session("...\n.#.\n...\n", "cat cow ten win dog den gun net", commands, output)
+  expect run_session(ring, commands) == printed(output)
 }
 
 test "a banned word can't be placed until it's added" with scenarios {
@@ -383,12 +361,12 @@ test "a banned word can't be placed until it's added" with scenarios {
     "line 3: that word is banned; add it first to lift the ban",
     "line 4: that word is banned; add it first to lift the ban",
   ]
-  check_session("...#...\n", "cat dog emu", commands, output, mistakes)
+  expect run_session(two_parts, commands) == printed(output, mistakes)
 }
 
 test "clear spares a full crossing slot, but not a partly filled one" with scenarios {
   commands =
-    "place 1A cat/place 1D cow/enter 2 3 e/clear 1A/show/clear 1A all/show/undo/undo/" + "show 1A/"
+    "place 1A cat/place 1D cow/enter 2 3 e/clear 1A/show/clear 1A all/show/undo/undo/show 1A/"
   output = """
     24 candidates in 4 slots
     4 candidates in 4 slots
@@ -417,10 +395,11 @@ test "clear spares a full crossing slot, but not a partly filled one" with scena
     CAT
 
     """
-  check_session("...\n.#.\n...\n", "cat cow ten win dog den gun net", commands, output)
+  expect run_session(ring, commands) == printed(output)
 }
 
 test "a mistake with a word or a slot isn't a step" with scenarios {
+  files = Files { grid: "...#.......\n", words: "cat\ndog\nholiday" }
   commands = "place 1A horse/place 3A cat/place 1A a&t/add ---/ban/add Catch 22/clear 1D/"
     + "clear 1A some/undo/changes/add Catch 22;/show 2A/"
   output = """
@@ -437,15 +416,16 @@ test "a mistake with a word or a slot isn't a step" with scenarios {
     "line 3: '&' can't be part of a word",
     "line 4: that word has no letters",
     "line 5: 'ban' isn't a command; try help",
-    "line 6: a score goes after a ';', and a phrase that ends in a number needs a ';' after it",
+    "line 6: {bare_score}",
     "line 7: there's no slot '1D'",
     "line 8: 'clear 1A some' isn't a command; try help",
     "line 9: there's nothing to undo",
   ]
-  check_session("...#.......\n", "cat dog holiday", commands, output, mistakes)
+  expect run_session(files, commands) == printed(output, mistakes)
 }
 
 test "words are added and placed at a dead end" with scenarios {
+  files = Files { grid: "ox\n..\n", words: "at\nan\nto\nno\non" }
   commands = "add ox/place 1A at/place 3A to/place 3A no/show/place 3A xi/changes/show/undo/undo/"
   output = """
     dead end at 1A: no candidates in 4 slots
@@ -475,7 +455,7 @@ test "words are added and placed at a dead end" with scenarios {
     dead end at 1D: no candidates in 4 slots
 
     """
-  check_session("ox\n..\n", "at an to no on", commands, output)
+  expect run_session(files, commands) == printed(output)
 }
 
 test "each command is one step, even if it changes nothing" with scenarios {
@@ -508,12 +488,11 @@ test "each command is one step, even if it changes nothing" with scenarios {
     CAT
 
     """
-  check_session("...#...\n", "cat dog emu", commands, output)
+  expect run_session(two_parts, commands) == printed(output)
 }
 
 test "locks are listed in the order that show lists the slots" with scenarios {
-  commands =
-    "locks/lock 2d/lock 3A/lock 1A/lock 1a/unlock 1D/unlock 3A/locks/unlock 1A/" + "unlock 2D/"
+  commands = "locks/lock 2d/lock 3A/lock 1A/lock 1a/unlock 1D/unlock 3A/locks/unlock 1A/unlock 2D/"
   output = """
     16 candidates in 4 slots
     (no locks)
@@ -528,7 +507,7 @@ test "locks are listed in the order that show lists the slots" with scenarios {
     (no locks)
 
     """
-  check_session("...\n.#.\n...\n", "cat cow ten win tan won cub bun", commands, output)
+  expect run_session(other_ring, commands) == printed(output)
 }
 
 test "locking isn't a step, and undo leaves the locks alone" with scenarios {
@@ -544,7 +523,7 @@ test "locking isn't a step, and undo leaves the locks alone" with scenarios {
     locked 1A
 
     """
-  check_session("...\n.##\n.##\n", "cat cow cub dog den dry", commands, output)
+  expect run_session(corner, commands) == printed(output)
 }
 
 test "a locked slot's word can be banned and added, and locks work at a dead end" with scenarios {
@@ -561,7 +540,7 @@ test "a locked slot's word can be banned and added, and locks work at a dead end
     locked 1A
 
     """
-  check_session("...\n.##\n.##\n", "cat cow cub dog den dry", commands, output)
+  expect run_session(corner, commands) == printed(output)
 }
 
 test "a locked slot keeps its letters until it's unlocked" with scenarios {
@@ -584,7 +563,7 @@ test "a locked slot keeps its letters until it's unlocked" with scenarios {
     "line 6: 1A is locked",
     "line 7: 1A is locked",
   ]
-  check_session("...\n.##\n.##\n", "cat cow cub dog den dry", commands, output, mistakes)
+  expect run_session(corner, commands) == printed(output, mistakes)
 }
 
 test "a crossing slot can't take a locked letter, and its word isn't added" with scenarios {
@@ -603,7 +582,7 @@ test "a crossing slot can't take a locked letter, and its word isn't added" with
 
     """
   mistakes: List<Str> = ["line 3: 1A is locked", "line 6: 1A is locked"]
-  check_session("...\n.##\n.##\n", "cat cow cub dog den dry", commands, output, mistakes)
+  expect run_session(corner, commands) == printed(output, mistakes)
 }
 
 test "a locked slot can be filled, and its letters written again" with scenarios {
@@ -622,7 +601,7 @@ test "a locked slot can be filled, and its letters written again" with scenarios
     DEN
 
     """
-  check_session("...\n.##\n.##\n", "cat cow cub dog den dry", commands, output)
+  expect run_session(corner, commands) == printed(output)
 }
 
 test "unlocking a slot leaves a crossing slot's lock on their square" with scenarios {
@@ -639,7 +618,7 @@ test "unlocking a slot leaves a crossing slot's lock on their square" with scena
 
     """
   mistakes: List<Str> = ["line 6: 2D is locked"]
-  check_session("...\n.#.\n...\n", "cat cow ten win tan won cub bun", commands, output, mistakes)
+  expect run_session(other_ring, commands) == printed(output, mistakes)
 }
 
 test "the first locked slot is named, whichever was locked first" with scenarios {
@@ -655,7 +634,7 @@ test "the first locked slot is named, whichever was locked first" with scenarios
 
     """
   mistakes: List<Str> = ["line 5: there's no slot '9A'", "line 6: 1A is locked"]
-  check_session("...\n.##\n.##\n", "cat cow cub dog den dry", commands, output, mistakes)
+  expect run_session(corner, commands) == printed(output, mistakes)
 }
 
 test "undo takes back a letter of a locked slot, and the lock stays on" with scenarios {
@@ -676,7 +655,7 @@ test "undo takes back a letter of a locked slot, and the lock stays on" with sce
     DRY
 
     """
-  check_session("...\n.##\n.##\n", "cat cow cub dog den dry", commands, output)
+  expect run_session(corner, commands) == printed(output)
 }
 
 test "a lock guards the letters that undo puts back" with scenarios {
@@ -695,11 +674,12 @@ test "a lock guards the letters that undo puts back" with scenarios {
 
     """
   mistakes: List<Str> = ["line 6: 1A is locked"]
-  check_session("...\n.##\n.##\n", "cat cow cub dog den dry", commands, output, mistakes)
+  expect run_session(corner, commands) == printed(output, mistakes)
 }
 
 test "undo takes back a word that crosses a locked slot, and unlocking isn't a step"
     with scenarios {
+  files = Files { grid: "...\n.##\n.##\n", words: "cat\ncow" }
   commands = "place 1A cub/lock 1D/undo/changes/show 1A/unlock 1D/undo/"
   output = """
     4 candidates in 2 slots
@@ -714,14 +694,13 @@ test "undo takes back a word that crosses a locked slot, and unlocking isn't a s
 
     """
   mistakes: List<Str> = ["line 7: there's nothing to undo"]
-  check_session("...\n.##\n.##\n", "cat cow", commands, output, mistakes)
+  expect run_session(files, commands) == printed(output, mistakes)
 }
 
-const score_advice = "so put each word or command on its own line"
-
 test "a command after a semicolon is a mistake, and the whole line is skipped" with scenarios {
+  files = Files { grid: "...#...\n", words: "cat\ndog\nemu\nyak" }
   commands =
-    "place 1A emu; lock 1A/ban cat; ban dog/changes/locks/ban cat;50;too common/show 1A/" + "undo/"
+    "place 1A emu; lock 1A/ban cat; ban dog/changes/locks/ban cat;50;too common/show 1A/undo/"
   output = """
     8 candidates in 2 slots
     (no changes)
@@ -733,29 +712,22 @@ test "a command after a semicolon is a mistake, and the whole line is skipped" w
     8 candidates in 2 slots
 
     """
-  mistakes: List<Str> = [
-    "line 1: the score after a ';' can't have the letter 'l', {score_advice}",
-    "line 2: the score after a ';' can't have the letter 'b', {score_advice}",
-  ]
-  check_session("...#...\n", "cat dog emu yak", commands, output, mistakes)
+  mistakes: List<Str> = ["line 1: {letter_in_score('l')}", "line 2: {letter_in_score('b')}"]
+  expect run_session(files, commands) == printed(output, mistakes)
 }
 
 test "a word in a list's score stops the command" with scenarios {
   (words, line, char) = each(("cat;50\ndog;25emu;30\nyak;40\n", 2, 'e'), ("cat;dog;emu", 1, 'd'))
-  reason = "the score after a ';' can't have the letter '{char}', {score_advice}"
-  with_tool(() => {
-    expect run_on("...\n", words, "show 1A\n") == refusal("in the word list, line {line}: {reason}")
-  })
+  expect run_session(Files { grid: "...\n", words }, "show 1A/")
+    == refused("in the word list, line {line}: {letter_in_score(char)}")
 }
 
 test "a score may have signs or be empty, and anything may follow a second semicolon"
     with scenarios {
   grid = "\n  ...#.......  \n  ###########\n \n\n"
   words = "cat;50;a pet\ndog;1,5\nemu;\nyak; -2.5 \nCatch 22;;a novel\n"
-  with_tool(() => {
-    expect run_on(grid, words, "show 1A\nshow 2A\n")
-      == CommandResult { stdout: "5 candidates in 2 slots\nCAT\nDOG\nEMU\nYAK\nCATCH22\n" }
-  })
+  expect run_session(Files { grid, words }, "show 1A/show 2A/")
+    == printed("5 candidates in 2 slots\nCAT\nDOG\nEMU\nYAK\nCATCH22\n")
 }
 
 test "a grid whose rows would be shifted or joined stops the command" with scenarios {
@@ -763,10 +735,7 @@ test "a grid whose rows would be shifted or joined stops the command" with scena
     ("...  \n ... \n  ...\n", "line 2: this row isn't indented exactly as the first is"),
     ("...\n.#.\n...\n\n...\n.#.\n...\n", "line 5: there's a blank line above this row"),
   )
-  with_tool(() => {
-    expect run_on(grid, "cat\ncow\ncub\ndog\nden\ndry\n", "show\n")
-      == refusal("in the grid, {message}")
-  })
+  expect run_session(Files { ..corner, grid }, "show/") == refused("in the grid, {message}")
 }
 
 test "undo goes back through adds, bans and a dead end that was left by erasing" with scenarios {
@@ -795,11 +764,12 @@ test "undo goes back through adds, bans and a dead end that was left by erasing"
     (no changes)
 
     """
-  check_session("...\n.##\n.##\n", "cat cow cub dog den dry", commands, output)
+  expect run_session(corner, commands) == printed(output)
 }
 
 test "when two parts compete for a word, the one that's emptied needn't be the last edited"
     with scenarios {
+  files = Files { grid: "..#..\n", words: "at\nto" }
   commands = "enter 1 4 a/enter 1 1 a/show 1A/show 2A/undo/show 1A/"
   output = """
     4 candidates in 2 slots
@@ -811,7 +781,7 @@ test "when two parts compete for a word, the one that's emptied needn't be the l
     TO
 
     """
-  check_session("..#..\n", "at to", commands, output)
+  expect run_session(files, commands) == printed(output)
 }
 
 test "the first dead end stays until a change names it afresh, and undo brings it back"
@@ -828,10 +798,11 @@ test "the first dead end stays until a change names it afresh, and undo brings i
     dead end at 2A: no candidates in 2 slots
 
     """
-  check_session("...#...\n", "cat dog emu", commands, output)
+  expect run_session(two_parts, commands) == printed(output)
 }
 
 test "a given letter can be erased or locked, but not undone" with scenarios {
+  files = Files { ..square, grid: ".T\n..\n" }
   commands = "undo/erase 1 2/undo/lock 1A/enter 1 2 m/ban me/place 1A me/show 1A/quit/show 1D/"
   output = """
     4 candidates in 4 slots
@@ -847,10 +818,11 @@ test "a given letter can be erased or locked, but not undone" with scenarios {
     "line 5: 1A is locked",
     "line 7: that word is banned; add it first to lift the ban",
   ]
-  check_session(".T\n..\n", "at am to me no on an", commands, output, mistakes)
+  expect run_session(files, commands) == printed(output, mistakes)
 }
 
 test "words of lengths that the list doesn't have are added, banned and undone" with scenarios {
+  files = Files { grid: "..#...#....\n", words: "cat" }
   commands = "add elks/ban ox/add ox/ban elks/changes/undo/undo/changes/undo/undo/add at/changes/"
   output = """
     dead end at 1A: no candidates in 2 slots
@@ -870,10 +842,11 @@ test "words of lengths that the list doesn't have are added, banned and undone" 
     added AT
 
     """
-  check_session("..#...#....\n", "cat", commands, output)
+  expect run_session(files, commands) == printed(output)
 }
 
 test "added words cross listed words and each other" with scenarios {
+  files = Files { grid: "...\n##.\n", words: "cat\nto" }
   commands = "add φως/add σε/add tv/show 2D/enter 2 3 v/show 1A/undo/ban to/ban tv/show 1A/"
   output = """
     2 candidates in 2 slots
@@ -891,10 +864,11 @@ test "added words cross listed words and each other" with scenarios {
     ΦΩΣ
 
     """
-  check_session("...\n##.\n", "cat to", commands, output)
+  expect run_session(files, commands) == printed(output)
 }
 
 test "a locked crossing slot stops a plain clear until it's full" with scenarios {
+  files = Files { ..square, grid: "A.\nN.\n" }
   commands = "lock 1A/clear 1D/enter 1 2 t/clear 1D/show/"
   output = """
     4 candidates in 4 slots
@@ -910,11 +884,12 @@ test "a locked crossing slot stops a plain clear until it's full" with scenarios
     4 candidates in 4 slots
 
     """
-  check_session("A.\nN.\n", "at am to me no on an", commands, output, ["line 2: 1A is locked"])
+  expect run_session(files, commands) == printed(output, ["line 2: 1A is locked"])
 }
 
 test "files from Windows editors are used, and a number is blamed before a sign" with scenarios {
   words = "\u{feff}at\r\nam\r\nto\r\nme\r\nno\r\non\r\nan\r\n"
+  files = Files { grid: "\u{feff}..#\r\n", words }
   output = """
     7 candidates in 1 slot
     ..#
@@ -926,15 +901,12 @@ test "files from Windows editors are used, and a number is blamed before a sign"
     6 candidates in 1 slot
 
     """
-  mistakes: List<Str> = [
-    "line 2: a score goes after a ';', and a phrase that ends in a number needs a ';' after it",
-  ]
-  check_session("\u{feff}..#\r\n", words, "show/add a&t 50/ban am/show/", output, mistakes)
+  mistakes: List<Str> = ["line 2: {bare_score}"]
+  expect run_session(files, "show/add a&t 50/ban am/show/") == printed(output, mistakes)
 }
 
 test "a lone CR after a second semicolon stops the command" with scenarios {
-  with_tool(() => {
-    expect run_on("...\n", "cat;50\ndog;25;a pet\remu;30\n", "show 1A\n")
-      == refusal("in the word list, line 2: lines have to end in LF or CR LF")
-  })
+  files = Files { grid: "...\n", words: "cat;50\ndog;25;a pet\remu;30\n" }
+  expect run_session(files, "show 1A/")
+    == refused("in the word list, line 2: lines have to end in LF or CR LF")
 }

@@ -1,4 +1,6 @@
+// These tests call the command's functions directly, and don't run main.
 import crossfill { Grid, WordList }
+import unicode
 
 // The word list is the first `count` numbers of four digits.
 fn shown(row: Str, count: Size) -> Text {
@@ -32,4 +34,25 @@ test "at a dead end, the status line counts just the empty slots" {
     dead end at 2A: no candidates in 2 slots
 
     """
+}
+
+test "any input is either read or refused" (text: Text, line: List<u8>) {
+  _ = parse(line) catch _ { none }
+  words = WordList.parse(text) catch _ { WordList.of([]) }
+  var puzzle = Puzzle.new(Grid.parse(text) catch _ { return }, words)
+  expect respond(edit puzzle, :show_all).ends_with(status(puzzle))
+}
+
+test "a character is the same letter to a caller, in either file and in a command" {
+  for code in 0x80..0x110000 {
+    char = Char.of(u32(code)) else continue
+    if unicode.category(char) is :unassigned | :private_use { continue }
+    letter = Letter.of(char)
+    squares = Grid.parse("{char}").squares catch _ { [] }
+    words = WordList.parse("{char}").shelf(1).words catch _ { [] }
+    command = parse("enter 1 1 {char}") catch _ { none }
+    expect squares == if letter is some(it) { [:given(it)] } else { [] }
+    expect words == if letter is some(it) { [[it]] } else { [] }
+    expect command == letter.map(it => Command.enter(0, 0, it))
+  }
 }
