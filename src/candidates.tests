@@ -1,10 +1,5 @@
-import ./grid { Grid }
 import ./letters { spell }
-import ./words { WordList }
-
-fn board_of(rows: Str, words: Str) -> Board {
-  Board.new(Grid.parse(rows.replace("/", "\n")), WordList.parse(words.replace(" ", "\n")))
-}
+import ./test_helpers { board_of, letter_of }
 
 fn given_letters(board: Board) -> List<Letter?> {
   board.grid.squares.map(square => if square is :given(letter) { some(letter) } else { none })
@@ -52,8 +47,7 @@ test "removals ripple back through slots that were already looked at" {
 test "an entered letter ripples through crossings and repeats" {
   board = board_of("../..", "at am to me no on an")
   before = Candidates.new(board, given_letters(board))
-  t = Letter.of('t') else panic("t is a letter")
-  after = before.after_entering(board, 1, t, given_letters(board))
+  after = before.after_entering(board, 1, letter_of('t'), given_letters(board))
   expect describe(board, before)
     == "1A=AM,AN,AT,NO,ON,TO 3A=ME,NO,ON,TO 1D=AM,AN,AT,NO,ON,TO 2D=ME,NO,ON,TO"
   expect describe(board, after) == "1A=AT 3A=NO 1D=AN 2D=TO"

@@ -2,9 +2,10 @@
 // The model works on plain text, and calls nothing of the library's.
 import random
 import ./grid { Grid }
-import ./letters { Letter, Word, spell }
+import ./letters { Letter, spell }
 import ./puzzle { Puzzle }
 import ./refusals { Locked }
+import ./test_helpers { spelled, word_of }
 import ./words { WordList }
 
 // `squares` has '#', '.' or a letter for each square. `words` has the puzzle's own words.
@@ -237,8 +238,6 @@ fn Model.refuses(self, move: Move) -> Bool {
   }
 }
 
-fn word_of(text: Str) -> Word { text.char_list().filter_map(char => Letter.of(char)) }
-
 fn make(edit puzzle: Puzzle, move: Move) {
   match move {
     :place(slot, word) => puzzle.place(slot, word_of(word))
@@ -247,10 +246,6 @@ fn make(edit puzzle: Puzzle, move: Move) {
     :add(word) => puzzle.add(word_of(word))
     :ban(word) => puzzle.ban(word_of(word))
   }
-}
-
-fn spelled(puzzle: Puzzle) -> List<List<Text>> {
-  List.filled_by(puzzle.grid().slots.size, slot => puzzle.candidates(slot).map(word => spell(word)))
 }
 
 fn compare(puzzle: Puzzle, model: Model) {

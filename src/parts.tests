@@ -1,9 +1,4 @@
-import ./grid { Grid }
-import ./words { WordList }
-
-fn board_of(rows: Str) -> Board {
-  Board.new(Grid.parse(rows.replace("/", "\n")), WordList.of([]))
-}
+import ./test_helpers { board_of }
 
 fn names_in_part(rows: Str, name: Str) -> Text {
   board = board_of(rows)

@@ -1,27 +1,19 @@
 import bitset { BitSet }
 import ./letters { spell }
-import ./word_lines { read_word }
-
-fn letter_of(char: Char) -> Letter { Letter.of(char) else panic("it's a letter") }
-
-fn word_of(text: Str) -> Word { read_word(text, 1) }
+import ./test_helpers { letter_of, spelled, word_of }
 
 fn small_puzzle(rows: Str = "..\n..") -> Puzzle {
   Puzzle.new(Grid.parse(rows), WordList.parse("at\nam\nto\nme\nno\non\nan"))
-}
-
-fn Puzzle.spelled(self) -> List<List<Text>> {
-  List.filled_by(@grid().slots.size, slot => @candidates(slot).map(word => spell(word)))
 }
 
 test "erasing a letter brings back its words, and keeps the later letters" {
   var puzzle = small_puzzle()
   puzzle.enter(0, 1, letter_of('t'))
   puzzle.enter(0, 0, letter_of('a'))
-  expect puzzle.spelled() == [["AT"], ["NO"], ["AN"], ["TO"]]
+  expect spelled(puzzle) == [["AT"], ["NO"], ["AN"], ["TO"]]
   puzzle.erase(0, 1)
   expect puzzle.letters() == [some(letter_of('a')), none, none, none]
-  expect puzzle.spelled()[0] == ["AM", "AN", "AT"]
+  expect spelled(puzzle)[0] == ["AM", "AN", "AT"]
   expect puzzle.candidate_count(0) == 3
 }
 
@@ -31,27 +23,27 @@ test "a letter can be written over, even at a dead end" {
   expect puzzle.first_dead_end() == 0 and puzzle.is_dead_end(each(0..4))
   puzzle.enter(0, 1, letter_of('t'))
   expect puzzle.first_dead_end() is none
-  expect puzzle.spelled() == [["AT"], ["NO"], ["AN"], ["TO"]]
+  expect spelled(puzzle) == [["AT"], ["NO"], ["AN"], ["TO"]]
 }
 
 test "undo goes back through dead ends and erasures to the start" {
   var puzzle = small_puzzle(), seen = List<List<List<Text>>>()
   for (row, column, char) in [(0, 0, 'a'), (1, 1, 'q'), (0, 1, 't'), (1, 1, ' '), (0, 1, 't')] {
-    seen.push(puzzle.spelled())
+    seen.push(spelled(puzzle))
     if char == ' ' { puzzle.erase(row, column) } else { puzzle.enter(row, column, letter_of(char)) }
   }
 
-  for expected in reverse seen { expect puzzle.undo() and puzzle.spelled() == expected }
+  for expected in reverse seen { expect puzzle.undo() and spelled(puzzle) == expected }
   expect not puzzle.undo()
-  expect puzzle.spelled() == small_puzzle().spelled()
+  expect spelled(puzzle) == spelled(small_puzzle())
 }
 
 test "a given letter can be erased but not undone" {
   var puzzle = small_puzzle(".T\n..")
   expect not puzzle.undo()
-  expect puzzle.spelled()[0] == ["AT"]
+  expect spelled(puzzle)[0] == ["AT"]
   puzzle.erase(0, 1)
-  expect puzzle.spelled() == small_puzzle().spelled()
+  expect spelled(puzzle) == spelled(small_puzzle())
 }
 
 test "a refused edit isn't a step" {
@@ -69,13 +61,13 @@ test "a dead slot keeps no word from another part, in whichever order its letter
     puzzle.enter(0, column, letter_of(char))
   }
 
-  expect puzzle.spelled() == [[], ["CAT", "DOG", "EMU"]] and puzzle.first_dead_end() == 0
+  expect spelled(puzzle) == [[], ["CAT", "DOG", "EMU"]] and puzzle.first_dead_end() == 0
 }
 
 test "when two parts compete for a word, the same one is emptied in either order" {
   var puzzle = Puzzle.new(Grid.parse("..#.."), WordList.parse("at\nto"))
   for column in each([0, 3], [3, 0]) { puzzle.enter(0, column, letter_of('a')) }
-  expect puzzle.spelled() == [["AT"], []] and puzzle.first_dead_end() == 1
+  expect spelled(puzzle) == [["AT"], []] and puzzle.first_dead_end() == 1
 }
 
 test "the first dead end stays the first when another slot runs out" {
@@ -94,7 +86,7 @@ test "counts and previews match the candidates, on both sides of each machine wo
   for char in suffix.chars { puzzle.enter(0, 2, letter_of(char)) }
 
   expected = listed.filter(word => word.ends_with(suffix))
-  expect puzzle.spelled() == [expected]
+  expect spelled(puzzle) == [expected]
   expect puzzle.candidate_count(0) == expected.size
   for count in [0, 1, 6, 64, 65, expected.size, expected.size + 1] {
     expect puzzle.first_candidates(0, count).map(word => spell(word)) == expected.first_items(count)
@@ -125,15 +117,15 @@ test "adding and banning don't affect a copy, or another puzzle that shares the 
   puzzle.ban(word_of("cat"))
   other.add(word_of("ant"))
   puzzle.add(word_of("yak"))
-  expect puzzle.spelled() == [["DOG", "EMU", "YAK"]] and other.spelled() == [["ANT", "CAT"]]
-  expect copied.spelled() == [["CAT", "DOG", "EMU"]]
-  expect Puzzle.new(Grid.parse("..."), list).spelled() == [["CAT", "DOG"]]
+  expect spelled(puzzle) == [["DOG", "EMU", "YAK"]] and spelled(other) == [["ANT", "CAT"]]
+  expect spelled(copied) == [["CAT", "DOG", "EMU"]]
+  expect spelled(Puzzle.new(Grid.parse("..."), list)) == [["CAT", "DOG"]]
 }
 
 test "added words cross each other, with letters and lengths that the list doesn't have" {
   var puzzle = Puzzle.new(Grid.parse("...\n##."), WordList.parse(each("", "cat", "bird")))
   for word in ["ΦΩΣ", "ΣΕ", "ΝΑΙ"] { puzzle.add(word_of(word)) }
-  expect puzzle.spelled() == [["ΦΩΣ"], ["ΣΕ"]]
+  expect spelled(puzzle) == [["ΦΩΣ"], ["ΣΕ"]]
 }
 
 test "added and banned words work on both sides of a machine word's edge" {
@@ -144,9 +136,9 @@ test "added and banned words work on both sides of a machine word's edge" {
   banned = [listed[listed.size - 1], added[0]]
   for word in banned { puzzle.ban(word_of(word)) }
   expected = (listed + added).filter(word => not banned.has(word)).sorted()
-  expect puzzle.spelled() == [expected] and puzzle.candidate_count(0) == expected.size
+  expect spelled(puzzle) == [expected] and puzzle.candidate_count(0) == expected.size
   puzzle.enter(0, 1, letter_of('2'))
-  expect puzzle.spelled() == [expected.filter(word => word[1] == '2')]
+  expect spelled(puzzle) == [expected.filter(word => word[1] == '2')]
 }
 
 test "a step that changes nothing keeps the dead end, and any other names it afresh" {

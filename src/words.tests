@@ -1,4 +1,4 @@
-import ./test_helpers { listed }
+import ./test_helpers { letter_of, listed }
 
 test "words are grouped by length, in order, and each appears once" {
   text = "dog\ncat\n\nCAT\r\nbird\nDog"
@@ -9,7 +9,7 @@ test "words are grouped by length, in order, and each appears once" {
 
 test "the index has the words with each letter at each position" {
   shelf = WordList.parse("ab\nba\nbb").shelf(2)
-  b = Letter.of('b') else panic("b is a letter")
+  b = letter_of('b')
   expect shelf.all().list() == [0, 1, 2]
   expect shelf.columns[0][b].list() == [1, 2]
   expect shelf.columns[1][b].list() == [0, 2]
