@@ -2,10 +2,10 @@
 // The model works on plain text, and calls nothing of the library's.
 import random
 import ./grid { Grid }
-import ./letters { Letter, spell }
+import ./letters { spell }
 import ./puzzle { Puzzle }
 import ./refusals { Locked }
-import ./test_helpers { spelled, word_of }
+import ./test_helpers { letter_of, spelled, word_of }
 import ./words { WordList }
 
 // `squares` has '#', '.' or a letter for each square. `words` has the puzzle's own words.
@@ -152,8 +152,10 @@ fn Model.each_fill(self, slots: [List<Int>], answers: List<Text>, edit fills: Li
   }
 }
 
-// An edit that works in whole words.
+// An edit of the puzzle. Rows and columns count from 0.
 type Move =
+  | enter(row: Int, column: Int, letter: u8)
+  | erase(row: Int, column: Int)
   | place(slot: Size, word: Text)
   | clear(slot: Size)
   | clear_all(slot: Size)
@@ -164,6 +166,8 @@ fn Model.after(self, move: Move) -> Model {
   var next = self
   slots = @slots()
   match move {
+    :enter(row, column, letter) => next.squares[row * @width + column] = letter
+    :erase(row, column) => next.squares[row * @width + column] = '.'
     :place(slot, word) => {
       for position, square in slots[slot] { next.squares[square] = word[position] }
       next.words.push_unique(word)
@@ -211,7 +215,7 @@ fn World.model(self, edit rng: random.Rng) -> Model {
 }
 
 // The word is a candidate, a banned word, or random letters, which may be of any length.
-fn World.move(self, edit rng: random.Rng, model: Model, candidates: [List<Text>]) -> Move {
+fn World.word_move(self, edit rng: random.Rng, model: Model, candidates: [List<Text>]) -> Move {
   slots = model.slots()
   slot = rng.below(slots.size)
   var made_up = ""
@@ -232,20 +236,30 @@ fn World.move(self, edit rng: random.Rng, model: Model, candidates: [List<Text>]
 
 fn Model.refuses(self, move: Move) -> Bool {
   match move {
+    :enter(row, column, _) | :erase(row, column) => not @is_open(row, column)
     :place(slot, word) => word.size != @slots()[slot].size or @banned.has(word)
     :add(word) | :ban(word) => word.is_empty()
     :clear(_) | :clear_all(_) => false
   }
 }
 
-fn make(edit puzzle: Puzzle, move: Move) {
+// Any command that changes a puzzle, apart from locking and unlocking.
+type Step = make(Move) | undo
+
+// Returns false for an undo that had nothing to take back.
+fn take_step(edit puzzle: Puzzle, step: Step) -> ignorable Bool {
+  :make(move) = step else return puzzle.undo()
   match move {
+    :enter(row, column, letter) => puzzle.enter(row, column, letter_of(Char(letter)))
+    :erase(row, column) => puzzle.erase(row, column)
     :place(slot, word) => puzzle.place(slot, word_of(word))
     :clear(slot) => puzzle.clear(slot)
     :clear_all(slot) => puzzle.clear_all(slot)
     :add(word) => puzzle.add(word_of(word))
     :ban(word) => puzzle.ban(word_of(word))
   }
+
+  true
 }
 
 fn compare(puzzle: Puzzle, model: Model) {
@@ -318,53 +332,78 @@ fn puzzle_of(model: Model) -> Puzzle {
   Puzzle.new(Grid.parse(rows.join("\n")), WordList.parse(model.words.join("\n")))
 }
 
+// What a puzzle showed before a step, and so has to show again once that's undone.
+data Seen { model: Model, candidates: List<List<Text>>, dead_end: Size? }
+
+// Checks which dead end is named once the move has turned `before` into `model`.
+fn check_dead_end_after(move: Move, before: Seen, puzzle: Puzzle, model: Model) {
+  square = match move {
+    :enter(row, column, _) | :erase(row, column) => row * model.width + column
+    else => {
+      expected = if model == before.model {
+        before.dead_end
+      } else {
+        puzzle_of(model).first_dead_end()
+      }
+
+      expect puzzle.first_dead_end() == expected
+      return
+    }
+  }
+
+  previous = before.model.squares[square]
+  if previous != '.' and previous != model.squares[square] {
+    check_first_dead_end(puzzle, model, model.all_words(model.slots()))
+  } else if before.dead_end is some(first) and puzzle.is_dead_end(first) {
+    expect puzzle.first_dead_end() == first
+  } else {
+    check_first_dead_end(puzzle, model, before.candidates)
+  }
+}
+
+// Returns none if it draws a block, or an edit of a word in a grid that has no slots.
+fn draw_step(world: World, edit rng: random.Rng, now: Seen, has_word_moves: Bool) -> Step? {
+  if rng.chance(0.25) { return :undo }
+  if has_word_moves and rng.chance(0.65) {
+    if now.candidates.is_empty() { return none }
+    return :make(world.word_move(edit rng, now.model, now.candidates))
+  }
+
+  square = rng.below(now.model.squares.size)
+  if now.model.squares[square] == '#' { return none }
+  (row, column) = (square / world.width, square % world.width)
+  :make(
+    if rng.chance(0.35) { :erase(row, column) } else { :enter(row, column, world.letter(edit rng)) }
+  )
+}
+
 // Calls `check` at the start and after each step. Each undo is compared with what was seen before.
-fn play(world: World, seed: Int, check: fn(Puzzle, Model), has_moves: Bool = false) {
+fn play(world: World, seed: Int, check: fn(Puzzle, Model), has_word_moves: Bool = false) {
   var rng = random.new(seed), model = world.model(edit rng)
-  var puzzle = puzzle_of(model)
-  var past = List<(Model, List<List<Text>>, Size?)>()
+  var puzzle = puzzle_of(model), past = List<Seen>()
   check(puzzle, model)
   check_first_dead_end(puzzle, model, model.all_words(model.slots()))
-  for step in 0..30 {
-    if step >= 20 or rng.chance(0.25) {
-      expect puzzle.undo() == not past.is_empty()
-      (earlier, candidates, dead_end) = past.pop() else continue
-      expect spelled(puzzle) == candidates and puzzle.first_dead_end() == dead_end
-      model = earlier
-    } else if has_moves and rng.chance(0.65) {
-      if model.slots().is_empty() { continue }
-      move = world.move(edit rng, model, spelled(puzzle))
-      if model.refuses(move) {
-        expect make(edit puzzle, move) fails _
-        check(puzzle, model)
-        continue
-      }
-
-      (next, dead_end) = (model.after(move), puzzle.first_dead_end())
-      past.push((model, spelled(puzzle), dead_end))
-      make(edit puzzle, move)
-      expect puzzle.first_dead_end()
-        == if next == model { dead_end } else { puzzle_of(next).first_dead_end() }
-      model = next
+  for turn in 0..30 {
+    before = Seen { model, candidates: spelled(puzzle), dead_end: puzzle.first_dead_end() }
+    step: Step = if turn >= 20 {
+      :undo
     } else {
-      square = rng.below(model.squares.size)
-      if model.squares[square] == '#' { continue }
-      (content, candidates, dead_end) =
-        (model.squares[square], spelled(puzzle), puzzle.first_dead_end())
-      past.push((model, candidates, dead_end))
-      (row, column) = (square / world.width, square % world.width)
-      model.squares[square] = if rng.chance(0.35) { '.' } else { world.letter(edit rng) }
-      match Letter.of(Char(model.squares[square])) {
-        some(letter) => puzzle.enter(row, column, letter)
-        none => puzzle.erase(row, column)
-      }
+      draw_step(world, edit rng, before, has_word_moves) else continue
+    }
 
-      if content != '.' and content != model.squares[square] {
-        check_first_dead_end(puzzle, model, model.all_words(model.slots()))
-      } else if dead_end is some(first) and puzzle.is_dead_end(first) {
-        expect puzzle.first_dead_end() == first
-      } else {
-        check_first_dead_end(puzzle, model, candidates)
+    match step {
+      :undo => {
+        expect take_step(edit puzzle, step) == not past.is_empty()
+        earlier = past.pop() else continue
+        expect spelled(puzzle) == earlier.candidates and puzzle.first_dead_end() == earlier.dead_end
+        model = earlier.model
+      }
+      :make(move) if model.refuses(move) => expect take_step(edit puzzle, step) fails _
+      :make(move) => {
+        take_step(edit puzzle, step)
+        model = model.after(move)
+        check_dead_end_after(move, before, puzzle, model)
+        past.push(before)
       }
     }
 
@@ -386,11 +425,11 @@ test "small puzzles match the model" (seed: Int) { play(each(tiny, strip, island
 test "puzzles with many words match the model" { play(wordy, each(0..10), compare) }
 
 test "small puzzles match the model when whole words are edited too" (seed: Int) {
-  play(each(tiny, strip, islands), seed, compare, has_moves: true)
+  play(each(tiny, strip, islands), seed, compare, has_word_moves: true)
 }
 
 test "puzzles with many words match the model when whole words are edited too" {
-  play(wordy, each(0..10), compare, has_moves: true)
+  play(wordy, each(0..10), compare, has_word_moves: true)
 }
 
 test "a dead end in one part spares the others" {
@@ -439,25 +478,19 @@ test "every word of every valid fill is a candidate" {
   expect fill_count > 1000 and dead_end_count > 100
 }
 
-// Any command that changes a puzzle, apart from locking and unlocking.
-type Step = write(row: Int, column: Int, content: Letter?) | move(Move) | undo
-
-fn take_step(edit puzzle: Puzzle, step: Step) {
-  match step {
-    :write(row, column, some(letter)) => puzzle.enter(row, column, letter)
-    :write(row, column, none) => puzzle.erase(row, column)
-    :move(move) => make(edit puzzle, move)
-    :undo => _ = puzzle.undo()
-  }
-}
-
-fn World.step(self, edit rng: random.Rng, model: Model, candidates: [List<Text>]) -> Step {
-  (row, column) = (rng.below(@height), rng.below(@width))
+// Unlike `draw_step`, this may write in a block.
+fn draw_any_step(
+  world: World,
+  edit rng: random.Rng,
+  model: Model,
+  candidates: [List<Text>],
+) -> Step {
+  (row, column) = (rng.below(world.height), rng.below(world.width))
   match rng.below(10) {
     0..=2 => :undo
-    3 | 4 => :write(row, column, Letter.of(Char(@letter(edit rng))))
-    5 => :write(row, column, none)
-    else => :move(@move(edit rng, model, candidates))
+    3 | 4 => :make(:enter(row, column, world.letter(edit rng)))
+    5 => :make(:erase(row, column))
+    else => :make(world.word_move(edit rng, model, candidates))
   }
 }
 
@@ -485,7 +518,7 @@ fn play_with_locks(world: World, seed: Int) -> List<Step> {
       _ = locked.swap_remove(chosen)
     }
 
-    step = world.step(edit rng, model, spelled(twin))
+    step = draw_any_step(world, edit rng, model, spelled(twin))
     var next = copy twin
     take_step(edit next, step) catch _ {
       expect take_step(edit puzzle, step) fails _
@@ -528,9 +561,9 @@ test "locks refuse just the edits that would take a letter, and change nothing e
 test "random play meets a lock with each kind of edit that can take a letter" {
   var refused = List<Step>()
   for seed in 0..30 { refused.append(play_with_locks(tiny, seed)) }
-  expect refused.any(step => step is :write(_, _, some(_)))
-  expect refused.any(step => step is :write(_, _, none))
-  expect refused.any(step => step is :move(:place(_, _)))
-  expect refused.any(step => step is :move(:clear(_)))
-  expect refused.any(step => step is :move(:clear_all(_)))
+  expect refused.any(step => step is :make(:enter(_, _, _)))
+  expect refused.any(step => step is :make(:erase(_, _)))
+  expect refused.any(step => step is :make(:place(_, _)))
+  expect refused.any(step => step is :make(:clear(_)))
+  expect refused.any(step => step is :make(:clear_all(_)))
 }
