@@ -11,15 +11,12 @@ def play(name, rows, words, commands, most_megabytes):
     """The commands may add `most_megabytes` to the peak, and so may undoing them."""
     session = Session(rows, words)
     loaded = session.peak_megabytes()
-    statuses = [session.opening]
-    for command in commands:
-        [reply] = session.ask(command)
-        statuses.append(session.read_line() if reply.startswith("added") else reply)
-        assert session.peak_megabytes() < loaded + most_megabytes, f"{name}: step {len(statuses)}"
+    for count, command in enumerate(commands, 1):
+        session.step(command, may_add=True)
+        assert session.peak_megabytes() < loaded + most_megabytes, f"{name}: step {count}"
 
-    for expected in reversed(statuses[:-1]):
-        assert session.ask("undo") == [expected]
-
+    statuses = list(session.statuses)
+    session.undo_all()
     peak = session.peak_megabytes()
     print(f"{name}: {loaded:.0f} MB loaded, and {peak:.0f} MB after {len(commands):,} steps")
     assert peak < loaded + most_megabytes
@@ -27,34 +24,30 @@ def play(name, rows, words, commands, most_megabytes):
     return statuses
 
 
-rng = random.Random(1)
-_, _, words = large_puzzle(rng)
-
-commands = ["enter 1 1 q", "enter 1 2 q"] + ["enter 1 3 q", "erase 1 3"] * 100
-statuses = play("erasing at a dead end", SHAPE, words, commands, most_megabytes=20)
-assert ["dead end" in status for status in statuses[-2:]] == [True, False]
-
-
-def made_up(length):
+def made_up(rng, length):
     return "".join(rng.choices(string.ascii_uppercase, k=length))
 
 
-for verb in ["add", "ban"]:
-    commands = [f"{verb} {made_up(15)}" for _ in range(4_000)]
-    play(f"{verb} with an empty list", ["." * 15], [], commands, most_megabytes=20)
+def erased_dead_ends(count):
+    """Goes into a dead end this many times, and leaves it each time by erasing."""
+    return ["enter 1 1 q", "enter 1 2 q"] + ["enter 1 3 q", "erase 1 3"] * count
 
 
-def random_steps(count, words):
+def random_steps(rng, count, words):
     """Draws edits of each kind in 1A, whose seven squares so go in and out of dead ends.
 
     A word is new, listed or one that an earlier step used, so some steps change nothing, and others
     lift a ban or ban an added word.
     """
     fitting = [word for word in words if len(word) == 7]
-    commands, used, banned = [], [made_up(7)], set()
+    commands, used, banned = [], [made_up(rng, 7)], set()
     while len(commands) < count:
         word = rng.choice([
-            made_up(7), made_up(rng.randint(1, 15)), rng.choice(fitting), rng.choice(used)])
+            made_up(rng, 7),
+            made_up(rng, rng.randint(1, 15)),
+            rng.choice(fitting),
+            rng.choice(used),
+        ])
         command = rng.choice([
             f"enter 1 {rng.randint(1, 7)} {rng.choice('EEQ7')}",
             f"enter 1 {rng.randint(1, 7)} {rng.choice('EEQ7')}",
@@ -78,21 +71,50 @@ def random_steps(count, words):
     return commands
 
 
-# No kind of step may keep anything that grows with the list. Those are megabytes here.
-statuses = play("any steps", SHAPE, words, random_steps(500, words), most_megabytes=20)
-assert sum("dead end" in status for status in statuses) > 50
+def check_erasing_at_a_dead_end(words):
+    statuses = play("erasing at a dead end", SHAPE, words, erased_dead_ends(100), most_megabytes=20)
+    assert ["dead end" in status for status in statuses[-2:]] == [True, False]
 
-# Nor anything that grows with the steps before it. This allows each step about a kilobyte.
-few = words[:2_000]
-play("many steps", ["......."], few, random_steps(20_000, few), most_megabytes=20)
 
-# These take minutes, so slow/run.sh asks for them.
-if "--full-size" in sys.argv:
+def check_many_adds_and_bans(rng):
+    for verb in ["add", "ban"]:
+        commands = [f"{verb} {made_up(rng, 15)}" for _ in range(4_000)]
+        play(f"{verb} with an empty list", ["." * 15], [], commands, most_megabytes=20)
+
+
+def check_no_step_grows_with_the_list(rng, words):
+    """Anything that did would take megabytes here."""
+    statuses = play("any steps", SHAPE, words, random_steps(rng, 500, words), most_megabytes=20)
+    assert sum("dead end" in status for status in statuses) > 50
+
+
+def check_no_step_grows_with_the_history(rng, words):
+    """This allows each step about a kilobyte."""
+    few = words[:2_000]
+    play("many steps", ["......."], few, random_steps(rng, 20_000, few), most_megabytes=20)
+
+
+def check_full_sizes(rng, words):
+    """These take minutes, so slow/run.sh asks for them."""
     for name, commands in {
-        "1,000 dead ends": ["enter 1 1 q", "enter 1 2 q"] + ["enter 1 3 q", "erase 1 3"] * 1_000,
-        "adds of 15 letters": [f"add {made_up(15)}" for _ in range(10_000)],
-        "adds of any length": [f"add {made_up(rng.randint(1, 15))}" for _ in range(10_000)],
-        "bans of 15 letters": [f"ban {made_up(15)}" for _ in range(10_000)],
+        "1,000 dead ends": erased_dead_ends(1_000),
+        "adds of 15 letters": [f"add {made_up(rng, 15)}" for _ in range(10_000)],
+        "adds of any length": [f"add {made_up(rng, rng.randint(1, 15))}" for _ in range(10_000)],
+        "bans of 15 letters": [f"ban {made_up(rng, 15)}" for _ in range(10_000)],
         "bans of listed words": [f"ban {word}" for word in words[:10_000]],
     }.items():
         play(name, SHAPE, words, commands, most_megabytes=60)
+
+
+def main():
+    rng = random.Random(1)
+    _, _, words = large_puzzle(rng)
+    check_erasing_at_a_dead_end(words)
+    check_many_adds_and_bans(rng)
+    check_no_step_grows_with_the_list(rng, words)
+    check_no_step_grows_with_the_history(rng, words)
+    if "--full-size" in sys.argv:
+        check_full_sizes(rng, words)
+
+
+main()
