@@ -1,24 +1,71 @@
 # crossfill
 
-A crossword library, in Stet, that tracks which words still fit each slot as letters are entered
-and erased, and a small command that drives it.
+crossfill helps you fill a crossword grid. You give it the grid and your word list, and as you enter
+letters and words, it tells you which words can still go where. It's a library, written in Stet,
+with a small command that drives it.
 
-A word drops out of a slot if it conflicts with an entered letter, if a crossing slot has no
-candidate that shares its letter, or if it's another slot's only remaining choice. Removals ripple
-until nothing more changes, and a slot with no candidates is a dead end. Having candidates in every
-slot doesn't promise that the grid can be filled, since the library doesn't search.
+A *slot* is a run of two or more open squares, across or down, that takes one answer. Slots are
+named as clues are, so `1A` is 1 Across and `2D` is 2 Down. A slot's *candidates* are the words that
+can still go in it. A word of the right length stops being a candidate by one of *three rules*:
+
+1. It conflicts with a letter that's in the grid.
+2. A crossing slot has no candidate with the same letter in the square that they share.
+3. It's another slot's only candidate, and no answer may appear twice.
+
+Each removal can cause others, and this *ripple* goes on until nothing more changes. A slot with no
+candidates is a *dead end*, which means that the grid can't be finished as it stands. crossfill
+doesn't search for a complete fill, so a grid with no dead end may still be impossible to finish.
+
+## Try it
+Run these lines from the top of the project. They build the command, write a grid and a word list,
+and play a short session. In the grid, `.` is an empty square and `#` is a block.
+
+```sh
+stet build
+cat > tmp/grid.txt <<END
+...
+.#.
+...
+END
+printf '%s\n' cat cow ten win dog den gun net > tmp/words.txt
+tmp/main tmp/grid.txt tmp/words.txt <<END
+place 1A cat
+show
+place 3A gun
+undo
+show 3A
+END
+```
+
+The session prints this:
+
+```text
+24 candidates in 4 slots
+4 candidates in 4 slots
+CAT
+.#.
+...
+1A  CAT  1  CAT
+3A  ...  1  WIN
+1D  C..  1  COW
+2D  T..  1  TEN
+4 candidates in 4 slots
+dead end at 1D: no candidates in 4 slots
+4 candidates in 4 slots
+WIN
+```
+
+The command prints a status line when it starts, and another after each edit. Placing CAT leaves one
+candidate in each slot. `show` prints the grid, and then each slot's name, letters, number of
+candidates and first few candidates. Placing GUN along the bottom is a dead end, since no word fits
+`C.G` at 1D, and that empties every slot that's connected to 1D. `undo` takes GUN back, and
+`show 3A` then offers WIN again.
+
+To type commands yourself on a larger puzzle, run `tmp/main demo/grid.txt demo/words.txt`.
 
 ## The command
-Build it with `stet build`, and give it a grid and a word list. It reads commands from standard
-input, and `help` lists them. Rows and columns count from 1.
-
-    $ printf 'enter 1 2 c\nshow 1A\nenter 2 1 q\nundo\n' | tmp/main demo/grid.txt demo/words.txt
-    570 candidates in 8 slots
-    23 candidates in 8 slots
-    CAP
-    CAT
-    dead end at 4A: no candidates in 8 slots
-    23 candidates in 8 slots
+The command takes a grid's file and a word list's file, and reads a command from each line of
+standard input. Rows and columns count from 1.
 
 | Command | What it does |
 |-|-|
@@ -36,21 +83,34 @@ input, and `help` lists them. Rows and columns count from 1.
 | `show` | Shows the grid, and each slot's count and first few candidates |
 | `show SLOT` | Lists all the candidates of a slot, such as `1A` or `2D` |
 | `changes` | Lists the puzzle's words that aren't in the list, and then the banned words |
+| `help` | Lists the commands |
 | `quit` | Stops. Nothing is saved |
 
-- **A grid** has a line for each row, with `#` for a block, `.` for an empty square, or a letter.
-  It's refused at the first row that isn't indented exactly as the first row is, or that has a blank
-  line between it and the row above. An even indent, spaces after a row, and blank lines before or
-  after the whole grid are ignored.
-- **A word list** has a word or a phrase on each line. A `;` and a score may follow, and are ignored.
-  But a score with a letter other than a digit refuses the list, so `cat;dog` can't lose DOG. What
-  follows a second `;` is ignored, letters and all, as in `cat;50;a pet`.
+Each accepted command from `enter` to `ban` is one step for `undo`, even if it changed nothing. You
+can undo any number of steps, but there's no redo.
 
+A mistaken command is reported and skipped, and the exit code is then 1. It's 2 if the arguments are
+wrong, a file can't be read or understood, or standard input or output fails.
+
+### The two files
+A **grid** has a line for each row, with `#` for a block, `.` for an empty square, or a letter. A
+letter that's given there can be erased or written over, but not undone. A grid is refused at the
+first row that isn't indented exactly as the first row is, or that has a blank line between it and
+the row above. An even indent, spaces after a row, and blank lines before or after the whole grid
+are ignored.
+
+A **word list** has a word or a phrase on each line, and its blank lines are skipped. A `;` and a
+score may follow the word, as in `cat;50`, and are ignored. Spaces and `- ' ’ . , ! ?` are left out
+of a phrase, and lines that come to the same letters are one word. Any other sign refuses the whole
+list, with its line number, since dropping it could invent a word, as in making ATT of `AT&T`.
+
+A letter can be from any alphabet, or can be a digit. Case is ignored, but accents aren't.
+
+### Adding and banning words
 A puzzle has its own words: the listed ones, plus those added, less those banned. Its candidates
 come from those. The list itself never changes, and no file is written.
 - WORD is the rest of the line, and is read as a line of a word list is. So `place 1A isn't it`
-  writes ISNTIT, and `add Catch 22;` needs its `;`. It has to have a letter. A `;` doesn't start
-  another command, so `ban cat; ban dog` is a mistake, and bans neither.
+  writes ISNTIT. It has to have a letter.
 - `place` prints `added WORD` if the word is new. It adds no other word, even if it completes a
   crossing slot. It refuses a word that's the wrong length or banned, but not one that leads to a
   dead end or is in another slot already.
@@ -58,21 +118,29 @@ come from those. The list itself never changes, and no file is written.
 - `add` and `ban` take a word of any length, listed or not. Banning a word that's in the grid makes
   a dead end.
 
-A locked slot keeps its letters. An edit that would empty or replace one is a mistake, and is
-skipped whole. Its message, such as `1A is locked`, names the first locked slot that would lose a
-letter, in the order that `show` lists them.
+### Locks
+A locked slot keeps its letters, whether they were given in the grid or entered before or after it
+was locked. An edit that would empty or replace one is a mistake, and is skipped whole. Its message,
+such as `1A is locked`, names the first locked slot that would lose a letter, in the order that
+`show` lists them.
 - A lock never refuses `undo`. The lock stays on, and guards whichever letters the slot then has.
 - Writing the same letter again is fine, and so is filling or erasing an empty square. Words can
   still be added and banned, even a locked slot's own.
 - `lock` and `unlock` print what `locks` does, and are accepted when they change nothing, and at a
   dead end. They aren't steps for undo, and don't affect the candidates.
 
+### Rare rules on scores
+A score is what follows a line's first `;`, up to any second one. A score with a letter other than a
+digit refuses the list, so `cat;dog` can't lose DOG. In the same way, `ban cat; ban dog` is a
+mistake, and bans neither word. What follows a second `;` is ignored, letters and all, as in
+`cat;50;a pet`.
+
 Nothing can tell `cat 50` from `Catch 22`. So a list is refused if a line has no `;` and, with its
 margins trimmed, all that follows its last comma, space or tab is a number. A number has at least
-one digit 0 to 9, and nothing but those digits, `-` and `.`. Write `cat;50` and `Catch 22;` instead.
-`B-52`, `7 Up` and `2001` need no `;`. That's the only check for such scores, so `cat50`, `cat,50,`
-and `50,cat` are read as words with digits in them.
+one digit 0 to 9, and nothing but those digits, `-` and `.`. Write `cat;50` and `Catch 22;` instead,
+in a command's WORD too. `B-52`, `7 Up` and `2001` need no `;`.
 
+### Rare rules on characters
 A character is the same letter, or is no letter, whether it's listed, given in the grid or entered.
 - The full-width Ａ to Ｚ, ａ to ｚ and ０ to ９ are the ordinary letters and digits, in that number
   too, and are shown as those.
@@ -85,17 +153,26 @@ A character is the same letter, or is no letter, whether it's listed, given in t
 - Case doesn't depend on the language, so `kır` and `kir` are both KIR. A Turkish list has to be in
   upper case already, and so do the letters that are given or entered with it.
 
-A mistaken command is reported and skipped, and the exit code is then 1. It's 2 if the arguments are
-wrong, a file can't be read or understood, or standard input or output fails.
+## Known limits
+- `ban cat, dog` bans the one word CATDOG, since WORD is the rest of the line. Ban each word on a
+  line of its own.
+- A score that's written without a `;` is only noticed at the end of a line that has no `;` at all.
+  So the line `cat,50;1` gives CAT50, and `cat50`, `cat,50,` and `50,cat` also give words with
+  digits in them.
+- A size line such as `3x3` above a grid is read as a row if it fits, since digits and X are
+  letters.
+- U+02BE, as in Qurʾan, takes a square, although it looks like an apostrophe.
+- The Greek ΐ has no capital, so it stays ΐ in a word, and an entered Ϊ doesn't match it.
+- With an alphabet of thousands, an erase can take seconds.
 
 ## The library
 Add it to a project with `stet add DIR scope/crossfill`, and there write `import scope/crossfill`.
-crossfill.stet lists what callers get, and src/puzzle.stet is the place to start reading. The library
-does no input or output, and its rows and columns count from 0. A Puzzle has a method for each
-command that edits it, with `clear_all` for `clear SLOT all`, and `parse_word` reads a WORD.
-`enter`, `erase`, `place`, `clear` and `clear_all` fail with `Locked` if a lock refuses them.
-That's a type of its own, beside `Refusal` and `WordRefusal`, so a `catch` has to tell them apart
-before it reads a field. `undo` never fails. `locks` gives the locked slots' ids.
+crossfill.stet lists what callers get. The library does no input or output, and its rows and columns
+count from 0. A Puzzle has a method for each command that edits it, with `clear_all` for
+`clear SLOT all`, and `parse_word` reads a WORD. `enter`, `erase`, `place`, `clear` and `clear_all`
+fail with `Locked` if a lock refuses them. That's a type of its own, beside `Refusal` and
+`WordRefusal`, so a `catch` has to tell them apart before it reads a field. `undo` never fails.
+`locks` gives the locked slots' ids.
 
 ```stet
 import crossfill { Grid, Letter, Locked, Puzzle, WordList, parse_word, spell }
@@ -136,12 +213,26 @@ test "the README's example of a lock" {
 }
 ```
 
-On a 21×21 grid with 500,000 words, loading takes about 0.5 s and 125 MB, and entering a letter
-about 1 ms. Erasing one takes from 1 ms on an empty grid to about 50 ms on a fuller one, and so does
-reaching a dead end. If the grid has parts that don't touch, then while it has a dead end, every
-edit starts again from the whole list, and takes 20 to 45 ms. The index grows with the number of
-words times the size of their alphabet, so 50,000 four-letter words over 6,000 Chinese characters
-take about 180 MB, and 500,000 take 1.9 GB.
+To read the code, start at src/puzzle.stet, and follow an edit down this table.
+
+| Files in src/ | What they do |
+|-|-|
+| puzzle.stet, refusals.stet | They give callers a Puzzle's methods and errors, and check the locks. |
+| state.stet, history.stet | They carry out one edit, and keep what undo needs. |
+| candidates.stet, ripple.stet | They apply the three rules. |
+| dead_ends.stet, parts.stet | They keep a dead end from harming slots that it isn't connected to. |
+| board.stet, own_words.stet, own_shelf.stet | They hold a puzzle's words, with its adds and bans. |
+| words.stet, word_lines.stet | They index the word list, and read each of its lines. |
+| grid.stet, letters.stet | They read the grid and number its slots, and say what a letter is. |
+| main.stet, session.stet | They are the command. |
+| rules.stet, slot_rules.stet, reasons.stet, proofs/ | They hold terms and lemmas for the proofs. |
+
+## Time and memory
+These figures were measured by hand. On a 21×21 grid with 500,000 words, loading takes about 0.5 s
+and 125 MB, and entering a letter takes about 1 ms. Erasing one takes from 1 ms on an empty grid to
+about 50 ms on a fuller one, and so does reaching a dead end. If the grid has parts that don't
+touch, then while it has a dead end, every edit starts again from the whole list, and takes 20 to
+45 ms.
 
 `place`, `clear`, `add`, `ban` and `undo` take about as long as an erase. Adding a word that isn't
 listed also indexes the added words of its length again, and so does undoing that. With 10,000 of 15
@@ -151,14 +242,21 @@ Each step of history holds just the letters, the first dead end, and any word th
 banned. That's about 2 KB on this grid, however many steps came before. 10,000 adds or bans leave
 the peak at 125 MB, and so do 1,000 dead ends that are left by erasing.
 
-## What's proved
-These hold in the library for every grid, word list and series of edits, unless a call panics or
-runs out of memory. src/rules.stet and src/slot_rules.stet define most of the terms.
+A large alphabet costs both time and memory. The index grows with the number of words times the size
+of their alphabet, so 50,000 four-letter words over 6,000 Chinese characters take about 180 MB, and
+500,000 take 1.9 GB. With 50,000 short words over those characters, an erase on a 15×15 grid takes
+about 3 s.
 
-The *three rules* are the ways that a word drops out, at the top of this page. An *edit* is an
-`enter`, `erase`, `place`, `clear`, `clear_all`, `add` or `ban`. A *part* of a grid is a group of
-slots that crossings connect. Most grids have just one. Separate parts can *compete* for a word,
-since no answer may appear twice.
+## What's proved
+Stet proves the statements below about the library, and `stet prove` checks them. They hold for
+every grid, word list and series of edits, unless a call panics or runs out of memory. In short, no
+word that could finish the grid is ever removed, no word is offered that the three rules would
+remove, and undo is exact. The command is only tested.
+
+An *edit* is an `enter`, `erase`, `place`, `clear`, `clear_all`, `add` or `ban`. A *part* of a grid
+is a group of slots that crossings connect. Most grids have just one. Separate parts can *compete*
+for a word, since no answer may appear twice. src/rules.stet and src/slot_rules.stet define most of
+the other terms.
 
 **Reading**
 - A word list has the word of each line, and no others. It's refused exactly when an entry has a
@@ -218,24 +316,25 @@ since no answer may appear twice.
 - Locks never affect the candidates.
 
 ## What's only tested
-- What each character means: which are letters, digits, blocks, line breaks or left out, and how
-  case, accents and full-width forms are treated. The proofs take all that from the code, so they
-  wouldn't catch a mistake in it. The tests try every assigned character.
-- Turning a word back into text with `spell`, writing a slot's name, and finding a slot by its name.
-- Which reason, line number and locked slot an error gives.
-- The order of the candidates and of the changes, and that `changes` lists no word twice.
-- That a puzzle with added and banned words has the same candidates, and names the same dead end, as
-  a new one whose list has just its words.
-- That puzzles which share a list don't affect each other. In Stet, a shared value can't change.
-- All of the command: opening the files, reading a line's row, column, slot and WORD, calling the
-  right method, and the text that it prints.
-- That another project can add the library, and prove a claim that relies on it.
-- That nothing panics. A slot's id is checked on every call that takes one, and a bad one panics.
+`stet test --scripts` runs the tests. These things are tested, but aren't proved:
+- The proofs take from the code which characters are letters, digits, blocks, line breaks or left
+  out, and how case, accents and full-width forms are treated, so they wouldn't catch a mistake in
+  that. The tests try every assigned character.
+- `spell` turns a word back into the right text, and a slot has the right name and is found by it.
+- An error gives the right reason, line number and locked slot.
+- The candidates and the changes come in order, and `changes` lists no word twice.
+- A puzzle with added and banned words has the same candidates, and names the same dead end, as a
+  new one whose list has just its words.
+- Puzzles that share a list don't affect each other. In Stet, a shared value can't change.
+- The command opens its files, reads each line's row, column, slot and WORD, calls the right method,
+  and prints the right text.
+- Another project can add the library, and prove a claim that relies on it.
+- Nothing panics, except on a bad slot id, which is checked on every call that takes one.
 
 The tests also compare random play with a plain model, at dead ends and on grids of several parts
 too, and with every complete fill of small grids. Random play with locks is compared with a puzzle
 that has none. The tests read generated word lists and grids, number every 3×4 and 4×3 grid, read
-100,000 lines back through the command, and fill, erase and undo the large puzzle above. On that
+100,000 lines back through the command, and fill, erase and undo the 21×21 puzzle above. On that
 puzzle, 1,000 small edits may add no more than a quarter to the peak memory, and 500 random edits of
 every kind, in and out of dead ends, no more than 20 MB. On a small one, 20,000 such edits may add
 no more than that. With 500,000 words of one length, 200 adds and bans may not double the peak.
