@@ -6,8 +6,8 @@ import ./letters { Letter }
 import ./own_words { Reversal }
 import ./state { State }
 
-// The candidates grow with the list, and the board with the adds and bans so far. Either can take
-// megabytes, so neither is kept, and undo works them out again.
+// What the history keeps of a State. The candidates grow with the list, and the board with the adds
+// and bans so far. Either can take megabytes, so neither is kept, and undo works them out again.
 pub type Saved {
   letters: List<Letter?>,
   // This is none unless the step changed the words.
