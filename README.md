@@ -217,7 +217,7 @@ To read the code, start at src/puzzle.stet, and follow an edit down this table.
 
 | Files in src/ | What they do |
 |-|-|
-| puzzle.stet, refusals.stet | They give callers a Puzzle's methods and errors, and check the locks. |
+| puzzle.stet, refusals.stet | They hold a Puzzle's methods, its locks and its errors. |
 | state.stet, history.stet | They carry out one edit, and keep what undo needs. |
 | candidates.stet, ripple.stet | They apply the three rules. |
 | dead_ends.stet, parts.stet | They keep a dead end from harming slots that it isn't connected to. |

@@ -62,10 +62,21 @@ pub fn OwnShelf.all(self) -> BitSet { @banned_ids.complement(@size()) }
 
 // Returns true if one of the words in `ids` has this letter at this position.
 pub fn OwnShelf.has_letter(self, ids: BitSet, position: Size, letter: Letter) -> Bool {
+  require position < @length()
   claim result == any id in 0..@size() { ids.has(id) and @word(id).get(position) == letter }
 
-  (@listed.columns[position].get(letter) is some(words) and ids.has_any(words))
+  // The ripple passes this to `misfits`, whose claim only covers the calls that return.
+  claim never panics
+  claim terminates
+
+  (@listed.columns[position].get(letter) is some(words) and share_an_id(ids, words))
     or (@added.columns[position].get(letter) is some(added) and @has_any_added(ids, added))
+}
+
+// This is the ripple's busiest test. Words are in order, so `has_any` may pass thousands of ids
+// before it comes to the first of `words`. On an open grid, trying one of them is usually enough.
+fn share_an_id(ids: BitSet, words: BitSet) -> Bool {
+  (words.last() is some(id) and ids.has(id)) or ids.has_any(words)
 }
 
 // Returns a set to remove from `ids`, so as to leave just the words whose letter at this position
@@ -82,6 +93,7 @@ pub fn OwnShelf.misfits(
     }
   }
 
+  // `is_allowed` may have to search another slot, so it's only asked about letters that `ids` has.
   var found = BitSet.new()
   listed_column = @listed.columns[position]
   for letter, words in listed_column {
@@ -95,10 +107,9 @@ pub fn OwnShelf.misfits(
       }
     }
 
-    if not is_allowed(letter) and ids.has_any(words) { found.add_all(words) }
+    if share_an_id(ids, words) and not is_allowed(letter) { found.add_all(words) }
   }
 
-  // Added words are usually few, so looking for them first is quicker than asking about the letter.
   added_column = @added.columns[position]
   for letter, words in added_column {
     invariant every id in 0..@size() {

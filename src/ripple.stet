@@ -159,22 +159,17 @@ fn Ripple.match_crossing(edit self, board: Board, from: Place, source: BitSet, p
       or offers(board, from.slot, source, from.position, word.get(place.position))
   })
 
+  source_shelf = board.shelves[from.slot]
+  prove every letter: Letter {
+    source_shelf.has_letter(source, from.position, letter)
+      == offers(board, from.slot, source, from.position, letter)
+  }
+
   misfits = board.shelves[place.slot].misfits(@sets[place.slot].value, place.position, letter => {
-    is_offered(board, from, source, letter)
+    source_shelf.has_letter(source, from.position, letter)
   })
 
   @remove(place.slot, misfits)
-}
-
-fn is_offered(board: Board, from: Place, source: BitSet, letter: Letter) -> Bool {
-  require from.slot < board.shelves.size and from.position < board.shelves[from.slot].length()
-  claim result == offers(board, from.slot, source, from.position, letter)
-
-  // The claim of `misfits` calls this, and would say nothing of a call that didn't return.
-  claim never panics
-  claim terminates
-
-  board.shelves[from.slot].has_letter(source, from.position, letter)
 }
 
 // If `slot` has only one word in `source`, removes that word from the other slots.
