@@ -228,11 +228,11 @@ To read the code, start at src/puzzle.stet, and follow an edit down this table.
 | rules.stet, slot_rules.stet, reasons.stet, proofs/ | They hold terms and lemmas for the proofs. |
 
 ## Time and memory
-These figures were measured by hand. On a 21×21 grid with 500,000 words, loading takes about 0.5 s
-and 125 MB, and entering a letter takes about 1 ms. Erasing one takes from 1 ms on an empty grid to
-about 50 ms on a fuller one, and so does reaching a dead end. If the grid has parts that don't
-touch, then while it has a dead end, every edit starts again from the whole list, and takes 20 to
-45 ms.
+These figures were measured by hand. On a 21×21 grid with 500,000 words, loading takes about 0.3 s
+and 125 MB, and entering a letter takes under 1 ms on average. Erasing one takes from under 1 ms on
+an empty grid to about 20 ms on a fuller one, and so does reaching a dead end. If the grid has parts
+that don't touch, then while it has a dead end, every edit starts again from the whole list, and
+takes about as long as an erase.
 
 `place`, `clear`, `add`, `ban` and `undo` take about as long as an erase. Adding a word that isn't
 listed also indexes the added words of its length again, and so does undoing that. With 10,000 of 15
@@ -245,7 +245,7 @@ the peak at 125 MB, and so do 1,000 dead ends that are left by erasing.
 A large alphabet costs both time and memory. The index grows with the number of words times the size
 of their alphabet, so 50,000 four-letter words over 6,000 Chinese characters take about 180 MB, and
 500,000 take 1.9 GB. With 50,000 short words over those characters, an erase on a 15×15 grid takes
-about 3 s.
+2 to 3 s.
 
 ## What's proved
 Stet proves the statements below about the library, and `stet prove` checks them. They hold for
